@@ -1,0 +1,17 @@
+test "a load is read to the nearest millionth" {
+  expect parse_load("-12.5") == -12_500_000
+  expect parse_load("1.25e3") == 1_250_000_000
+  expect parse_load("0.0000017") == 2
+  expect parse_load("1e12") == max_load
+}
+
+test "what a broken sensor writes isn't a load" {
+  expect parse_load(each("", "NaN", "nan", "inf", "-inf", "1,5", "12 N", "1.1e12", "-1e300"))
+    is none
+}
+
+test "a range prints as it was written" {
+  text = each("0", "100", "0.000001", "12.5", "999999.999999")
+  range = Range.of(parse_load(text) else panic("that's a load")) else panic("it isn't negative")
+  expect format_range(range) == text
+}
