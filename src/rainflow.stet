@@ -1,0 +1,92 @@
+// Rainflow counting by the four-point rule, which gives the same counts as ASTM E1049.
+
+import ./curve { Curve, cost_never_falls }
+import ./units { Load, Range }
+
+// The cycles in the loads so far.
+// - `closed` has the range of each whole cycle.
+// - `open` has the swings from peak to valley that nothing has paired yet, oldest first. Each is
+//   half a cycle. The last one ends at the latest load, and may still grow.
+pub type Counter {
+  pub readonly closed: List<Range> = [],
+  pub readonly open: List<Range> = [],
+  latest: Load? = none,
+  is_rising: Bool = false,
+}
+  claim every swing in @open { swing > 0 }
+  // No whole cycle is left among the open swings.
+  claim every at in 2..@open.size { @open[at - 1] > min(@open[at - 2], @open[at]) }
+
+pub fn Counter.new() -> Counter {
+  claim result.closed.is_empty() and result.open.is_empty()
+
+  Counter {}
+}
+
+// Miner's rule: the damage is the sum of what each half cycle costs.
+pub spec fn Counter.damage(self, curve: Curve) -> Int {
+  2 * total_cost(@closed, curve) + total_cost(@open, curve)
+}
+
+spec fn total_cost(ranges: [Range], curve: Curve) -> Int { ranges.sum(range => curve.cost(range)) }
+
+// Counts the next load, and returns the damage that it adds.
+pub fn Counter.add(edit self, load: Load, curve: Curve) -> i128 {
+  claim @damage(curve) == (old self).damage(curve) + result
+  claim result >= 0
+
+  previous = replace(edit @latest, load) else return 0
+  if load == previous { return 0 }
+
+  is_rising = load > previous
+  if @open.is_empty() or is_rising != @is_rising { @open.push(0) }
+  @is_rising = is_rising
+
+  // The last swing grows by `left`, and is paid for as it grows. So closing a cycle costs no more.
+  var left = (load - previous).abs(), added: i128 = 0
+  while closable_range(@open) is some(range) and @open[@open.size - 1] + left >= range {
+    invariant @open.size > 0 and added >= 0 and left >= 0 and @open[@open.size - 1] + left > 0
+    invariant every at in 0..@open.size - 1 { @open[at] > 0 }
+    invariant every at in 2..@open.size { @open[at - 1] > min(@open[at - 2], @open[at]) }
+    invariant @damage(curve) == (old self).damage(curve) + added
+
+    // The swing gets back to where the one before it began, so the two make a cycle. What's left of
+    // it carries on the swing that they interrupted.
+    swing = @open[@open.size - 1]
+    added += added_cost(swing, range, curve)
+    left -= range - swing
+    @open.truncate(@open.size - 2)
+    @closed.push(range)
+  }
+
+  swing = @open[@open.size - 1]
+  @open[@open.size - 1] = swing + left
+  added + added_cost(swing, swing + left, curve)
+}
+
+// The swing before the last can become a cycle if it lies within the one before that.
+fn closable_range(open: [Range]) -> Range? {
+  if open.size >= 3 and open[open.size - 2] <= open[open.size - 3] {
+    open[open.size - 2]
+  } else {
+    none
+  }
+}
+
+fn added_cost(before: Range, after: Range, curve: Curve) -> Int {
+  proved require before <= after
+  claim result == curve.cost(after) - curve.cost(before) and result >= 0
+
+  proof cost_never_falls(curve, before, after)
+
+  curve.cost(after) - curve.cost(before)
+}
+
+pub fn Counter.half_cycles(self) -> Int { 2 * @closed.size + @open.size }
+
+// Returns how many half cycles there are of each range, largest range first.
+pub fn Counter.half_cycles_by_range(self) -> List<(Range, Int)> {
+  var halves = @closed + @closed + @open
+  halves.sort_by_int(range => -range)
+  halves.chunks_by(range => range).map(same => (same[0], same.size))
+}
