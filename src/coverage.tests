@@ -1,10 +1,7 @@
+import ./fixtures { span }
 import ./history { Sample }
 
 type Second = Int where 0 <= it < 40
-
-fn span(from: Int, to: Int) -> Span {
-  Span { start: Moment.from_seconds(from), end: Moment.from_seconds(to) }
-}
 
 fn logged_at(seconds: [Int]) -> History {
   History(seconds.map(second => Sample { time: Moment.from_seconds(second), load: 0 }))

@@ -1,8 +1,6 @@
-type Second = Int where 0 <= it < 20
+import ./fixtures { span }
 
-fn span(from: Int, to: Int) -> Span {
-  Span { start: Moment.from_seconds(from), end: Moment.from_seconds(to) }
-}
+type Second = Int where 0 <= it < 20
 
 test "spans that touch, overlap or nest are joined" {
   expect union([span(8, 9), span(0, 2), span(2, 6), span(3, 4)]) == [span(0, 6), span(8, 9)]

@@ -1,0 +1,25 @@
+// Small values for tests, with times in seconds since 1970.
+
+import ./curve { Curve, Row }
+import ./history { Sample }
+import ./schedule { Shift }
+import ./spans { Span }
+import ./units { whole_life }
+
+pub const percent = whole_life / 100
+
+// Half a cycle uses 1% of a part's life at a range of 10, and 5% at a range of 20.
+pub fn short_lived() -> Frozen<Curve> {
+  Frozen.of(Curve([Row { range: 10, cycles: 50 }, Row { range: 20, cycles: 10 }]))
+}
+
+pub fn span(from: Int, to: Int) -> Span {
+  Span { start: Moment.from_seconds(from), end: Moment.from_seconds(to) }
+}
+
+pub fn shift(task: Str, from: Int, to: Int) -> Shift { Shift { task, span: span(from, to) } }
+
+// Returns a sample for each second, starting at `from`.
+pub fn each_second(from: Int, loads: [Int]) -> List<Sample> {
+  List.filled_by(loads.size, at => Sample { time: Moment.from_seconds(from + at), load: loads[at] })
+}

@@ -1,0 +1,62 @@
+// The damage that one physical part has taken, from when it was fitted to a joint.
+
+import ./coverage { MaxGap }
+import ./curve { Curve }
+import ./history { Sample }
+import ./rainflow { Counter }
+import ./schedule { Schedule }
+import ./units { Load }
+
+// Damage is counted in units of which `units.whole_life` wear a part out.
+pub type Part {
+  pub readonly curve: Frozen<Curve>,
+  pub readonly counter: Counter = Counter(),
+  pub readonly damage: i128 = 0,
+  pub readonly damage_by_task: Map<Text, i128> = Map(),
+  pub readonly unassigned_damage: i128 = 0,
+}
+  claim @damage == @counter.damage(@curve)
+  // No damage is lost or charged twice.
+  claim @damage == @damage_by_task.values().sum() + @unassigned_damage
+  claim @unassigned_damage >= 0 and every _, share in @damage_by_task { share > 0 }
+  // Only a new part has less damage.
+  claim every method { @damage >= old @damage }
+
+// Returns a new part once it has been through these samples, which are in order of time.
+//
+// Counting goes on across a gap in the log. The load did get from one side of the gap to the other,
+// and whatever else it did there could only have added damage. But no task is charged for that
+// step, since nobody saw when it happened.
+pub fn Part.after(
+  samples: [Sample],
+  curve: Frozen<Curve>,
+  schedule: Schedule,
+  max_gap: MaxGap,
+) -> Part {
+  var part = Part { curve }
+  for at, sample in samples {
+    is_continuous = at > 0 and sample.time - samples[at - 1].time <= max_gap
+    part.bear(sample.load, if is_continuous { schedule.task_leading_to(sample.time) } else { none })
+  }
+
+  part
+}
+
+fn Part.bear(edit self, load: Load, task: Str?) {
+  added = @counter.add(load, @curve)
+  if added == 0 { return }
+
+  @damage += added
+  if task is some(name) {
+    @damage_by_task.get_or_insert(name, 0) += added
+  } else {
+    @unassigned_damage += added
+  }
+}
+
+// Whether a cycle was larger than any in the engineers' table, and so may have cost more than it
+// was charged.
+pub fn Part.is_beyond_table(self) -> Bool {
+  top = @curve.top_range()
+  @counter.open.any(range => range > top) or @counter.closed.any(range => range > top)
+}

@@ -1,0 +1,30 @@
+import ./fixtures { each_second, percent, shift, short_lived }
+
+fn worn_by(samples: [Sample]) -> Part {
+  Part.after(samples, short_lived(), Schedule([shift("cut", 0, 2), shift("grind", 2, 20)]), 2s)
+}
+
+test "each task pays for the swings that it made" {
+  part = worn_by(each_second(0, [0, 10, 0, 20, 0]))
+  expect part.damage == 12 * percent
+  expect part.damage_by_task.get("cut") == i128(2 * percent)
+  expect part.damage_by_task.get("grind") == i128(10 * percent)
+  expect part.unassigned_damage == 0
+}
+
+test "a task that widens a swing pays for the difference" {
+  part = worn_by(each_second(0, [0, 5, 10, 20]))
+  expect part.damage_by_task.get("cut") == i128(1 * percent)
+  expect part.damage_by_task.get("grind") == i128(4 * percent)
+}
+
+test "swings outside any task, or across a gap, are counted but charged to no task" {
+  expect worn_by(each_second(30, [0, 10])).unassigned_damage == 1 * percent
+  expect worn_by(each_second(5, [0]) + each_second(8, [20])).unassigned_damage == 5 * percent
+  expect worn_by(each_second(5, [0]) + each_second(7, [20])).unassigned_damage == 0
+}
+
+test "a swing above the table's top row is noticed" {
+  expect not worn_by(each_second(0, [0, 20, 0])).is_beyond_table()
+  expect worn_by(each_second(0, [0, 20, -1])).is_beyond_table()
+}
