@@ -1,8 +1,9 @@
 // Small values for tests, with times in seconds since 1970.
 
+import ./accounts { Arm, Joint }
 import ./curve { Curve, Row }
-import ./history { Sample }
-import ./schedule { Shift }
+import ./history { History, Sample }
+import ./schedule { Schedule, Shift }
 import ./spans { Span }
 import ./units { whole_life }
 
@@ -22,4 +23,13 @@ pub fn shift(task: Str, from: Int, to: Int) -> Shift { Shift { task, span: span(
 // Returns a sample for each second, starting at `from`.
 pub fn each_second(from: Int, loads: [Int]) -> List<Sample> {
   List.filled_by(loads.size, at => Sample { time: Moment.from_seconds(from + at), load: loads[at] })
+}
+
+pub fn joint(name: Str, samples: [Sample], replaced_at: [Int] = []) -> Joint {
+  replacements = replaced_at.map(second => Moment.from_seconds(second))
+  Joint { name, curve: short_lived(), replacements, history: History(copy samples) }
+}
+
+pub fn arm(name: Str, shifts: [Shift], joints: [Joint]) -> Arm {
+  Arm { name, schedule: Schedule(copy shifts), joints: copy joints }
 }

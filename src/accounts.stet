@@ -1,0 +1,128 @@
+// Each joint's account: the life that it has used, and how far that figure can be trusted.
+
+import ./coverage { MaxGap, is_logged, logged_runs, unlogged_time }
+import ./curve { Curve }
+import ./history { History }
+import ./part { Part }
+import ./schedule { Schedule }
+import ./spans { Span, covers, union }
+import ./units { whole_life }
+
+pub data Arm { name: Text, schedule: Schedule, joints: List<Joint> }
+
+pub data Joint { name: Text, curve: Frozen<Curve>, replacements: List<Moment>, history: History }
+
+// `part` is the one that's in the joint now, and `fitted` is none if that's the original.
+// `unlogged` is the working time since then that the joint's log doesn't account for.
+pub data Account {
+  arm: Text,
+  joint: Text,
+  part: Part,
+  fitted: Moment?,
+  retired_parts: List<Part>,
+  unlogged: Duration,
+  has_samples: Bool,
+}
+
+pub table Status | label: Literal {
+  used_up        | "LIFE USED UP"
+  watch          | "watch"
+  unknown        | "unknown"
+  comfortable    | "comfortable"
+}
+
+// A part is watched once it has used this much of its life.
+pub const watch_percent = 50
+
+// Whether the real damage may be more than was counted.
+pub fn Account.is_lower_bound(self) -> Bool {
+  @unlogged > 0s or not @has_samples or @part.is_beyond_table()
+}
+
+pub fn Account.status(self) -> Status {
+  claim (result is :used_up) == (@part.damage >= whole_life)
+  claim (result is :comfortable) == (2 * @part.damage < whole_life and not @is_lower_bound())
+
+  if @part.damage >= whole_life { return :used_up }
+  if @part.damage >= whole_life / 100 * watch_percent { return :watch }
+  if @is_lower_bound() { :unknown } else { :comfortable }
+}
+
+// Whether the joint's log accounts for every moment of these spans since its last replacement.
+pub spec fn is_all_logged(joint: Joint, work: [Span], max_gap: MaxGap) -> Bool {
+  every time: Moment {
+    if covers(work, time) and joint.replacements.all(replaced => replaced <= time) {
+      is_logged(joint.history, time, max_gap)
+    }
+  }
+}
+
+// Returns an account for each of the arm's joints, in their order.
+pub fn Arm.accounts(self, max_gap: MaxGap) -> List<Account> {
+  claim result.size == @joints.size
+
+  // A joint with unlogged task time is a lower bound, and is never called comfortable.
+  claim every at, account in result {
+    is_all_logged(@joints[at], @task_spans(), max_gap)
+      or (account.is_lower_bound() and account.status() is not :comfortable)
+  }
+
+  work = @working_time(max_gap)
+  @joints.map(joint => @account_of(joint, work, max_gap))
+}
+
+fn Arm.task_spans(self) -> List<Span> { @schedule.shifts.map(shift => shift.span) }
+
+// An arm is at work during its tasks, and also while any of its joints is logging, since someone
+// may have forgotten to label the task.
+fn Arm.working_time(self, max_gap: MaxGap) -> List<Span> {
+  claim every time: Moment {
+    if covers(@task_spans(), time) { covers(result, time) }
+  }
+
+  union(@task_spans() + @joints.flat_map(joint => logged_runs(joint.history, max_gap)))
+}
+
+fn Arm.account_of(self, joint: Joint, work: [Span], max_gap: MaxGap) -> Account {
+  claim result.unlogged > 0s or is_all_logged(joint, work, max_gap)
+
+  // A sample that's taken at the time of a replacement belongs to the new part.
+  samples = joint.history.samples[..]
+  var retired_parts = List<Part>(), first = 0
+  for replaced in joint.replacements.sorted() {
+    end = samples.partition_point(sample => sample.time < replaced)
+    retired_parts.push(Part.after(samples[first..end], joint.curve, @schedule, max_gap))
+    first = end
+  }
+
+  Account {
+    arm: @name,
+    joint: joint.name,
+    part: Part.after(samples[first..], joint.curve, @schedule, max_gap),
+    fitted: joint.fitted(),
+    retired_parts,
+    unlogged: joint.unlogged_work(work, max_gap),
+    has_samples: not samples.is_empty(),
+  }
+}
+
+fn Joint.fitted(self) -> Moment? { @replacements.max() }
+
+// Returns how much of this work the part that's fitted now did without being logged.
+fn Joint.unlogged_work(self, work: [Span], max_gap: MaxGap) -> Duration {
+  claim result > 0s or is_all_logged(self, work, max_gap)
+
+  fitted = @fitted()
+  var total = 0s
+  for at, span in work {
+    invariant total > 0s or (total == 0s and is_all_logged(self, work[..at], max_gap))
+
+    total += unlogged_time(
+      @history,
+      if fitted is some(time) { span.since(time) } else { span },
+      max_gap,
+    )
+  }
+
+  total
+}
