@@ -1,0 +1,152 @@
+// Checks the rows of a site's files, and gathers them into arms and joints.
+
+import time
+import ./accounts { Arm, Joint }
+import ./curve { Curve, Cycles }
+import ./history { History, Sample }
+import ./rows { BadRow, Layout, Row }
+import ./schedule { Schedule, Shift }
+import ./spans { Span }
+import ./units { Load, Range, parse_load }
+
+// The rows so far. A row can only name what has been declared, so curves have to be added first,
+// and then joints.
+pub type Site {
+  now: Moment,
+  curves: Map<Text, List<curve.Row>> = Map(),
+  arms: Map<Text, ArmRows> = Map(),
+}
+
+type ArmRows { shifts: List<Shift> = [], joints: Map<Text, JointRows> = Map() }
+type JointRows { curve: Text, replacements: List<Moment> = [], samples: List<Sample> = [] }
+
+// Rows that are each valid, but don't make sense together.
+pub data Contradiction { message: Text }
+
+pub fn Site.new(now: Moment) -> Site { Site { now } }
+
+pub fn Site.add(edit self, layout: Layout, row: Row) {
+  match layout {
+    :curves => @add_curve_row(name_in(row.cell(0), "curve"), row.cell(1), row.cell(2))
+    :joints => @add_joint(name_in(row.cell(0), "arm"), name_in(row.cell(1), "joint"), row.cell(2))
+    :tasks => @add_shift(row.cell(0), name_in(row.cell(1), "task"), row.cell(2), row.cell(3))
+    :replacements => @add_replacement(row.cell(0), row.cell(1), row.cell(2))
+    :log => @add_sample(row.cell(0), row.cell(1), row.cell(2), row.cell(3))
+  }
+}
+
+fn Site.add_curve_row(edit self, name: Str, range: Str, cycles: Str) {
+  row = curve.Row { range: range_in(range), cycles: cycles_in(cycles) }
+  @curves.get_or_insert(name, []).push(row)
+}
+
+fn Site.add_joint(edit self, arm: Str, joint: Str, curve_name: Str) {
+  if not @curves.has(curve_name) { fail bad_cell(curve_name, "a curve in curves.csv") }
+
+  edit joints = @arms.get_or_insert(arm, ArmRows {}).joints
+  if joints.has(joint) { fail BadRow { message: "{arm} {joint} is listed twice" } }
+  joints[joint] = JointRows { curve: curve_name }
+}
+
+fn Site.add_shift(edit self, arm: Str, task: Str, start_cell: Str, end_cell: Str) {
+  start = time_in(start_cell)
+  end = time_in(end_cell)
+  if end <= start { fail BadRow { message: "a task has to end after it starts" } }
+  @arm(arm).shifts.push(Shift { task, span: Span { start, end } })
+}
+
+fn Site.add_replacement(edit self, arm: Str, joint: Str, date: Str) {
+  replaced = time.Date.parse(date).map(day => day.start_of_day())
+    else time.parse(date)
+    else fail bad_cell(date, "a date such as 2026-03-01, or a timestamp")
+
+  // A plan or a mistyped year would clear the damage of a part that's still in the arm.
+  if replaced > @now {
+    fail BadRow { message: "the replacement on {date} hasn't happened yet" }
+  }
+
+  @joint(arm, joint).replacements.push(replaced)
+}
+
+fn Site.add_sample(edit self, taken: Str, arm: Str, joint: Str, load: Str) {
+  sample = Sample { time: time_in(taken), load: load_in(load) }
+  @joint(arm, joint).samples.push(sample)
+}
+
+fn Site.arm(self, name: Str) -> edit ArmRows fails BadRow {
+  @arms.get(name) else fail bad_cell(name, "an arm in joints.csv")
+}
+
+fn Site.joint(self, arm: Str, name: Str) -> edit JointRows fails BadRow {
+  @arm(arm).joints.get(name) else fail bad_cell(name, "a joint of {arm} in joints.csv")
+}
+
+fn bad_cell(cell: Str, expected: Str) -> BadRow {
+  BadRow { message: "expected {expected}, but found \"{cell}\"" }
+}
+
+fn name_in(cell: Str, column: Str) -> Str {
+  if cell.is_empty() { fail BadRow { message: "the {column} has no name" } }
+  cell
+}
+
+fn time_in(cell: Str) -> Moment {
+  time.parse(cell) else fail bad_cell(cell, "a timestamp such as 2026-03-01T08:00:00Z")
+}
+
+fn load_in(cell: Str) -> Load {
+  parse_load(cell) else fail bad_cell(cell, "a load from -1e12 to 1e12")
+}
+
+fn range_in(cell: Str) -> Range {
+  range = parse_load(cell) else fail bad_cell(cell, "a range from 0.000001 to 1e12")
+  if range <= 0 { fail bad_cell(cell, "a range from 0.000001 to 1e12") }
+  range
+}
+
+// A fraction of a cycle is dropped, which errs toward a shorter life.
+fn cycles_in(cell: Str) -> Cycles? {
+  if cell.equals_no_case_ascii("inf") { return none }
+  if cell.to_float()?.floor().to_int() is some(number) and Cycles.of(number) is some(cycles) {
+    return cycles
+  }
+
+  fail bad_cell(cell, "a number of cycles from 1 to 1e18, or inf")
+}
+
+// Returns the arms and their joints in the order of joints.csv.
+pub fn Site.into_arms(take self) -> List<Arm> {
+  if @arms.is_empty() { fail Contradiction { message: "joints.csv lists no joints" } }
+
+  var curves = Map<Text, Frozen<Curve>>()
+  for name, rows in @curves {
+    curves[name] = Frozen.of(Curve(rows) catch problem {
+      fail Contradiction { message: "curves.csv: {name} {problem.message}" }
+    })
+  }
+
+  var arms = List<Arm>()
+  for name, arm in take @arms { arms.push(arm.into_arm(name, curves)) }
+
+  arms
+}
+
+fn ArmRows.into_arm(take self, arm: Str, curves: Map<Text, Frozen<Curve>>) -> Arm {
+  schedule = Schedule(take @shifts) catch e {
+    fail Contradiction {
+      message: "tasks.csv: {arm} starts {e.later.task} at {e.later.span.start}, during {e.earlier.task}",
+    }
+  }
+
+  var joints = List<Joint>()
+  for name, joint in take @joints {
+    history = History(take joint.samples) catch e {
+      fail Contradiction { message: "the logs give {arm} {name} two different loads at {e.time}" }
+    }
+
+    curve = curves.get(joint.curve) else panic("add_joint checks that the curve exists")
+    joints.push(Joint { name, curve, replacements: joint.replacements, history })
+  }
+
+  Arm { name: arm, schedule, joints }
+}

@@ -1,0 +1,89 @@
+import ./rows { Reader }
+
+const today = "2026-06-01T12:00:00Z"
+
+fn moment(text: Str) -> Moment { time.parse(text) else panic("that's a timestamp") }
+
+fn Site.add_lines(edit self, layout: Layout, text: Str) {
+  var reader = Reader(layout)
+  for line in "{layout.columns}\n{text}".lines() {
+    reader.add_line("{line}\n", row => @add(layout, row))
+  }
+}
+
+// Returns the arms of a site that has one joint, and these rows besides.
+fn arms_with(layout: Layout, text: Str) -> List<Arm> {
+  var site = Site(moment(today))
+  site.add_lines(:curves, "steel,100,8e3\nsteel,200,1000.9\nsteel,10,inf")
+  site.add_lines(:joints, "A,elbow,steel")
+  site.add_lines(layout, text)
+  site.into_arms()
+}
+
+fn refusal(layout: Layout, text: Str) -> Text {
+  _ = arms_with(layout, text) catch e {
+    return match e {
+      BadRow(bad) => bad.message
+      Contradiction(bad) => bad.message
+    }
+  }
+
+  "accepted"
+}
+
+test "samples go to their joint in order of time, whatever their time zone" {
+  arms = arms_with(:log, "2026-01-05T08:00:00Z,A,elbow,1\n2026-01-05T08:30:00.5+01:00,A,elbow,-2")
+  expect arms[0].joints[0].history.samples == [
+    Sample { time: moment("2026-01-05T07:30:00.5Z"), load: -2_000_000 },
+    Sample { time: moment("2026-01-05T08:00:00Z"), load: 1_000_000 },
+  ]
+}
+
+test "a replacement's date means the start of that day" {
+  arms = arms_with(:replacements, "A,elbow,2026-06-01\nA,elbow,{today}")
+  expect arms[0].joints[0].replacements == [moment("2026-06-01T00:00:00Z"), moment(today)]
+}
+
+test "a replacement in the future is refused" {
+  date = each("2026-06-02", "2026-06-01T12:00:01Z", "9999-12-31")
+  expect refusal(:replacements, "A,elbow,{date}") == "the replacement on {date} hasn't happened yet"
+}
+
+test "bad curves and joints are refused" {
+  expect refusal(:curves, ",300,10") == "the curve has no name"
+  range = each("0", "-5", "1e-9", "big")
+  expect refusal(:curves, "steel,{range},10")
+    == "expected a range from 0.000001 to 1e12, but found \"{range}\""
+  cycles = each("0.5", "", "NaN", "1e19")
+  expect refusal(:curves, "steel,300,{cycles}")
+    == "expected a number of cycles from 1 to 1e18, or inf, but found \"{cycles}\""
+  expect refusal(:curves, "steel,300,1001")
+    == "curves.csv: steel gives a larger range a longer life than a smaller one"
+  expect refusal(:joints, "A,wrist,tin") == `expected a curve in curves.csv, but found "tin"`
+  expect refusal(:joints, "A,elbow,steel") == "A elbow is listed twice"
+  expect Site(moment(today)).into_arms() fails Contradiction {
+    message: "joints.csv lists no joints",
+  }
+}
+
+test "bad tasks and replacements are refused" {
+  shift = "2026-01-05T08:00:00Z,2026-01-05T09:00:00Z"
+  expect refusal(:tasks, "B,cut,{shift}") == `expected an arm in joints.csv, but found "B"`
+  expect refusal(:tasks, "A,,{shift}") == "the task has no name"
+  expect refusal(:tasks, "A,cut,{today},{today}") == "a task has to end after it starts"
+  expect refusal(:tasks, "A,cut,{shift}\nA,lift,2026-01-05T08:30:00Z,{today}")
+    == "tasks.csv: A starts lift at 2026-01-05T08:30:00.000Z, during cut"
+  expect refusal(:replacements, "A,elbow,2026-02-30")
+    == `expected a date such as 2026-03-01, or a timestamp, but found "2026-02-30"`
+}
+
+test "bad samples are refused" {
+  expect refusal(:log, "{today},A,knee,1")
+    == `expected a joint of A in joints.csv, but found "knee"`
+  expect refusal(:log, "{today},A,elbow,NaN")
+    == `expected a load from -1e12 to 1e12, but found "NaN"`
+  expect refusal(:log, "2026-01-05T08:00:00,A,elbow,1")
+    == `expected a timestamp such as 2026-03-01T08:00:00Z, but found "2026-01-05T08:00:00"`
+  expect refusal(:log, "{today},A,elbow,1\n{today},A,elbow,2")
+    == "the logs give A elbow two different loads at 2026-06-01T12:00:00.000Z"
+}
