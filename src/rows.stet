@@ -23,17 +23,19 @@ pub unique type Reader { layout: Layout, lines: csv.LineReader, header: Header? 
 
 pub fn Reader.new(layout: Layout) -> Reader { Reader { layout, lines: csv.line_reader(',') } }
 
-// The line on which the latest row began.
-pub fn Reader.line_number(self) -> Int { @lines.line }
+// The line on which the latest row began. An empty file is missing its line 1.
+pub fn Reader.line_number(self) -> Int { max(@lines.line, 1) }
 
 // Takes a line with its ending, and calls `handle` if that completes a row.
 pub fn Reader.add_line(edit self, line: [u8], handle: fn(Row) fails BadRow) {
+  outcome = @lines.add_line(line)
+
   // A load of 125 that was cut to 12 would pass for a real swing.
   if @layout is :log and not line.ends_with("\n") {
     fail BadRow { message: "the line has no ending, so the log may have been cut short" }
   }
 
-  match @lines.add_line(line) {
+  match outcome {
     :row => {}
     :need_input => return
     :invalid(kind) => fail BadRow { message: "{kind.message()}" }

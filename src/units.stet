@@ -21,3 +21,5 @@ pub fn parse_load(text: Str) -> Load? {
 pub fn format_range(range: Range) -> Text { Decimal6.units(range).text().without_trailing_zeros() }
 
 type Decimal6 = Decimal(6)
+
+pub fn format_half_cycles(halves: Int) -> Text { "{halves / 2}.{halves % 2 * 5}" }
