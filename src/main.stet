@@ -4,12 +4,14 @@ import system
 import ./coverage { MaxGap }
 import ./cycle_list
 import ./folder { BadLine }
+import ./report
 import ./site { Contradiction }
 
-// Lists the load cycles of each joint of a site's robot arms. SITE is a folder that holds
-// curves.csv, joints.csv, tasks.csv, replacements.csv and logs/.
+// Reports how much fatigue life each joint of a site's robot arms has used, and which tasks used
+// it. SITE is a folder that holds curves.csv, joints.csv, tasks.csv, replacements.csv and logs/.
 data Options {
   site: cli.File,
+  cycles: Bool,          // print the cycle counts as CSV, in place of the report
   max_gap: MaxGap = 5s,  // the longest time between two samples of a continuous log
 }
 
@@ -29,7 +31,8 @@ fn main() -> u8 {
     }
   }
 
-  output = cycle_list.render(arms.flat_map(arm => arm.accounts(options.max_gap)))
+  accounts = arms.flat_map(arm => arm.accounts(options.max_gap))
+  output = if options.cycles { cycle_list.render(accounts) } else { report.render(accounts) }
   io.with_stdout(add => add(output)) catch e {
     return stop(lost_output, "the output is incomplete: {e.unquoted()}")
   }

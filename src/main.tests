@@ -38,7 +38,7 @@ test "the example in ASTM E1049 has the same cycles wherever it's split" with sc
     for cut in 0..=lines.size {
       write_file("site/logs/z.csv", log_header + lines[..cut].join(""))
       write_file("site/logs/a", lines[cut..].join(""))
-      expect run_command("site") == CommandResult { stdout: standard_cycles }
+      expect run_command("site --cycles") == CommandResult { stdout: standard_cycles }
     }
   })
 }
@@ -52,7 +52,8 @@ test "however a log's lines are dealt into files, the output is the same" (
   with_site(() => {
     lines = log_lines("elbow", samples.map(sample => Int(sample.0)))
     write_file("site/logs/0.csv", log_header + lines.join(""))
-    whole = run_command("site")
+    command = each("site", "site --cycles")
+    whole = run_command(command)
     expect whole.exit_code == 0
 
     // A line goes into one file or two.
@@ -65,7 +66,20 @@ test "however a log's lines are dealt into files, the output is the same" (
       write_file("site/logs/{piece}.csv", text)
     }
 
-    expect run_command("site") == whole
+    expect run_command(command) == whole
+  })
+}
+
+test "--max-gap decides whether a sparse log is continuous" with scenarios {
+  with_site(() => {
+    for joint in ["elbow", "wrist"] {
+      lines = log_lines(joint, standard_loads)
+      write_file("site/logs/{joint}.csv", lines[0] + lines[8])
+    }
+
+    expect run_command("site").stdout.count("lower bound: 0:00:03 of work unlogged") == 2
+    expect not run_command("site").stdout.contains("comfortable")
+    expect run_command("site --max-gap 8s").stdout.count("comfortable") == 2
   })
 }
 

@@ -23,3 +23,18 @@ pub fn format_range(range: Range) -> Text { Decimal6.units(range).text().without
 type Decimal6 = Decimal(6)
 
 pub fn format_half_cycles(halves: Int) -> Text { "{halves / 2}.{halves % 2 * 5}" }
+
+// Writes damage as a percentage of a life, with two decimal places, or as many as it takes to show
+// three digits. It rounds down, so that 100% is only shown for a life that's used up.
+pub fn format_percent(damage: i128) -> Text {
+  require damage >= 0
+
+  var places = 2, step = whole_life / 10_000
+  while damage > 0 and damage / step < 100 and step > 1 {
+    places += 1
+    step /= 10
+  }
+
+  digits = "{damage / step}".pad_start(places + 1, '0')
+  "{digits[..digits.size - places]}.{digits[digits.size - places..]}%"
+}

@@ -15,3 +15,12 @@ test "a range prints as it was written" {
   range = Range.of(parse_load(text) else panic("that's a load")) else panic("it isn't negative")
   expect format_range(range) == text
 }
+
+test "a percentage is rounded down, and small ones keep three digits" {
+  expect format_percent(0) == "0.00%"
+  expect format_percent(1) == "0.0000000000000001%"
+  expect format_percent(whole_life / 81_000) == "0.00123%"
+  expect format_percent(whole_life / 100) == "1.00%"
+  expect format_percent(whole_life - 1) == "99.99%"
+  expect format_percent(i128(whole_life) * 1000) == "100000.00%"
+}

@@ -1,0 +1,86 @@
+// The report that people read.
+
+import time
+import unicode
+import ./accounts { Account }
+import ./units { format_half_cycles, format_percent, format_range }
+
+// Puts the joints that have used the most life first.
+pub fn rank_joints(take accounts: List<Account>) -> List<Account> {
+  claim is_permutation(result, old accounts)
+  claim every at in 1..result.size { result[at - 1].part.damage >= result[at].part.damage }
+
+  accounts.sort_with((a, b) => a.part.damage > b.part.damage)
+  accounts
+}
+
+pub fn render(take accounts: List<Account>) -> Text {
+  joints = rank_joints(accounts)
+  [
+    "JOINTS, BY LIFE USED\n{joint_table(joints)}",
+    "WHAT USED EACH JOINT'S LIFE\n{share_table(joints)}",
+  ].join("\n")
+}
+
+fn joint_table(joints: [Account]) -> Text {
+  var rows: List<List<Text>> = [["Arm", "Joint", "Life used", "Status", "Cycles", "Fitted", "Note"]]
+  for account in joints {
+    rows.push([
+      account.arm,
+      account.joint,
+      life_used(account),
+      account.status().label,
+      format_half_cycles(account.part.counter.half_cycles()),
+      if account.fitted is some(fitted) { "{time.date(fitted)}" } else { "original" },
+      lower_bound_note(account),
+    ])
+  }
+
+  unicode.format_table(rows, [:left, :left, :right, :left, :right])
+}
+
+fn life_used(account: Account) -> Text {
+  claim if account.is_lower_bound() { result.starts_with("at least ") }
+
+  percent = format_percent(account.part.damage)
+  if account.is_lower_bound() { "at least {percent}" } else { percent }
+}
+
+fn lower_bound_note(account: Account) -> Text {
+  if not account.is_lower_bound() { return "" }
+
+  var reasons = List<Text>()
+  if not account.has_samples { reasons.push("no samples") }
+  if account.unlogged > 0s {
+    reasons.push("{format_hours(account.unlogged)} of work unlogged")
+  }
+
+  if account.part.is_beyond_table() {
+    reasons.push("a range above the table's {format_range(account.part.curve.top_range())}")
+  }
+
+  "lower bound: {reasons.join(", ")}"
+}
+
+fn share_table(joints: [Account]) -> Text {
+  var rows: List<List<Text>> = [["Arm", "Joint", "Task", "Life used"]]
+  for account in joints {
+    var shares = account.part.damage_by_task.map((task, damage) => (copy task, damage))
+    if account.part.unassigned_damage > 0 {
+      shares.push(("(no task)", account.part.unassigned_damage))
+    }
+
+    shares.sort_by(share => (-share.1, share.0[..]))
+    for (task, damage) in shares {
+      rows.push([account.arm, account.joint, task, format_percent(damage)])
+    }
+  }
+
+  unicode.format_table(rows, [:left, :left, :left, :right])
+}
+
+// Writes hours, minutes and seconds. It rounds up, so that a short gap doesn't show as none.
+fn format_hours(length: Duration) -> Text {
+  seconds = length.round_up(1s).seconds()
+  "{seconds / 3600}:{(seconds / 60 % 60).zero_pad(2)}:{(seconds % 60).zero_pad(2)}"
+}

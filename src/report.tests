@@ -1,0 +1,35 @@
+import ./fixtures { arm, each_second, joint, shift }
+
+test "joints are ranked, and each lower bound says why it is one" {
+  shifts = [shift("cut", 0, 2), shift("grind", 2, 4)]
+  joints = [
+    joint("wrist", each_second(0, [0, 10, 0, 20, 0])),
+    joint("shoulder", each_second(0, [0, 30]) + each_second(9, [0])),
+    joint("grip", []),
+    joint("elbow", each_second(0, [0, 20, 0, 10, 0]), replaced_at: [2]),
+  ]
+
+  expect render(arm("A", shifts, joints).accounts(2s)) == """
+    JOINTS, BY LIFE USED
+    Arm  Joint           Life used  Status       Cycles  Fitted      Note
+    A    wrist              12.00%  comfortable     2.0  original
+    A    shoulder  at least 10.00%  unknown         1.0  original    lower bound: 0:00:02 of work unlogged, a range above the table's 0.00002
+    A    elbow               2.00%  comfortable     1.0  1970-01-01
+    A    grip       at least 0.00%  unknown         0.0  original    lower bound: no samples, 0:00:04 of work unlogged
+
+    WHAT USED EACH JOINT'S LIFE
+    Arm  Joint     Task       Life used
+    A    wrist     grind         10.00%
+    A    wrist     cut            2.00%
+    A    shoulder  (no task)      5.00%
+    A    shoulder  cut            5.00%
+    A    elbow     grind          2.00%
+
+    """
+}
+
+test "hours are rounded up to a second" {
+  expect format_hours(0s) == "0:00:00"
+  expect format_hours(1us) == "0:00:01"
+  expect format_hours(100h + 2m + 3s) == "100:02:03"
+}
