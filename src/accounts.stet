@@ -8,7 +8,7 @@ import ./schedule { Schedule }
 import ./spans { Span, covers, union }
 import ./units { whole_life }
 
-pub data Arm { name: Text, schedule: Schedule, joints: List<Joint> }
+pub data Arm { name: Text, schedule: Schedule, joints: List<Joint> } where joints.size > 0
 
 pub data Joint { name: Text, curve: Frozen<Curve>, replacements: List<Moment>, history: History }
 

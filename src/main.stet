@@ -6,6 +6,7 @@ import ./cycle_list
 import ./folder { BadLine }
 import ./report
 import ./site { Contradiction }
+import ./task_wear { rank_tasks }
 
 // Reports how much fatigue life each joint of a site's robot arms has used, and which tasks used
 // it. SITE is a folder that holds curves.csv, joints.csv, tasks.csv, replacements.csv and logs/.
@@ -32,7 +33,13 @@ fn main() -> u8 {
   }
 
   accounts = arms.flat_map(arm => arm.accounts(options.max_gap))
-  output = if options.cycles { cycle_list.render(accounts) } else { report.render(accounts) }
+  output = if options.cycles {
+    cycle_list.render(accounts)
+  } else {
+    tasks = rank_tasks(arms, accounts, options.max_gap)
+    report.render(accounts, tasks)
+  }
+
   io.with_stdout(add => add(output)) catch e {
     return stop(lost_output, "the output is incomplete: {e.unquoted()}")
   }

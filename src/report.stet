@@ -3,6 +3,7 @@
 import time
 import unicode
 import ./accounts { Account }
+import ./task_wear { TaskWear }
 import ./units { format_half_cycles, format_percent, format_range }
 
 // Puts the joints that have used the most life first.
@@ -14,10 +15,11 @@ pub fn rank_joints(take accounts: List<Account>) -> List<Account> {
   accounts
 }
 
-pub fn render(take accounts: List<Account>) -> Text {
+pub fn render(take accounts: List<Account>, tasks: [TaskWear]) -> Text {
   joints = rank_joints(accounts)
   [
     "JOINTS, BY LIFE USED\n{joint_table(joints)}",
+    "TASKS, BY WEAR PER HOUR\n{task_table(tasks)}",
     "WHAT USED EACH JOINT'S LIFE\n{share_table(joints)}",
   ].join("\n")
 }
@@ -60,6 +62,24 @@ fn lower_bound_note(account: Account) -> Text {
   }
 
   "lower bound: {reasons.join(", ")}"
+}
+
+fn task_table(tasks: [TaskWear]) -> Text {
+  var rows: List<List<Text>> = [
+    ["Task", "Wear per hour", "Wear", "Logged", "Unlogged", "Hardest on"],
+  ]
+  for wear in tasks {
+    rows.push([
+      wear.task,
+      if wear.damage_per_hour() is some(rate) { format_percent(rate) } else { "unknown" },
+      format_percent(wear.damage()),
+      format_hours(wear.logged),
+      format_hours(wear.unlogged),
+      wear.worst_joint() else "",
+    ])
+  }
+
+  unicode.format_table(rows, [:left, :right, :right, :right, :right])
 }
 
 fn share_table(joints: [Account]) -> Text {

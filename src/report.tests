@@ -1,6 +1,7 @@
 import ./fixtures { arm, each_second, joint, shift }
+import ./task_wear { rank_tasks }
 
-test "joints are ranked, and each lower bound says why it is one" {
+test "joints and tasks are ranked, and each lower bound says why it is one" {
   shifts = [shift("cut", 0, 2), shift("grind", 2, 4)]
   joints = [
     joint("wrist", each_second(0, [0, 10, 0, 20, 0])),
@@ -9,13 +10,20 @@ test "joints are ranked, and each lower bound says why it is one" {
     joint("elbow", each_second(0, [0, 20, 0, 10, 0]), replaced_at: [2]),
   ]
 
-  expect render(arm("A", shifts, joints).accounts(2s)) == """
+  arms = [arm("A", shifts, joints)]
+  accounts = arms[0].accounts(2s)
+  expect render(accounts, rank_tasks(arms, accounts, 2s)) == """
     JOINTS, BY LIFE USED
     Arm  Joint           Life used  Status       Cycles  Fitted      Note
     A    wrist              12.00%  comfortable     2.0  original
     A    shoulder  at least 10.00%  unknown         1.0  original    lower bound: 0:00:02 of work unlogged, a range above the table's 0.00002
     A    elbow               2.00%  comfortable     1.0  1970-01-01
     A    grip       at least 0.00%  unknown         0.0  original    lower bound: no samples, 0:00:04 of work unlogged
+
+    TASKS, BY WEAR PER HOUR
+    Task   Wear per hour    Wear   Logged  Unlogged  Hardest on
+    grind      43200.00%  12.00%  0:00:01   0:00:01  A wrist
+    cut        28800.00%  12.00%  0:00:02   0:00:01  A shoulder
 
     WHAT USED EACH JOINT'S LIFE
     Arm  Joint     Task       Life used

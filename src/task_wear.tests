@@ -1,0 +1,50 @@
+import ./fixtures { arm, each_second, joint, percent, shift }
+
+fn ranked(arms: [Arm]) -> List<TaskWear> {
+  rank_tasks(arms, arms.flat_map(each => each.accounts(2s)), 2s)
+}
+
+test "a short, hard task ranks above a long one that did more damage" {
+  samples = each_second(0, [0, 10, 0, 10, 0, 10, 0, 20])
+  tasks = ranked([arm("A", [shift("cut", 0, 6), shift("pry", 6, 7)], [joint("elbow", samples)])])
+  expect tasks.map(wear => wear.task) == ["pry", "cut"]
+  expect tasks.map(wear => wear.damage()) == [5 * percent, 6 * percent]
+  expect tasks[0].damage_per_hour() == i128(5 * percent) * 3600
+  expect tasks[1].damage_per_hour() == i128(1 * percent) * 3600
+}
+
+test "a task's wear adds up over arms, joints and retired parts" {
+  gentle = each_second(0, [0, 10, 0, 10, 0])
+  hard = each_second(0, [0, 20, 0, 20, 0])
+  tasks = ranked([
+    arm(
+      "A",
+      [shift("cut", 0, 4)],
+      [joint("elbow", gentle), joint("wrist", hard, replaced_at: [9])],
+    ),
+    arm("B", [shift("cut", 0, 4)], [joint("elbow", gentle)]),
+  ])
+  expect tasks.size == 1 and tasks[0].damage() == 28 * percent and tasks[0].logged == 8s
+  expect tasks[0].worst_joint() == "A wrist"
+}
+
+test "unlogged hours don't make a task look gentle" {
+  shifts = [shift("cut", 0, 2), shift("cut", 100, 200)]
+  cut = ranked([arm("A", shifts, [joint("elbow", each_second(0, [0, 10, 0]))])])[0]
+  expect cut.logged == 2s and cut.unlogged == 100s
+  expect cut.damage_per_hour() == i128(1 * percent) * 3600
+}
+
+test "an hour is half logged if half of the joints are" {
+  joints = [joint("elbow", each_second(0, [0, 10, 0])), joint("wrist", [])]
+  cut = ranked([arm("A", [shift("cut", 0, 2)], joints)])[0]
+  expect cut.logged == 1s and cut.unlogged == 1s
+}
+
+test "a task that was never logged has no rate, and ties go by name" {
+  shifts = [shift("wait", 0, 1), shift("look", 1, 2), shift("cut", 50, 60)]
+  tasks = ranked([arm("A", shifts, [joint("elbow", each_second(0, [5, 5, 5]))])])
+  expect tasks.map(wear => wear.task) == ["look", "wait", "cut"]
+  expect tasks[0].damage_per_hour() == i128(0) and tasks[0].worst_joint() is none
+  expect tasks[2].damage_per_hour() is none
+}
