@@ -37,7 +37,7 @@ fn main() -> u8 {
     cycle_list.render(accounts)
   } else {
     tasks = rank_tasks(arms, accounts, options.max_gap)
-    report.render(accounts, tasks)
+    report.render(accounts, tasks, options.max_gap)
   }
 
   io.with_stdout(add => add(output)) catch e {

@@ -2,7 +2,8 @@
 
 import time
 import unicode
-import ./accounts { Account }
+import ./accounts { Account, watch_percent }
+import ./coverage { MaxGap }
 import ./task_wear { TaskWear }
 import ./units { format_half_cycles, format_percent, format_range }
 
@@ -15,13 +16,23 @@ pub fn rank_joints(take accounts: List<Account>) -> List<Account> {
   accounts
 }
 
-pub fn render(take accounts: List<Account>, tasks: [TaskWear]) -> Text {
+pub fn render(take accounts: List<Account>, tasks: [TaskWear], max_gap: MaxGap) -> Text {
   joints = rank_joints(accounts)
   [
     "JOINTS, BY LIFE USED\n{joint_table(joints)}",
     "TASKS, BY WEAR PER HOUR\n{task_table(tasks)}",
     "WHAT USED EACH JOINT'S LIFE\n{share_table(joints)}",
+    legend(max_gap),
   ].join("\n")
+}
+
+// A report that's printed and passed on has to say what it assumed.
+fn legend(max_gap: MaxGap) -> Text {
+  """
+    A joint is watched once it has used {watch_percent}% of its life.
+    A log counts as continuous if its samples are at most {max_gap} apart.
+
+    """
 }
 
 fn joint_table(joints: [Account]) -> Text {

@@ -12,7 +12,7 @@ test "joints and tasks are ranked, and each lower bound says why it is one" {
 
   arms = [arm("A", shifts, joints)]
   accounts = arms[0].accounts(2s)
-  expect render(accounts, rank_tasks(arms, accounts, 2s)) == """
+  expect render(accounts, rank_tasks(arms, accounts, 2s), 2s) == """
     JOINTS, BY LIFE USED
     Arm  Joint           Life used  Status       Cycles  Fitted      Note
     A    wrist              12.00%  comfortable     2.0  original
@@ -32,6 +32,9 @@ test "joints and tasks are ranked, and each lower bound says why it is one" {
     A    shoulder  (no task)      5.00%
     A    shoulder  cut            5.00%
     A    elbow     grind          2.00%
+
+    A joint is watched once it has used 50% of its life.
+    A log counts as continuous if its samples are at most 2s apart.
 
     """
 }
