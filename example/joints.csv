@@ -1,0 +1,4 @@
+arm,joint,curve
+north,shoulder,large-gear
+north,elbow,small-gear
+north,wrist,small-gear

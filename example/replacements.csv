@@ -1,0 +1,2 @@
+arm,joint,date
+north,wrist,2026-03-05

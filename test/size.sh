@@ -1,0 +1,32 @@
+#!/bin/sh
+# Runs the built program on two million samples whose answer is known: 100,000 seconds of two joints
+# at 10 Hz, with a task for each ten seconds.
+set -eu
+mkdir -p site/logs
+printf 'curve,range,cycles\ngear,100,1e7\ngear,2e6,1e7\n' > site/curves.csv
+printf 'arm,joint,curve\nA,steady,gear\nA,fading,gear\n' > site/joints.csv
+echo arm,joint,date > site/replacements.csv
+
+# The steady joint closes a cycle at every other sample. The fading one never closes any, which is
+# the worst case for the list of open swings. The files' names sort against the order of time.
+awk '
+  function stamp(tenths, s) {
+    s = int(tenths / 10)
+    return sprintf("2026-01-%02dT%02d:%02d:%02d.%dZ", 1 + s / 86400, s / 3600 % 24, s / 60 % 60, s % 60, tenths % 10)
+  }
+  BEGIN {
+    print "arm,task,start,end" > "site/tasks.csv"
+    for (n = 0; n <= 1000000; n++) {
+      if (n % 10000 == 0) { close(file); file = "site/logs/" (999 - n / 10000) }
+      if (n % 100 == 0 && n > 0) print "A,task" (n / 100 % 2) "," stamp(n - 100) "," stamp(n) > "site/tasks.csv"
+      printf "%s,A,steady,%d\n%s,A,fading,%d\n", stamp(n), n % 2 * 100, stamp(n), (n % 2 * 2 - 1) * (1000001 - n) > file
+    }
+  }'
+
+start=$(date +%s)
+"$PROGRAM" site > out
+echo "two million samples took $(( $(date +%s) - start )) s"
+
+grep -Eq '^A +steady +5\.00% +comfortable +500000\.0 ' out
+grep -Eq '^A +fading +at least 5\.00% +unknown +500000\.0 .* above the table' out
+[ "$(grep -Ec '^task[01] +0\.360% +5\.00% +13:53:20 +0:00:00 ' out)" = 2 ]
