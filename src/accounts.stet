@@ -63,7 +63,7 @@ pub fn Arm.accounts(self, max_gap: MaxGap) -> List<Account> {
 
   // A joint with unlogged task time is a lower bound, and is never called comfortable.
   claim every at, account in result {
-    is_all_logged(@joints[at], @task_spans(), max_gap)
+    is_all_logged(@joints[at], @schedule.shifts.map(shift => shift.span), max_gap)
       or (account.is_lower_bound() and account.status() is not :comfortable)
   }
 
