@@ -23,3 +23,26 @@ SPEC.md leaves these open. Each has the answer that the program gives today.
    life that the engineers' table gives it.
 5. The tasks' shares of a joint's damage add up to that damage: none is lost or charged twice.
 6. Input that is damaged or contradicts itself stops the report. It is never skipped.
+
+## Other rules
+- A swing that nothing has paired yet counts as half a cycle.
+- Between a table's rows, life follows a straight line on log-log axes. A table needs two rows with a
+  number of cycles, and may not give a larger range a longer life. A fraction of a cycle is dropped.
+- Loads are read to the nearest millionth, up to 1e12 either way, and times to the microsecond.
+- A sample accounts for half of `--max-gap` on either side of it. Other working time is unlogged, and
+  that includes a task which is listed but still in the future.
+- Counting goes on across a gap in a log, as if the load had moved straight from one side to the other.
+- Damage is charged to the task that was under way when it rose, so a task that widens an earlier
+  swing pays the difference. A rise outside any task, or across a gap, goes to "(no task)".
+- Wear per hour is divided by logged hours, averaged over an arm's joints. A task that was never
+  logged has an unknown rate, and is ranked last.
+- Joints that tie are ranked in the order of joints.csv, arm by arm, and tasks that tie by name.
+- A sample at the time of a replacement belongs to the new part. Gaps from before it no longer count.
+- `--cycles` lists only the parts that are fitted now.
+- Percentages are rounded down, and hours up to a whole second.
+- Every file under logs/ is read as a log, unless its name or its folder's begins with a dot. logs/
+  may be a link, but a link inside it may not lead out of it.
+- Names are matched exactly, apart from spaces around them.
+- These are refused: a replacement in the future, two tasks at once on one arm, two different loads
+  for one joint at one time, an arm or a joint that joints.csv doesn't list, and a log whose last line
+  has no line ending.
