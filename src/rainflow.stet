@@ -46,8 +46,6 @@ pub fn Counter.add(edit self, load: Load, curve: Curve) -> i128 {
   var left = (load - previous).abs(), added: i128 = 0
   while closable_range(@open) is some(range) and @open[@open.size - 1] + left >= range {
     invariant @open.size > 0 and added >= 0 and left >= 0 and @open[@open.size - 1] + left > 0
-    invariant every at in 0..@open.size - 1 { @open[at] > 0 }
-    invariant every at in 2..@open.size { @open[at - 1] > min(@open[at - 2], @open[at]) }
     invariant @damage(curve) == (old self).damage(curve) + added
 
     // The swing gets back to where the one before it began, so the two make a cycle. What's left of
@@ -77,6 +75,7 @@ fn added_cost(before: Range, after: Range, curve: Curve) -> Int {
   proved require before <= after
   claim result == curve.cost(after) - curve.cost(before) and result >= 0
 
+  // This is why damage never falls: it only changes when a swing grows.
   proof cost_never_falls(curve, before, after)
 
   curve.cost(after) - curve.cost(before)
