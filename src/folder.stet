@@ -4,7 +4,8 @@ import io
 import streams
 import system
 import ./accounts { Arm }
-import ./rows { BadRow, Layout, Reader }
+import ./log_file { LogFile }
+import ./rows { BadRow, Layout, Reader, Table }
 import ./site { Site }
 
 pub data BadLine { file: Text, line: Int, message: Text }
@@ -13,13 +14,20 @@ pub fn read_arms(folder: Path, now: Moment) -> List<Arm> {
   var site = Site(now)
   for layout in [Layout.curves, :joints, :tasks, :replacements] {
     name = "{layout.name}.csv"
-    read_file("{folder}/{name}", name, layout, edit site)
+    var rows = Table { layout }
+    read_rows(
+      "{folder}/{name}",
+      name,
+      layout,
+      cells => rows.add(cells, row => site.add(layout, row)),
+    )
   }
 
   // Every file is a log, whatever its extension, since the pieces of a split one often have none.
   for entry in io.walk("{folder}/logs", below => not is_hidden(below)) {
     if entry.stat.kind is :folder or is_hidden(entry.name) { continue }
-    read_file(entry.path, "logs/{entry.name}", :log, edit site)
+    var log = LogFile()
+    read_rows(entry.path, "logs/{entry.name}", :log, cells => log.add(cells, edit site))
   }
 
   site.into_arms()
@@ -27,13 +35,11 @@ pub fn read_arms(folder: Path, now: Moment) -> List<Arm> {
 
 fn is_hidden(path: Str) -> Bool { path.split('/').any(name => name.starts_with(".")) }
 
-fn read_file(path: Path, name: Str, layout: Layout, edit site: Site) {
+fn read_rows(path: Path, name: Str, layout: Layout, handle: fn([Text]) fails BadRow) {
   file = io.open(path)
   var lines = streams.LineReader.new(system.no_limit), rows = Reader(layout)
   {
-    while file.next_line(edit lines) {
-      rows.add_line(lines.line_with_ending(), row => site.add(layout, row))
-    }
+    while file.next_line(edit lines) { rows.add_line(lines.line_with_ending(), handle) }
 
     rows.finish()
   } catch BadRow(bad) {

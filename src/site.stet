@@ -31,7 +31,7 @@ pub fn Site.add(edit self, layout: Layout, row: Row) {
     :joints => @add_joint(name_in(row.cell(0), "arm"), name_in(row.cell(1), "joint"), row.cell(2))
     :tasks => @add_shift(row.cell(0), name_in(row.cell(1), "task"), row.cell(2), row.cell(3))
     :replacements => @add_replacement(row.cell(0), row.cell(1), row.cell(2))
-    :log => @add_sample(row.cell(0), row.cell(1), row.cell(2), row.cell(3))
+    :log => @add_reading(reading_in(row))
   }
 }
 
@@ -68,9 +68,16 @@ fn Site.add_replacement(edit self, arm: Str, joint: Str, date: Str) {
   @joint(arm, joint).replacements.push(replaced)
 }
 
-fn Site.add_sample(edit self, taken: Str, arm: Str, joint: Str, load: Str) {
-  sample = Sample { time: time_in(taken), load: load_in(load) }
-  @joint(arm, joint).samples.push(sample)
+// What a row of a log says.
+pub data Reading { arm: Str, joint: Str, sample: Sample }
+
+pub fn reading_in(row: Row) -> Reading {
+  sample = Sample { time: time_in(row.cell(0)), load: load_in(row.cell(3)) }
+  Reading { arm: row.cell(1), joint: row.cell(2), sample }
+}
+
+pub fn Site.add_reading(edit self, reading: Reading) {
+  @joint(reading.arm, reading.joint).samples.push(reading.sample)
 }
 
 fn Site.arm(self, name: Str) -> edit ArmRows fails BadRow {

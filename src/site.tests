@@ -1,13 +1,13 @@
-import ./rows { Reader }
+import ./rows { Reader, Table }
 
 const today = "2026-06-01T12:00:00Z"
 
 fn moment(text: Str) -> Moment { time.parse(text) else panic("that's a timestamp") }
 
 fn Site.add_lines(edit self, layout: Layout, text: Str) {
-  var reader = Reader(layout)
+  var reader = Reader(layout), file = Table { layout }
   for line in "{layout.columns}\n{text}".lines() {
-    reader.add_line("{line}\n", row => @add(layout, row))
+    reader.add_line("{line}\n", cells => file.add(cells, row => @add(layout, row)))
   }
 }
 
