@@ -13,6 +13,9 @@ SPEC.md leaves these open. Each has the answer that the program gives today.
    new part bears the whole day. A full timestamp can be given instead.
 5. **Which hours are working hours?** Those in which an arm has a task label, and those in which any
    of its joints is logging. Work that left neither trace can't be known.
+6. **What if a piece of a log has no header, and could be read in two ways?** The run stops, and asks
+   for a header. The same files could be one split log or two logs with different columns, so a guess
+   could charge the wrong joint.
 
 ## Rules that must always hold
 1. Splitting a continuous log into several files never changes the cycle counts.
@@ -42,6 +45,8 @@ SPEC.md leaves these open. Each has the answer that the program gives today.
 - Percentages are rounded down, and hours up to a whole second.
 - Every file under logs/ is read as a log, unless its name or its folder's begins with a dot. logs/
   may be a link, but a link inside it may not lead out of it.
+- All the rows of a log have the same columns. Without a header, the first row that could be read in
+  two ways stops the run, even if a later row would have settled it.
 - Names are matched exactly, apart from spaces around them.
 - These are refused: a replacement in the future, two tasks at once on one arm, two different loads
   for one joint at one time, an arm or a joint that joints.csv doesn't list, and a log whose last line

@@ -57,8 +57,13 @@ Each run reads the whole folder and saves nothing. [example/](example) is a smal
 | logs/… | time, arm, joint, load | a sample, in the same unit as the joint's table |
 
 Timestamps need a time zone, as in `2026-03-02T08:00:00.25Z` or `2026-03-02T09:00:00+01:00`. Columns
-may be in any order, and others are ignored. Logs may be split at any line, may overlap, and may have
-any names. One without a header has the four columns in the order above.
+may be in any order, and others are ignored.
+
+Logs may be split between any two rows, may overlap, and may have any names that don't begin with a
+dot. One without a header has the columns of another of the site's logs, or else the four in the
+order above, whichever its rows fit. So keep the piece that has the header with the others. If a row
+fits in two ways that disagree, as it can where arms and joints are both named 1 and 2, the run stops
+and names the file. Copy the header to the top of it.
 
 Samples are held in memory. 24 million of them, in 830 MB of logs, took 9 seconds and 430 MB.
 [NOTES.md](NOTES.md) has the finer rules, and the questions that the engineers should confirm.

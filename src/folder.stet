@@ -4,8 +4,8 @@ import io
 import streams
 import system
 import ./accounts { Arm }
-import ./log_file { LogFile }
-import ./rows { BadRow, Layout, Reader, Table }
+import ./log_file { LogFile, header_in }
+import ./rows { BadRow, Header, Layout, Reader, Table }
 import ./site { Site }
 
 pub data BadLine { file: Text, line: Int, message: Text }
@@ -15,19 +15,27 @@ pub fn read_arms(folder: Path, now: Moment) -> List<Arm> {
   for layout in [Layout.curves, :joints, :tasks, :replacements] {
     name = "{layout.name}.csv"
     var rows = Table { layout }
-    read_rows(
-      "{folder}/{name}",
-      name,
-      layout,
-      cells => rows.add(cells, row => site.add(layout, row)),
-    )
+    read_rows("{folder}/{name}", name, layout, :all_rows, cells => {
+      rows.add(cells, row => site.add(layout, row))
+    })
   }
 
   // Every file is a log, whatever its extension, since the pieces of a split one often have none.
-  for entry in io.walk("{folder}/logs", below => not is_hidden(below)) {
-    if entry.stat.kind is :folder or is_hidden(entry.name) { continue }
-    var log = LogFile()
-    read_rows(entry.path, "logs/{entry.name}", :log, cells => log.add(cells, edit site))
+  logs = io
+    .walk("{folder}/logs", below => not is_hidden(below))
+    .filter(entry => entry.stat.kind is not :folder and not is_hidden(entry.name))
+
+  // A piece of a log may sort before the one that has its header, so the headers are read first.
+  var headers = List<Header>()
+  for entry in logs {
+    read_rows(entry.path, "logs/{entry.name}", :log, :first_row, cells => {
+      if header_in(cells) is some(header) { headers.push_unique(header) }
+    })
+  }
+
+  for entry in logs {
+    var log = LogFile(headers)
+    read_rows(entry.path, "logs/{entry.name}", :log, :all_rows, cells => log.add(cells, edit site))
   }
 
   site.into_arms()
@@ -35,11 +43,22 @@ pub fn read_arms(folder: Path, now: Moment) -> List<Arm> {
 
 fn is_hidden(path: Str) -> Bool { path.split('/').any(name => name.starts_with(".")) }
 
-fn read_rows(path: Path, name: Str, layout: Layout, handle: fn([Text]) fails BadRow) {
+type Extent = first_row | all_rows
+
+fn read_rows(
+  path: Path,
+  name: Str,
+  layout: Layout,
+  extent: Extent,
+  handle: fn([Text]) fails BadRow,
+) {
   file = io.open(path)
   var lines = streams.LineReader.new(system.no_limit), rows = Reader(layout)
   {
-    while file.next_line(edit lines) { rows.add_line(lines.line_with_ending(), handle) }
+    while file.next_line(edit lines) {
+      rows.add_line(lines.line_with_ending(), handle)
+      if extent is :first_row and rows.has_rows { return }
+    }
 
     rows.finish()
   } catch BadRow(bad) {

@@ -1,31 +1,66 @@
 // Reads the rows of one log file, which may have no header.
+//
+// A log that was split by lines has no header after its first piece, and nothing says which file
+// that piece is. So a file without one may have the header of any log of the site, or the usual
+// columns. Its rows rule out those that they don't fit, and what's left has to agree.
 
 import time
 import ./rows { BadRow, Header, Layout }
 import ./site { Reading, Site, reading_in }
 
-pub type LogFile { header: Header, is_started: Bool = false }
+// `headers` are those that the file may have, going by its rows so far.
+pub type LogFile { headers: List<Header>, is_started: Bool = false }
+  claim @headers.size > 0
 
-pub fn LogFile.new() -> LogFile { LogFile { header: usual_header() } }
+// Takes the headers of all of the site's logs.
+pub fn LogFile.new(take headers: List<Header>) -> LogFile {
+  headers.push_unique(usual_header())
+  LogFile { headers }
+}
 
 fn usual_header() -> Header {
   names = Layout.log.columns.split(',').map(name => Text(name))
   Header.find(:log, names) catch _ { panic("a layout names each of its columns once") }
 }
 
-// Returns the header in a log's first row, or none if that row is a sample. A log that was split by
-// lines has no header after its first piece.
-fn header_in(cells: [Text]) -> Header? {
-  if time.parse(cells[0].trim()) is not none { return none }
-  Header.find(:log, cells)
+// Returns the header in a log's first row, or none if that row is a sample.
+pub fn header_in(cells: [Text]) -> Header? {
+  Header.find(:log, cells) catch problem {
+    if cells.any(cell => time.parse(cell.trim()) is not none) { return none }
+    fail problem
+  }
 }
 
 // Takes the file's next row, and adds its sample to the site.
 pub fn LogFile.add(edit self, cells: [Text], edit site: Site) {
   is_first = not replace(edit @is_started, true)
   if is_first and header_in(cells) is some(header) {
-    @header = header
-  } else {
-    site.add_reading(reading_in(@header.row(cells)))
+    @headers = [header]
+    return
   }
+
+  if @headers.size > 1 { @headers = possible_headers(@headers, cells, site) }
+  site.add_reading(reading_in(@headers[0].row(cells)))
+}
+
+// Returns the headers that the row fits, and fails unless they all read it alike.
+fn possible_headers(headers: [Header], cells: [Text], site: Site) -> List<Header> {
+  fitting = headers.filter(header => reading_under(header, cells, site) is not none)
+  first = fitting.first() else {
+    // The row is bad under any header, so keep the one that can best say why.
+    return [headers.first_where(header => header.width == cells.size) else headers[0]]
+  }
+
+  reading = reading_under(first, cells, site)
+  if fitting.any(header => reading_under(header, cells, site) != reading) {
+    fail BadRow { message: "this log needs a header, since its columns fit more than one order" }
+  }
+
+  fitting
+}
+
+// Returns what the row says under this header, or none if that isn't a sample of the site's joints.
+fn reading_under(header: Header, cells: [Text], site: Site) -> Reading? {
+  reading = reading_in(header.row(cells)) catch _ { return none }
+  if site.has_joint(reading.arm, reading.joint) { reading } else { none }
 }

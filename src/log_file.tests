@@ -14,9 +14,11 @@ fn add_row(edit site: Site, layout: Layout, line: Str) {
   site.add(layout, header.row(cells))
 }
 
-// Reads a log, and returns each sample's arm, joint and load, or else why the log was refused.
-fn outcome(joints: [Str], lines: [Str]) -> Text {
-  var site = site_with(joints), log = LogFile()
+// Reads a log beside others that have these headers. Returns each sample's arm, joint and load, or
+// else why the log was refused.
+fn outcome(joints: [Str], lines: [Str], beside: [Str] = []) -> Text {
+  var site = site_with(joints)
+  var log = LogFile(beside.map(line => Header.find(:log, cells_of(line))))
   for line in lines {
     log.add(cells_of(line), edit site) catch e { return e.message }
   }
@@ -46,4 +48,45 @@ test "a log's own header says where its columns are" {
 test "a log's only line is never mistaken for its header" {
   expect outcome(["A,elbow"], ["08:00,A,elbow,5"])
     == "expected a header with the columns time,arm,joint,load"
+}
+
+const swapped = "time,joint,arm,load"
+const needs_header = "this log needs a header, since its columns fit more than one order"
+
+test "a log without a header has the columns of another log, or the usual ones" {
+  others = [swapped, "load,note,arm,joint,time"]
+  line = each("{noon},elbow,A,5", "5,hot,A,elbow,{noon}", "{noon},A,elbow,5")
+  expect outcome(["A,elbow"], [line], beside: others) == "A elbow 5"
+}
+
+test "a row that could be either of two joints' is refused" {
+  joints = ["1,1", "1,2", "2,1", "2,2"]
+  expect outcome(joints, ["{noon},2,1,5"], beside: [swapped]) == needs_header
+  expect outcome(joints, ["{noon},1,1,5", "{noon},2,1,5"], beside: [swapped]) == needs_header
+  expect outcome(joints, ["{noon},1,1,5"], beside: [swapped]) == "1 1 5"
+  expect outcome(joints, [swapped, "{noon},2,1,5"], beside: [swapped]) == "1 2 5"
+}
+
+test "a row that could have either of two loads or times is refused" {
+  heat = ["time,arm,joint,load,heat", "time,arm,joint,heat,load"]
+  expect outcome(["A,elbow"], ["{noon},A,elbow,5,20"], beside: heat) == needs_header
+
+  sent = ["time,sent,arm,joint,load", "sent,time,arm,joint,load"]
+  expect outcome(["A,elbow"], ["{noon},2026-01-05T12:00:01Z,A,elbow,5"], beside: sent)
+    == needs_header
+}
+
+test "all the rows of a file have the same columns" {
+  lines = ["{noon},A,elbow,20,5", "{noon},A,elbow,20"]
+  expect outcome(["A,elbow"], lines, beside: ["time,arm,joint,heat,load"])
+    == "expected 5 cells, but found 4"
+}
+
+test "a row that fits no header is refused for what's wrong with it" {
+  others = ["time,arm,joint,load,heat"]
+  expect outcome(["A,elbow"], ["{noon},A,elbow,?,20"], beside: others)
+    == `expected a load from -1e12 to 1e12, but found "?"`
+  expect outcome(["A,elbow"], ["{noon},A,knee,5"], beside: others)
+    == `expected a joint of A in joints.csv, but found "knee"`
+  expect outcome(["A,elbow"], ["{noon},A,elbow,5,20"]) == "expected 4 cells, but found 5"
 }

@@ -43,6 +43,62 @@ test "the example in ASTM E1049 has the same cycles wherever it's split" with sc
   })
 }
 
+// Returns the lines of a log of the standard's loads, with these columns and no header. A column
+// that the program doesn't know holds a number, which could pass for a load.
+fn lines_with(columns: Str, arm: Str, joint: Str) -> List<Text> {
+  start = Moment.from_seconds(1_578_297_600)
+  List.filled_by(standard_loads.size, at => {
+    cells = columns.split(',').map(column => match column {
+      "time" => "{start + at * 1s}"
+      "arm" => Text(arm)
+      "joint" => Text(joint)
+      "load" => "{standard_loads[at]}"
+      else => "{20 + at}"
+    })
+
+    "{cells.join(",")}\n"
+  })
+}
+
+test "a log has the same cycles wherever it's split, whatever its columns" with scenarios {
+  with_site(() => {
+    columns = each(
+      "time,joint,arm,load",
+      "load,joint,arm,time",
+      "time,arm,joint,load,heat",
+      "heat,time,arm,joint,load",
+      "time,arm,joint,heat,load",
+    )
+    lines = ["{columns}\n"] + lines_with(columns, "A", "elbow")
+    for cut in 0..=lines.size {
+      write_file("site/logs/z/z.csv", lines[..cut].join(""))
+      write_file("site/logs/a", lines[cut..].join(""))
+      expect run_command("site --cycles") == CommandResult { stdout: standard_cycles }
+    }
+  })
+}
+
+test "where arms and joints share names, a piece never goes to another joint" with scenarios {
+  with_site(() => {
+    write_file("site/joints.csv", "arm,joint,curve\n1,1,steel\n1,2,steel\n2,1,steel\n2,2,steel\n")
+    write_file("site/tasks.csv", "arm,task,start,end\n")
+    header = "time,joint,arm,load\n"
+    lines = lines_with("time,joint,arm,load", arm: "1", joint: "2")
+    for cut in 0..lines.size {
+      write_file("site/logs/a", header + lines[..cut].join(""))
+      write_file("site/logs/b", lines[cut..].join(""))
+      expect run_command("site --cycles") == CommandResult {
+        exit_code: 1,
+        stderr: "fatigue: logs/b: line 1: this log needs a header, since its columns fit more than one order\n",
+      }
+
+      write_file("site/logs/b", header + lines[cut..].join(""))
+      expect run_command("site --cycles")
+        == CommandResult { stdout: standard_cycles.replace("A,elbow", "1,2") }
+    }
+  })
+}
+
 type Level = Int where -9 <= it <= 9
 type Piece = Int where 0 <= it < 3
 

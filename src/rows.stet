@@ -18,7 +18,11 @@ pub type Row { cells: [Text], header: read Header }
 // `positions` says where each of the layout's columns is, among a row's `width` cells.
 pub type Header { positions: List<Size>, pub readonly width: Size }
 
-pub unique type Reader { layout: Layout, lines: csv.LineReader, has_rows: Bool = false }
+pub unique type Reader {
+  layout: Layout,
+  lines: csv.LineReader,
+  pub readonly has_rows: Bool = false,
+}
 
 pub fn Reader.new(layout: Layout) -> Reader { Reader { layout, lines: csv.line_reader(',') } }
 

@@ -80,6 +80,10 @@ pub fn Site.add_reading(edit self, reading: Reading) {
   @joint(reading.arm, reading.joint).samples.push(reading.sample)
 }
 
+pub fn Site.has_joint(self, arm: Str, name: Str) -> Bool {
+  @arms.get(arm) is some(rows) and rows.joints.has(name)
+}
+
 fn Site.arm(self, name: Str) -> edit ArmRows fails BadRow {
   @arms.get(name) else fail bad_cell(name, "an arm in joints.csv")
 }

@@ -31,6 +31,16 @@ diff cycles out
 expect_exit 0 site
 diff "$here/example-report.txt" out
 
+# Nor when the pieces come from logs with another order of columns, or with one more.
+cp -R "$here/../example" other
+awk -F, -v OFS=, '{ print $1, $3, $2, $4 }' other/logs/2026-03-02.csv > swapped
+awk -v OFS=, '{ print (NR == 1 ? "heat" : NR), $0 }' other/logs/2026-03-09.csv > wider
+rm other/logs/*.csv
+split -l 7 swapped other/logs/z-
+split -l 1 wider other/logs/a-
+expect_exit 0 other
+diff "$here/example-report.txt" out
+
 # The logs may be on another disk.
 mv site/logs elsewhere
 ln -s ../elsewhere site/logs
