@@ -14,6 +14,8 @@ pub type LogFile { headers: List<Header>, is_started: Bool = false }
 
 // Takes the headers of all of the site's logs.
 pub fn LogFile.new(take headers: List<Header>) -> LogFile {
+  claim every header in old headers { result.headers.has(header) }
+
   headers.push_unique(usual_header())
   LogFile { headers }
 }
@@ -33,6 +35,26 @@ pub fn header_in(cells: [Text]) -> Header? {
 
 // Takes the file's next row, and adds its sample to the site.
 pub fn LogFile.add(edit self, cells: [Text], edit site: Site) {
+  // Whichever header the row was written under, it's never read as any other sample, and that
+  // header is kept for the rows that follow.
+  claim before Site.add_reading(_, added) {
+    every header in old @headers {
+      if reading_under(header, cells, old site) is some(own) { added == own }
+    }
+  }
+
+  claim every header in old @headers {
+    if succeeds and Site.add_reading called and reading_under(header, cells, old site) is not none {
+      @headers.has(header)
+    }
+  }
+
+  // Only a header in the first row adds no sample, and then it's the file's only one.
+  claim Site.add_reading.calls.size <= 1
+  claim if succeeds and Site.add_reading never called {
+    not old @is_started and header_in(cells) is some(header) and @headers == [header]
+  }
+
   is_first = not replace(edit @is_started, true)
   if is_first and header_in(cells) is some(header) {
     @headers = [header]
@@ -45,6 +67,24 @@ pub fn LogFile.add(edit self, cells: [Text], edit site: Site) {
 
 // Returns the headers that the row fits, and fails unless they all read it alike.
 fn possible_headers(headers: [Header], cells: [Text], site: Site) -> List<Header> {
+  claim if succeeds { result.size > 0 }
+  claim every header in headers {
+    if succeeds and reading_under(header, cells, site) is some(own) {
+      result.has(header) and reading_under(result[0], cells, site) == own
+    }
+  }
+
+  // A row is only refused here if two headers really disagree about it.
+  claim if fails {
+    any a in headers {
+      any b in headers {
+        reading_under(a, cells, site) is some(x)
+          and reading_under(b, cells, site) is some(y)
+          and x != y
+      }
+    }
+  }
+
   fitting = headers.filter(header => reading_under(header, cells, site) is not none)
   first = fitting.first() else {
     // The row is bad under any header, so keep the one that can best say why.
