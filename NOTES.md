@@ -12,7 +12,11 @@ SPEC.md leaves these open. Each has the answer that the program gives today.
 4. **When on a replacement date was the part changed?** At the start of that day in UTC, so that the
    new part bears the whole day. A full timestamp can be given instead.
 5. **Which hours are working hours?** Those in which an arm has a task label, and those in which any
-   of its joints is logging. Work that left neither trace can't be known.
+   of its joints is logging, even for a single sample. A gap in a log is work too, all of it, if the
+   load changes across it and the sample at either end is lone, with no other within `--max-gap`. So
+   one stray sample can mark days as unlogged. A gap between two continuous runs, however short they
+   are, is taken for a pause even if the load differs, or every night would count as work. Work in
+   such a gap is only known from tasks.csv.
 6. **What if a piece of a log has no header, and could be read in two ways?** The run stops, and asks
    for a header. The same files could be one split log or two logs with different columns, so a guess
    could charge the wrong joint.

@@ -1,6 +1,6 @@
 // Each joint's account: the life that it has used, and how far that figure can be trusted.
 
-import ./coverage { MaxGap, is_logged, logged_runs, unlogged_time }
+import ./coverage { MaxGap, is_logged, unlogged_time, work_shown }
 import ./curve { Curve }
 import ./history { History }
 import ./part { Part }
@@ -73,14 +73,14 @@ pub fn Arm.accounts(self, max_gap: MaxGap) -> List<Account> {
 
 fn Arm.task_spans(self) -> List<Span> { @schedule.shifts.map(shift => shift.span) }
 
-// An arm is at work during its tasks, and also while any of its joints is logging, since someone
+// An arm is at work during its tasks, and also whenever a joint's log shows it to be, since someone
 // may have forgotten to label the task.
 fn Arm.working_time(self, max_gap: MaxGap) -> List<Span> {
   claim every time: Moment {
     if covers(@task_spans(), time) { covers(result, time) }
   }
 
-  union(@task_spans() + @joints.flat_map(joint => logged_runs(joint.history, max_gap)))
+  union(@task_spans() + @joints.flat_map(joint => work_shown(joint.history, max_gap)))
 }
 
 fn Arm.account_of(self, joint: Joint, work: [Span], max_gap: MaxGap) -> Account {

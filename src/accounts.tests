@@ -1,4 +1,4 @@
-import ./fixtures { arm, each_second, joint, percent, shift }
+import ./fixtures { arm, at_seconds, each_second, joint, percent, shift }
 import ./history { Sample }
 import ./schedule { Shift }
 
@@ -42,6 +42,20 @@ test "a joint that's silent while another logs has unlogged work, with or withou
   expect accounts.map(each => each.status()) == [:unknown, :comfortable]
 }
 
+test "a joint that's silent at another's lone sample has unlogged work" {
+  joints = [joint("elbow", swings(0, 4)), joint("wrist", swings(0, 4) + each_second(60, [0]))]
+  expect arm("A", [], joints).accounts(max_gap).map(each => each.status())
+    == [:unknown, :comfortable]
+}
+
+test "joints that report a steady load now and then, at about the same time, are at rest" {
+  joints = [
+    joint("elbow", at_seconds([(0, 5), (60, 5), (120, 5)])),
+    joint("wrist", at_seconds([(1, 7), (61, 7), (121, 7)])),
+  ]
+  expect arm("A", [], joints).accounts(4s).all(each => each.status() == :comfortable)
+}
+
 test "a joint with no samples, or a swing beyond its table, isn't comfortable" {
   expect account([], []).status() == :unknown
   expect account([], each_second(0, [0, 21])).status() == :unknown
@@ -82,5 +96,46 @@ test "as logs arrive, in whatever order, damage never falls" (
     now = account([shift("cut", 0, 20)], samples, replacements).part.damage
     expect now >= damage
     damage = now
+  }
+}
+
+// Works out a joint's unlogged time from NOTES.md, a second at a time, with samples that may be two
+// seconds apart. It leaves out the microsecond of a sample that has no work on either side.
+fn model_unlogged(logs: [List<(Int, Int)>], own: Size, task: (Int, Int), fitted: Int) -> Duration {
+  var total = 0s
+  for second in fitted..30 {
+    is_work = task.0 <= second < task.1 or logs.any(log => model_shows_work(log, second))
+    if is_work and not logs[own].any(((time, _)) => time == second or time == second + 1) {
+      total += 1s
+    }
+  }
+
+  total
+}
+
+fn model_shows_work(log: [(Int, Int)], second: Int) -> Bool {
+  before = log.filter(((time, _)) => time <= second).max() else return false
+  after = log.filter(((time, _)) => time > second).min() else return false
+  has_lone_end =
+    [before.0, after.0].any(end => log.count(((time, _)) => (time - end).abs() <= 2) == 1)
+  after.0 - before.0 <= 2 or (before.1 != after.1 and has_lone_end)
+}
+
+type Bit = Int where 0 <= it <= 1
+
+test "unlogged time agrees with a count of the seconds" (
+  samples: List<(Bit, Second, Bit)>,
+  task: (Second, Second),
+  fitted: Second,
+) {
+  var logs = List.filled(2, List<(Int, Int)>())
+  for (own, second, load) in samples {
+    if not logs[own].any(((time, _)) => time == second) { logs[own].push((second, load)) }
+  }
+
+  shifts: List<Shift> = if task.0 < task.1 { [shift("cut", task.0, task.1)] } else { [] }
+  joints = logs.map(log => joint("any", at_seconds(log), replaced_at: [fitted]))
+  for own, found in arm("A", shifts, joints).accounts(max_gap) {
+    expect found.unlogged.round_down(1s) == model_unlogged(logs, own, (task.0, task.1), fitted)
   }
 }

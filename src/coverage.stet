@@ -1,6 +1,6 @@
-// Which times a joint's log accounts for.
+// Which times a joint's log accounts for, and which it shows to have been work.
 
-import ./history { History }
+import ./history { History, Sample }
 import ./spans { Span }
 
 // The longest time between two samples of a continuous log.
@@ -42,16 +42,32 @@ pub fn unlogged_time(history: History, span: Span, max_gap: MaxGap) -> Duration 
   unlogged + max(span.end - done, 0s)
 }
 
-// Returns each continuous run of the log, from its first sample to its last.
-pub fn logged_runs(history: History, max_gap: MaxGap) -> List<Span> {
-  var runs = List<Span>()
-  for sample in history.samples {
-    if edit runs.last() is some(run) and sample.time - run.end <= max_gap {
-      run.end = sample.time
+// Returns the times at which this log shows that its arm was at work. Even a single sample is a
+// moment at which the arm's other joints should have been logging, so no span is empty.
+pub fn work_shown(history: History, max_gap: MaxGap) -> List<Span> {
+  var spans = List<Span>()
+  for at, sample in history.samples {
+    if at > 0 and is_reached_by_work(history.samples, at, max_gap) {
+      spans[spans.size - 1].end = sample.time
     } else {
-      runs.push(Span { start: sample.time, end: sample.time })
+      spans.push(Span { start: sample.time, end: sample.time + 1us })
     }
   }
 
-  runs
+  spans
+}
+
+// Whether the arm was at work between the sample before this one and this one.
+//
+// A gap between two continuous runs is a pause. But a lone sample doesn't show a logger starting or
+// stopping with the work, so if the load changes beside one, the joint moved while nobody looked.
+fn is_reached_by_work(samples: [Sample], at: Size, max_gap: MaxGap) -> Bool {
+  if samples[at].time - samples[at - 1].time <= max_gap { return true }
+  samples[at].load != samples[at - 1].load
+    and (is_lone(samples, at - 1, max_gap) or is_lone(samples, at, max_gap))
+}
+
+fn is_lone(samples: [Sample], at: Size, max_gap: MaxGap) -> Bool {
+  (at == 0 or samples[at].time - samples[at - 1].time > max_gap)
+    and (at + 1 == samples.size or samples[at + 1].time - samples[at].time > max_gap)
 }

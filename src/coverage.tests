@@ -1,5 +1,4 @@
-import ./fixtures { span }
-import ./history { Sample }
+import ./fixtures { at_seconds, span }
 
 type Second = Int where 0 <= it < 40
 
@@ -22,8 +21,23 @@ test "work that's shorter than the longest gap still needs a sample" {
   expect unlogged_time(logged_at([0, 30]), span(10, 11), 4s) == 1s
 }
 
-test "a log's runs end at its gaps" {
-  expect logged_runs(logged_at([0, 4, 9, 20, 21]), 4s) == [span(0, 4), span(9, 9), span(20, 21)]
+fn instant(second: Int) -> Span {
+  start = Moment.from_seconds(second)
+  Span { start, end: start + 1us }
+}
+
+test "a log shows work during its runs, and at a lone sample" {
+  expect work_shown(logged_at([0, 4, 9, 20, 21]), 4s) == [span(0, 4), instant(9), span(20, 21)]
+}
+
+test "a gap is work if the load changes between a lone sample and its neighbor" {
+  history = History(at_seconds([(0, 0), (1, 0), (9, 5), (20, 5), (30, 0), (31, 0)]))
+  expect work_shown(history, 4s) == [span(0, 9), span(20, 31)]
+}
+
+test "a gap between two runs is a pause, even if the load changes" {
+  history = History(at_seconds([(0, 0), (1, 0), (20, 5), (21, 5)]))
+  expect work_shown(history, 4s) == [span(0, 1), span(20, 21)]
 }
 
 test "unlogged time is the seconds with no sample near them" (

@@ -139,6 +139,29 @@ test "--max-gap decides whether a sparse log is continuous" with scenarios {
   })
 }
 
+test "swings once a minute outside any task leave neither joint comfortable" with scenarios {
+  with_site(() => {
+    for joint in ["elbow", "wrist"] {
+      write_file("site/logs/{joint}.csv", log_lines(joint, [0; 9]).join(""))
+    }
+
+    expect run_command("site").stdout.count("comfortable") == 2
+
+    swings = List.filled_by(9, minute => "2020-01-06T09:0{minute}:00Z,A,elbow,{minute % 2 * 10}\n")
+    write_file("site/logs/sparse.csv", swings.join(""))
+    expect run_command("site").stdout.lines()[2..4] == [
+      "A    elbow  at least 8.00%  unknown     4.0  original  lower bound: 0:07:20 of work unlogged",
+      "A    wrist  at least 0.00%  unknown     0.0  original  lower bound: 0:08:00 of work unlogged",
+    ]
+
+    // If a minute counts as continuous, the elbow's log is whole, but the wrist is still silent.
+    expect run_command("site --max-gap 1m").stdout.lines()[2..4] == [
+      "A    elbow           8.00%  comfortable     4.0  original",
+      "A    wrist  at least 0.00%  unknown         0.0  original  lower bound: 0:08:00 of work unlogged",
+    ]
+  })
+}
+
 test "bad input stops the run, and the message says where it is" with scenarios {
   with_site(() => {
     write_file("site/logs/a.csv", log_header + "\n2020-01-06T08:00:00Z,A,elbow,?\n")

@@ -4,10 +4,10 @@ import ./task_wear { rank_tasks }
 test "joints and tasks are ranked, and each lower bound says why it is one" {
   shifts = [shift("cut", 0, 2), shift("grind", 2, 4)]
   joints = [
-    joint("wrist", each_second(0, [0, 10, 0, 20, 0])),
+    joint("wrist", each_second(0, [0, 10, 0, 20, 0, 0, 0, 0, 0, 0])),
     joint("shoulder", each_second(0, [0, 30]) + each_second(9, [0])),
     joint("grip", []),
-    joint("elbow", each_second(0, [0, 20, 0, 10, 0]), replaced_at: [2]),
+    joint("elbow", each_second(0, [0, 20, 0, 10, 0, 0, 0, 0, 0, 0]), replaced_at: [2]),
   ]
 
   arms = [arm("A", shifts, joints)]
@@ -16,9 +16,9 @@ test "joints and tasks are ranked, and each lower bound says why it is one" {
     JOINTS, BY LIFE USED
     Arm  Joint           Life used  Status       Cycles  Fitted      Note
     A    wrist              12.00%  comfortable     2.0  original
-    A    shoulder  at least 10.00%  unknown         1.0  original    lower bound: 0:00:02 of work unlogged, a range above the table's 0.00002
+    A    shoulder  at least 10.00%  unknown         1.0  original    lower bound: 0:00:06 of work unlogged, a range above the table's 0.00002
     A    elbow               2.00%  comfortable     1.0  1970-01-01
-    A    grip       at least 0.00%  unknown         0.0  original    lower bound: no samples, 0:00:04 of work unlogged
+    A    grip       at least 0.00%  unknown         0.0  original    lower bound: no samples, 0:00:09 of work unlogged
 
     TASKS, BY WEAR PER HOUR
     Task   Wear per hour    Wear   Logged  Unlogged  Hardest on
