@@ -1,6 +1,8 @@
 // Each joint's account: the life that it has used, and how far that figure can be trusted.
 
-import ./coverage { MaxGap, is_logged, unlogged_time, work_shown }
+part proofs/accounts
+
+import ./coverage { MaxGap, is_logged, shows_work, stands_alone, unlogged_time, work_shown }
 import ./curve { Curve }
 import ./history { History }
 import ./part { Part }
@@ -49,11 +51,32 @@ pub fn Account.status(self) -> Status {
 }
 
 // Whether the joint's log accounts for every moment of these spans since its last replacement.
-pub spec fn is_all_logged(joint: Joint, work: [Span], max_gap: MaxGap) -> Bool {
+spec fn is_all_logged(joint: Joint, work: [Span], max_gap: MaxGap) -> Bool {
   every time: Moment {
-    if covers(work, time) and joint.replacements.all(replaced => replaced <= time) {
+    if covers(work, time) and joint.is_present_part_at(time) {
       is_logged(joint.history, time, max_gap)
     }
+  }
+}
+
+// Whether the part that's in the joint now had been fitted by this time.
+pub spec fn Joint.is_present_part_at(self, time: Moment) -> Bool {
+  every replaced in @replacements { replaced <= time }
+}
+
+// An arm is at work during its tasks, and also whenever a joint's log shows it to be, since someone
+// may have forgotten to label the task.
+pub spec fn Arm.is_at_work(self, time: Moment, max_gap: MaxGap) -> Bool {
+  (any shift in @schedule.shifts { shift.span.has(time) }) or any joint in @joints {
+    any at in 0..joint.history.samples.size { shows_work(joint.history, at, time, max_gap) }
+  }
+}
+
+pub spec fn Arm.has_unlogged_work(self, joint: Joint, max_gap: MaxGap) -> Bool {
+  any time: Moment {
+    @is_at_work(time, max_gap)
+      and joint.is_present_part_at(time)
+      and not is_logged(joint.history, time, max_gap)
   }
 }
 
@@ -61,10 +84,16 @@ pub spec fn is_all_logged(joint: Joint, work: [Span], max_gap: MaxGap) -> Bool {
 pub fn Arm.accounts(self, max_gap: MaxGap) -> List<Account> {
   claim result.size == @joints.size
 
-  // A joint with unlogged task time is a lower bound, and is never called comfortable.
+  // A joint with unlogged work is a lower bound, and is never called comfortable.
   claim every at, account in result {
-    is_all_logged(@joints[at], @schedule.shifts.map(shift => shift.span), max_gap)
-      or (account.is_lower_bound() and account.status() is not :comfortable)
+    if @has_unlogged_work(@joints[at], max_gap) {
+      account.is_lower_bound() and account.status() is not :comfortable
+    }
+  }
+
+  // No other joint is said to have unlogged work.
+  claim every at, account in result {
+    (account.unlogged > 0s) == @has_unlogged_work(@joints[at], max_gap)
   }
 
   work = @working_time(max_gap)
@@ -73,18 +102,14 @@ pub fn Arm.accounts(self, max_gap: MaxGap) -> List<Account> {
 
 fn Arm.task_spans(self) -> List<Span> { @schedule.shifts.map(shift => shift.span) }
 
-// An arm is at work during its tasks, and also whenever a joint's log shows it to be, since someone
-// may have forgotten to label the task.
 fn Arm.working_time(self, max_gap: MaxGap) -> List<Span> {
-  claim every time: Moment {
-    if covers(@task_spans(), time) { covers(result, time) }
-  }
+  claim every time: Moment { covers(result, time) == @is_at_work(time, max_gap) }
 
   union(@task_spans() + @joints.flat_map(joint => work_shown(joint.history, max_gap)))
 }
 
 fn Arm.account_of(self, joint: Joint, work: [Span], max_gap: MaxGap) -> Account {
-  claim result.unlogged > 0s or is_all_logged(joint, work, max_gap)
+  claim (result.unlogged > 0s) != is_all_logged(joint, work, max_gap)
 
   // A sample that's taken at the time of a replacement belongs to the new part.
   samples = joint.history.samples[..]
@@ -110,12 +135,12 @@ fn Joint.fitted(self) -> Moment? { @replacements.max() }
 
 // Returns how much of this work the part that's fitted now did without being logged.
 fn Joint.unlogged_work(self, work: [Span], max_gap: MaxGap) -> Duration {
-  claim result > 0s or is_all_logged(self, work, max_gap)
+  claim (result > 0s) != is_all_logged(self, work, max_gap)
 
   fitted = @fitted()
   var total = 0s
   for at, span in work {
-    invariant total > 0s or (total == 0s and is_all_logged(self, work[..at], max_gap))
+    invariant total >= 0s and (total == 0s) == is_all_logged(self, work[..at], max_gap)
 
     total += unlogged_time(
       @history,

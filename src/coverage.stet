@@ -1,7 +1,7 @@
 // Which times a joint's log accounts for, and which it shows to have been work.
 
 import ./history { History, Sample }
-import ./spans { Span }
+import ./spans { Span, covers }
 
 // The longest time between two samples of a continuous log.
 pub type MaxGap = Duration where it >= 1ms, "has to be at least 1ms"
@@ -10,23 +10,25 @@ pub type MaxGap = Duration where it >= 1ms, "has to be at least 1ms"
 // holes, and a logger needn't start on the very microsecond that a task does.
 pub spec fn is_logged(history: History, time: Moment, max_gap: MaxGap) -> Bool {
   any sample in history.samples {
-    2 * (sample.time.micros() - time.micros()).abs() <= max_gap.micros()
+    -max_gap.micros() / 2 <= time.micros() - sample.time.micros() < max_gap.micros() / 2
+  }
+}
+
+pub spec fn is_span_logged(history: History, span: Span, max_gap: MaxGap) -> Bool {
+  every time: Moment {
+    if span.has(time) { is_logged(history, time, max_gap) }
   }
 }
 
 // Returns how much of the span is unlogged.
 pub fn unlogged_time(history: History, span: Span, max_gap: MaxGap) -> Duration {
   claim result >= 0s
-  claim if result == 0s {
-    every time: Moment {
-      if span.has(time) { is_logged(history, time, max_gap) }
-    }
-  }
+  claim (result == 0s) == is_span_logged(history, span, max_gap)
 
   reach = max_gap / 2
   first = history.samples.partition_point(sample => sample.time + reach <= span.start)
   var done = span.start, unlogged = 0s
-  for sample in history.samples[first..] {
+  for at in first..history.samples.size {
     invariant unlogged >= 0s
     invariant if unlogged == 0s {
       every time: Moment {
@@ -34,20 +36,77 @@ pub fn unlogged_time(history: History, span: Span, max_gap: MaxGap) -> Duration 
       }
     }
 
+    invariant done >= span.start
+    invariant done >= span.end or every i in 0..at {
+      history.samples[i].time.micros() + reach.micros() <= done.micros()
+    }
+
+    invariant if unlogged > 0s { not is_span_logged(history, span, max_gap) }
+
+    sample = history.samples[at]
+    prove if done < span.end and done < sample.time - reach {
+      span.has(done) and not is_logged(history, done, max_gap)
+    }
+
     if done >= span.end or sample.time - reach >= span.end { break }
     unlogged += max(sample.time - reach - done, 0s)
     done = max(done, sample.time + reach)
   }
 
+  prove if done < span.end { span.has(done) and not is_logged(history, done, max_gap) }
   unlogged + max(span.end - done, 0s)
+}
+
+// Whether no other sample of the log is within the longest gap of this one.
+pub spec fn stands_alone(history: History, sample: Sample, max_gap: MaxGap) -> Bool {
+  every other in history.samples {
+    other.time == sample.time
+      or (other.time.micros() - sample.time.micros()).abs() > max_gap.micros()
+  }
+}
+
+// Whether the arm was at work between two neighboring samples of a log.
+pub spec fn is_work_between(history: History, a: Sample, b: Sample, max_gap: MaxGap) -> Bool {
+  b.time - a.time <= max_gap
+    or (a.load != b.load
+      and (stands_alone(history, a, max_gap) or stands_alone(history, b, max_gap)))
+}
+
+// Whether the log's sample at this position shows work at this time: since the sample before it, or
+// else in the microsecond when it was taken.
+pub spec fn shows_work(history: History, at: Int, time: Moment, max_gap: MaxGap) -> Bool {
+  sample = history.samples.get(at) else return false
+  if history.samples.get(at - 1) is some(previous)
+      and is_work_between(history, previous, sample, max_gap) {
+    previous.time <= time < sample.time
+  } else {
+    sample.time <= time < sample.time + 1us
+  }
 }
 
 // Returns the times at which this log shows that its arm was at work. Even a single sample is a
 // moment at which the arm's other joints should have been logging, so no span is empty.
 pub fn work_shown(history: History, max_gap: MaxGap) -> List<Span> {
+  claim every time: Moment {
+    covers(result, time)
+      == any at in 0..history.samples.size { shows_work(history, at, time, max_gap) }
+  }
+
   var spans = List<Span>()
   for at, sample in history.samples {
-    if at > 0 and is_reached_by_work(history.samples, at, max_gap) {
+    invariant if at > 0 {
+      spans.last() is some(last)
+        and last.start
+          <= history.samples[at - 1].time
+          <= last.end
+          <= history.samples[at - 1].time + 1us
+    }
+
+    invariant every time: Moment {
+      covers(spans, time) == any done in 0..at { shows_work(history, done, time, max_gap) }
+    }
+
+    if at > 0 and is_reached_by_work(history, at, max_gap) {
       spans[spans.size - 1].end = sample.time
     } else {
       spans.push(Span { start: sample.time, end: sample.time + 1us })
@@ -61,13 +120,22 @@ pub fn work_shown(history: History, max_gap: MaxGap) -> List<Span> {
 //
 // A gap between two continuous runs is a pause. But a lone sample doesn't show a logger starting or
 // stopping with the work, so if the load changes beside one, the joint moved while nobody looked.
-fn is_reached_by_work(samples: [Sample], at: Size, max_gap: MaxGap) -> Bool {
-  if samples[at].time - samples[at - 1].time <= max_gap { return true }
-  samples[at].load != samples[at - 1].load
-    and (is_lone(samples, at - 1, max_gap) or is_lone(samples, at, max_gap))
+fn is_reached_by_work(history: History, at: Size, max_gap: MaxGap) -> Bool {
+  require 0 < at < history.samples.size
+  claim result == is_work_between(history, history.samples[at - 1], history.samples[at], max_gap)
+
+  previous = history.samples[at - 1]
+  sample = history.samples[at]
+  if sample.time - previous.time <= max_gap { return true }
+  sample.load != previous.load
+    and (is_lone(history, at - 1, max_gap) or is_lone(history, at, max_gap))
 }
 
-fn is_lone(samples: [Sample], at: Size, max_gap: MaxGap) -> Bool {
+fn is_lone(history: History, at: Size, max_gap: MaxGap) -> Bool {
+  require at < history.samples.size
+  claim result == stands_alone(history, history.samples[at], max_gap)
+
+  samples = history.samples[..]
   (at == 0 or samples[at].time - samples[at - 1].time > max_gap)
     and (at + 1 == samples.size or samples[at + 1].time - samples[at].time > max_gap)
 }

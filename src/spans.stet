@@ -18,16 +18,12 @@ pub fn Span.since(self, time: Moment) -> Span {
 
 // Returns spans that cover the same time, in order and with no overlaps.
 pub fn union(spans: [Span]) -> List<Span> {
-  claim every time: Moment {
-    if covers(spans, time) { covers(result, time) }
-  }
+  claim every time: Moment { covers(result, time) == covers(spans, time) }
 
   sorted = spans.sorted_by(span => span.start)
   var joined = List<Span>()
   for at, span in sorted {
-    invariant every time: Moment {
-      if covers(sorted[..at], time) { covers(joined, time) }
-    }
+    invariant every time: Moment { covers(joined, time) == covers(sorted[..at], time) }
 
     invariant if joined.last() is some(last) {
       every later in sorted[at..] { last.start <= later.start }

@@ -1,0 +1,48 @@
+// What must never happen to a joint's account, stated on the samples themselves.
+
+part of accounts
+
+// A joint that was silent when another of its arm took a sample is never called comfortable.
+pub proof fn silence_is_never_comfortable(
+  arm: Arm,
+  silent: Size,
+  other: Size,
+  at: Size,
+  max_gap: MaxGap,
+) {
+  require silent < arm.joints.size and other < arm.joints.size
+  require at < arm.joints[other].history.samples.size
+
+  spec time = arm.joints[other].history.samples[at].time
+
+  require time < time + 1us  // This only leaves out the last Moment, in 18,000 years.
+  require every replaced in arm.joints[silent].replacements { replaced < time }
+  require every sample in arm.joints[silent].history.samples {
+    2 * (sample.time.micros() - time.micros()).abs() > max_gap.micros()
+  }
+
+  claim if arm.accounts(max_gap) returns accounts { accounts[silent].status() is not :comfortable }
+
+  history = arm.joints[other].history
+  prove shows_work(history, at, time, max_gap) or shows_work(history, at, time - 1us, max_gap)
+  prove arm.has_unlogged_work(arm.joints[silent], max_gap)
+}
+
+// Nor is a joint whose load changed between a lone sample and the one before or after it.
+pub proof fn sparse_swings_are_never_comfortable(arm: Arm, own: Size, at: Size, max_gap: MaxGap) {
+  require own < arm.joints.size and 0 < at < arm.joints[own].history.samples.size
+
+  spec history = arm.joints[own].history
+  spec earlier = history.samples[at - 1]
+  spec later = history.samples[at]
+
+  require every replaced in arm.joints[own].replacements { replaced <= earlier.time }
+  require earlier.load != later.load
+  require stands_alone(history, earlier, max_gap) or stands_alone(history, later, max_gap)
+
+  claim if arm.accounts(max_gap) returns accounts { accounts[own].status() is not :comfortable }
+
+  unseen = earlier.time + max_gap / 2
+  prove shows_work(history, at, unseen, max_gap) and not is_logged(history, unseen, max_gap)
+  prove arm.has_unlogged_work(arm.joints[own], max_gap)
+}
