@@ -1,26 +1,53 @@
 // Rainflow counting by the four-point rule, which gives the same counts as ASTM E1049.
 
+part proofs/rainflow
+
 import ./curve { Curve, cost_never_falls }
+import ./swings { Watcher, first_look, swing_count, watch }
 import ./units { Load, Range }
 
 // The cycles in the loads so far.
 // - `closed` has the range of each whole cycle.
 // - `open` has the swings from peak to valley that nothing has paired yet, oldest first. Each is
 //   half a cycle. The last one ends at the latest load, and may still grow.
+// - `loads` has every load that was counted, for claims to speak of.
 pub type Counter {
   pub readonly closed: List<Range> = [],
   pub readonly open: List<Range> = [],
+  pub readonly loads: ProofOnly<List<Load>> = proof_only([]),
   latest: Load? = none,
   is_rising: Bool = false,
 }
   claim every swing in @open { swing > 0 }
   // No whole cycle is left among the open swings.
   claim every at in 2..@open.size { @open[at - 1] > min(@open[at - 2], @open[at]) }
+  claim @latest == @loads.last()
+    and (@latest is not none or (@closed.is_empty() and @open.is_empty()))
+  claim agrees(@loads, @closed, @open, @is_rising)
 
 pub fn Counter.new() -> Counter {
-  claim result.closed.is_empty() and result.open.is_empty()
+  claim result.closed.is_empty() and result.open.is_empty() and result.loads.is_empty()
 
+  proof first_load_agrees([], false)
   Counter {}
+}
+
+// How many half cycles have at least this range.
+pub spec fn Counter.half_cycles_from(self, size: Int) -> Int {
+  2 * count_from(@closed, size) + count_from(@open, size)
+}
+
+spec fn count_from(ranges: [Int], size: Int) -> Int { ranges.count(range => range >= size) }
+
+// For every size, there's a half cycle of at least that range for each swing of at least that size
+// in the loads. That settles how many half cycles there are of each range.
+pub proof fn half_cycles_are_swings(counter: Counter, size: Range) {
+  require size > 0
+  claim counter.half_cycles_from(size) == swing_count(counter.loads, size)
+
+  prove agrees_at(counter.loads, counter.closed, counter.open, counter.is_rising, size)
+
+  open_swings_are_counted(counter.open, counter.loads.last() else 0, counter.is_rising, size)
 }
 
 // Miner's rule: the damage is the sum of what each half cycle costs.
@@ -34,12 +61,34 @@ spec fn total_cost(ranges: [Range], curve: Curve) -> Int { ranges.sum(range => c
 pub fn Counter.add(edit self, load: Load, curve: Curve) -> i128 {
   claim @damage(curve) == (old self).damage(curve) + result
   claim result >= 0
+  claim @loads == old @loads + [load]
 
-  previous = replace(edit @latest, load) else return 0
-  if load == previous { return 0 }
+  spec was = self
+  @loads = proof_only(@loads + [load])
+  previous = replace(edit @latest, load) else {
+    proof first_load_agrees(@loads, @is_rising)
+    return 0
+  }
+
+  if load == previous {
+    proof steady_load_agrees(was.loads, @closed, @open, @is_rising, load)
+    return 0
+  }
 
   is_rising = load > previous
-  if @open.is_empty() or is_rising != @is_rising { @open.push(0) }
+  if @open.is_empty() or is_rising != @is_rising {
+    proof new_swing_agrees(was.loads, @closed, @open, @is_rising, load)
+    @open.push(0)
+  } else {
+    proof longer_swing_agrees(
+      was.loads,
+      @closed,
+      @open[..@open.size - 1],
+      @open[@open.size - 1],
+      load,
+    )
+  }
+
   @is_rising = is_rising
 
   // The last swing grows by `left`, and is paid for as it grows. So closing a cycle costs no more.
@@ -47,10 +96,20 @@ pub fn Counter.add(edit self, load: Load, curve: Curve) -> i128 {
   while closable_range(@open) is some(range) and @open[@open.size - 1] + left >= range {
     invariant @open.size > 0 and added >= 0 and left >= 0 and @open[@open.size - 1] + left > 0
     invariant @damage(curve) == (old self).damage(curve) + added
+    invariant agrees(@loads, @closed, grown(@open, left), is_rising)
 
     // The swing gets back to where the one before it began, so the two make a cycle. What's left of
     // it carries on the swing that they interrupted.
     swing = @open[@open.size - 1]
+    proof closed_cycle_agrees(
+      @loads,
+      @closed,
+      @open[..@open.size - 3],
+      @open[@open.size - 3],
+      range,
+      swing + left,
+      is_rising,
+    )
     added += added_cost(swing, range, curve)
     left -= range - swing
     @open.truncate(@open.size - 2)

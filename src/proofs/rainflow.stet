@@ -1,0 +1,167 @@
+// Why the counter's half cycles are the swings of its loads.
+//
+// A watcher who sees only the ends of the open swings is left just as one who saw every load, but
+// for two swings for each closed cycle that's large enough.
+
+part of rainflow
+
+// The watcher who has seen only the ends of these swings, of which the last ends at `end`.
+spec fn watch_open(open: [Int], end: Int, is_rising: Bool, size: Int) -> Watcher {
+  claim if size > 0 { result.has_seen(end, size) }
+
+  last = open.last() else return first_look(end)
+  watch_open(open[..open.size - 1], start_of(last, end, is_rising), not is_rising, size)
+    .after(end, size)
+}
+
+spec fn start_of(swing: Int, end: Int, is_rising: Bool) -> Int {
+  if is_rising { end - swing } else { end + swing }
+}
+
+spec fn grown(open: [Int], extra: Int) -> [Int] {
+  last = open.last() else return []
+  open[..open.size - 1] + [last + extra]
+}
+
+spec fn agrees_at(loads: [Load], closed: [Int], open: [Int], is_rising: Bool, size: Int) -> Bool {
+  watcher = watch_open(open, loads.last() else 0, is_rising, size)
+  watch(loads, size) == Watcher { ..watcher, swings: watcher.swings + 2 * count_from(closed, size) }
+}
+
+spec fn agrees(loads: [Load], closed: [Int], open: [Int], is_rising: Bool) -> Bool {
+  opaque
+  every size: Int { size <= 0 or agrees_at(loads, closed, open, is_rising, size) }
+}
+
+proof fn first_load_agrees(loads: [Load], is_rising: Bool) {
+  require loads.size <= 1
+  claim agrees(loads, [], [], is_rising)
+}
+
+proof fn steady_load_agrees(
+  loads: [Load],
+  closed: [Int],
+  open: [Int],
+  is_rising: Bool,
+  load: Load,
+) {
+  require agrees(loads, closed, open, is_rising) and loads.last() == load
+  claim agrees(loads + [load], closed, open, is_rising)
+
+  prove every size: Int {
+    if size > 0 { agrees_at(loads + [load], closed, open, is_rising, size) }
+  } by {
+    prove agrees_at(loads, closed, open, is_rising, size)
+    prove watch(loads + [load], size) == watch(loads, size).after(load, size)
+  }
+}
+
+proof fn new_swing_agrees(loads: [Load], closed: [Int], open: [Int], was_rising: Bool, load: Load) {
+  require agrees(loads, closed, open, was_rising) and loads.size > 0
+
+  spec step = load - loads[loads.size - 1]
+
+  require open.is_empty() or (step > 0) != was_rising
+
+  claim agrees(loads + [load], closed, open + [step.abs()], step > 0)
+
+  prove every size: Int {
+    if size > 0 {
+      agrees_at(loads + [load], closed, open + [step.abs()], step > 0, size)
+    }
+  } by {
+    prove agrees_at(loads, closed, open, was_rising, size)
+    prove watch(loads + [load], size) == watch(loads, size).after(load, size)
+    prove watch_open(open + [step.abs()], load, step > 0, size)
+      == watch_open(open, load - step, was_rising, size).after(load, size)
+  }
+}
+
+proof fn longer_swing_agrees(loads: [Load], closed: [Int], earlier: [Int], swing: Int, load: Load) {
+  require loads.size > 0 and swing > 0
+
+  spec step = load - loads[loads.size - 1]
+
+  require agrees(loads, closed, earlier + [swing], step > 0)
+
+  claim agrees(loads + [load], closed, earlier + [swing + step.abs()], step > 0)
+
+  prove every size: Int {
+    if size > 0 {
+      agrees_at(loads + [load], closed, earlier + [swing + step.abs()], step > 0, size)
+    }
+  } by {
+    before = watch_open(earlier, start_of(swing, load - step, step > 0), step <= 0, size)
+    prove agrees_at(loads, closed, earlier + [swing], step > 0, size)
+    prove watch(loads + [load], size) == watch(loads, size).after(load, size)
+    prove watch_open(earlier + [swing], load - step, step > 0, size)
+      == before.after(load - step, size)
+    prove watch_open(earlier + [swing + step.abs()], load, step > 0, size)
+      == before.after(load, size)
+    prove before.after(load - step, size).after(load, size) == before.after(load, size)
+  }
+}
+
+// The four-point rule: `inner` lies within the swings on either side of it.
+proof fn closed_cycle_agrees(
+  loads: [Load],
+  closed: [Int],
+  earlier: [Int],
+  outer: Int,
+  inner: Int,
+  swing: Int,
+  is_rising: Bool,
+) {
+  require 0 < inner <= min(outer, swing)
+  require agrees(loads, closed, earlier + [outer, inner, swing], is_rising)
+  claim agrees(loads, closed + [inner], earlier + [outer - inner + swing], is_rising)
+
+  d = loads.last() else 0
+  c = start_of(swing, d, is_rising)
+  b = start_of(inner, c, not is_rising)
+  a = start_of(outer, b, is_rising)
+  prove every size: Int {
+    if size > 0 {
+      agrees_at(loads, closed + [inner], earlier + [outer - inner + swing], is_rising, size)
+    }
+  } by {
+    before = watch_open(earlier, a, not is_rising, size)
+    direct = before.after(d, size)
+    prove agrees_at(loads, closed, earlier + [outer, inner, swing], is_rising, size)
+    prove watch_open(earlier + [outer], b, is_rising, size) == before.after(b, size)
+    prove watch_open(earlier + [outer, inner], c, not is_rising, size)
+      == before.after(b, size).after(c, size)
+    prove watch_open(earlier + [outer, inner, swing], d, is_rising, size)
+      == before.after(b, size).after(c, size).after(d, size)
+    prove watch_open(earlier + [outer - inner + swing], d, is_rising, size) == direct
+    prove before.after(b, size).after(c, size).after(d, size)
+      == Watcher { ..direct, swings: direct.swings + if inner >= size { 2 } else { 0 } }
+  }
+}
+
+// Open swings grow and then shrink, so a watcher counts each one that's large enough, and no more.
+proof fn open_swings_are_counted(open: [Int], end: Int, is_rising: Bool, size: Int) {
+  require size > 0 and every swing in open { swing > 0 }
+  require every at in 2..open.size { open[at - 1] > min(open[at - 2], open[at]) }
+
+  spec watcher = watch_open(open, end, is_rising, size)
+  spec last = open.last() else 0
+  spec start = start_of(last, end, is_rising)
+  claim watcher.swings == count_from(open, size)
+  claim if last >= size {
+    if is_rising {
+      watcher.valley is none and watcher.peak == end
+    } else {
+      watcher.peak is none and watcher.valley == end
+    }
+  }
+
+  claim if last < size { watcher.has_seen(start, size) }
+  claim if last < size and (open.size < 2 or open[open.size - 2] < last) {
+    watcher.valley == min(start, end) and watcher.peak == max(start, end)
+  }
+
+  if open.size > 0 {
+    open_swings_are_counted(open[..open.size - 1], start, not is_rising, size)
+  }
+}

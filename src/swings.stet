@@ -1,0 +1,45 @@
+// How many large swings a list of loads makes, defined with no pairing of peaks and valleys. This
+// module is only for claims, which hold the rainflow counts to it.
+
+import ./units { Load }
+
+// Someone who watches the load for swings of one size, up and down in turn. A rise is measured from
+// `valley`, which is none just after a rise, and a fall from `peak`, which is none just after a
+// fall.
+pub spec data Watcher { swings: Int, valley: Int?, peak: Int? }
+
+pub spec fn first_look(load: Int) -> Watcher { Watcher { swings: 0, valley: load, peak: load } }
+
+pub spec fn Watcher.after(self, load: Int, size: Int) -> Watcher {
+  if @valley is some(valley) and load - valley >= size {
+    Watcher { swings: @swings + 1, valley: none, peak: load }
+  } else if @peak is some(peak) and peak - load >= size {
+    Watcher { swings: @swings + 1, valley: load, peak: none }
+  } else {
+    Watcher {
+      swings: @swings,
+      valley: if @valley is some(valley) { min(valley, load) } else { none },
+      peak: if @peak is some(peak) { max(peak, load) } else { none },
+    }
+  }
+}
+
+// Whether seeing this load would change nothing.
+pub spec fn Watcher.has_seen(self, load: Int, size: Int) -> Bool {
+  match (@valley, @peak) {
+    (some(valley), some(peak)) => @swings == 0 and valley <= load <= peak and peak - valley < size
+    (some(valley), none) => @swings > 0 and valley <= load < valley + size
+    (none, some(peak)) => @swings > 0 and peak - size < load <= peak
+    (none, none) => false
+  }
+}
+
+pub spec fn watch(loads: [Load], size: Int) -> Watcher {
+  claim if size > 0 { result.has_seen(loads.last() else 0, size) }
+
+  if loads.size <= 1 { return first_look(loads.last() else 0) }
+  watch(loads[..loads.size - 1], size).after(loads[loads.size - 1], size)
+}
+
+// How many times the load rose or fell by at least `size`, in turn.
+pub spec fn swing_count(loads: [Load], size: Int) -> Int { watch(loads, size).swings }
