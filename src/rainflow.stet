@@ -3,8 +3,8 @@
 part proofs/rainflow
 
 import ./curve { Curve, cost_never_falls }
-import ./swings { Watcher, first_look, swing_count, watch }
-import ./units { Load, Range }
+import ./swings { Watcher, first_look, is_thinned, swing_count, thinning_adds_no_swings, watch }
+import ./units { Load, Range, max_load }
 
 // The cycles in the loads so far.
 // - `closed` has the range of each whole cycle.
@@ -56,6 +56,15 @@ pub spec fn Counter.damage(self, curve: Curve) -> Int {
 }
 
 spec fn total_cost(ranges: [Range], curve: Curve) -> Int { ranges.sum(range => curve.cost(range)) }
+
+// Leaving loads out never raises the damage, wherever they were. So a log with gaps gives a lower
+// bound, and one that fills a gap later can only raise it.
+pub proof fn thinning_adds_no_damage(few: Counter, many: Counter, curve: Curve) {
+  require is_thinned(few.loads, many.loads)
+  claim few.damage(curve) <= many.damage(curve)
+
+  thinning_adds_no_capped_damage(few, many, curve, 2 * max_load)
+}
 
 // Counts the next load, and returns the damage that it adds.
 pub fn Counter.add(edit self, load: Load, curve: Curve) -> i128 {

@@ -43,3 +43,49 @@ pub spec fn watch(loads: [Load], size: Int) -> Watcher {
 
 // How many times the load rose or fell by at least `size`, in turn.
 pub spec fn swing_count(loads: [Load], size: Int) -> Int { watch(loads, size).swings }
+
+// Whether `few` is `many` with some loads left out.
+pub spec fn is_thinned(few: [Load], many: [Load]) -> Bool {
+  last = few.last() else return true
+  if many.is_empty() { return false }
+  rest = many[..many.size - 1]
+  is_thinned(few, rest) or (many.last() == last and is_thinned(few[..few.size - 1], rest))
+}
+
+// Leaving loads out never makes more swings.
+pub proof fn thinning_adds_no_swings(few: [Load], many: [Load], size: Int) {
+  require size > 0 and is_thinned(few, many)
+  claim swing_count(few, size) <= swing_count(many, size)
+
+  if few.size > 0 { stays_ahead(few, many, size) }
+}
+
+// Whether this watcher will have counted as many swings as the other, whatever they both see next.
+spec fn Watcher.is_ahead_of(self, other: Watcher) -> Bool {
+  lead = @swings - other.swings
+  can_match_a_rise = if other.valley is some(theirs) {
+    if @valley is some(own) { lead >= 0 and own <= theirs } else { lead == 1 }
+  } else {
+    true
+  }
+
+  can_match_a_fall = if other.peak is some(theirs) {
+    if @peak is some(own) { lead >= 0 and own >= theirs } else { lead == 1 }
+  } else {
+    true
+  }
+
+  lead >= 2 or (can_match_a_rise and can_match_a_fall)
+}
+
+proof fn stays_ahead(few: [Load], many: [Load], size: Int) {
+  require size > 0 and few.size > 0 and is_thinned(few, many)
+  claim watch(many, size).is_ahead_of(watch(few, size))
+
+  rest = many[..many.size - 1]
+  if is_thinned(few, rest) {
+    stays_ahead(few, rest, size)
+  } else if few.size > 1 {
+    stays_ahead(few[..few.size - 1], rest, size)
+  }
+}

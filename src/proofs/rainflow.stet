@@ -165,3 +165,42 @@ proof fn open_swings_are_counted(open: [Int], end: Int, is_rising: Bool, size: I
     open_swings_are_counted(open[..open.size - 1], start, not is_rising, size)
   }
 }
+
+// The damage if no range counted for more than `cap`.
+spec fn capped_damage(counter: Counter, curve: Curve, cap: Range) -> Int {
+  2 * capped_cost(counter.closed, curve, cap) + capped_cost(counter.open, curve, cap)
+}
+
+spec fn capped_cost(ranges: [Range], curve: Curve, cap: Range) -> Int {
+  ranges.sum(range => curve.cost(min(range, cap)))
+}
+
+// Raising the cap by one costs the same for each range that reaches it.
+proof fn raising_the_cap(ranges: [Range], curve: Curve, cap: Range) {
+  require cap > 0
+  claim capped_cost(ranges, curve, cap)
+    == capped_cost(ranges, curve, cap - 1)
+      + (curve.cost(cap) - curve.cost(cap - 1)) * count_from(ranges, cap)
+
+  if ranges.size > 0 { raising_the_cap(ranges[..ranges.size - 1], curve, cap) }
+}
+
+proof fn thinning_adds_no_capped_damage(few: Counter, many: Counter, curve: Curve, cap: Range) {
+  require is_thinned(few.loads, many.loads)
+  claim capped_damage(few, curve, cap) <= capped_damage(many, curve, cap)
+  decreases cap
+
+  if cap > 0 {
+    thinning_adds_no_capped_damage(few, many, curve, cap - 1)
+    thinning_adds_no_swings(few.loads, many.loads, cap)
+    half_cycles_are_swings(few, cap)
+    half_cycles_are_swings(many, cap)
+    cost_never_falls(curve, cap - 1, cap)
+    raising_the_cap(few.closed, curve, cap)
+    raising_the_cap(few.open, curve, cap)
+    raising_the_cap(many.closed, curve, cap)
+    raising_the_cap(many.open, curve, cap)
+    step = curve.cost(cap) - curve.cost(cap - 1)
+    prove step * few.half_cycles_from(cap) <= step * many.half_cycles_from(cap)
+  }
+}
