@@ -4,8 +4,9 @@ part proofs/accounts
 
 import ./coverage { MaxGap, is_logged, shows_work, stands_alone, unlogged_time, work_shown }
 import ./curve { Curve }
-import ./history { History }
+import ./history { History, Sample, is_in_order, loads_of, more_samples_keep_the_loads }
 import ./part { Part }
+import ./rainflow { thinning_adds_no_damage }
 import ./schedule { Schedule }
 import ./spans { Span, covers, union }
 import ./units { whole_life }
@@ -64,6 +65,18 @@ pub spec fn Joint.is_present_part_at(self, time: Moment) -> Bool {
   every replaced in @replacements { replaced <= time }
 }
 
+pub spec fn Joint.samples_since_fitted(self) -> [Sample] {
+  @history.samples.filter(sample => @is_present_part_at(sample.time))
+}
+
+// Whether this account is the joint's, and its part has borne each sample since the last
+// replacement, once and in order, and no other.
+pub spec fn Account.is_kept_for(self, joint: Joint) -> Bool {
+  @joint == joint.name
+    and @part.curve == joint.curve
+    and @part.counter.loads == loads_of(joint.samples_since_fitted())
+}
+
 // An arm is at work during its tasks, and also whenever a joint's log shows it to be, since someone
 // may have forgotten to label the task.
 pub spec fn Arm.is_at_work(self, time: Moment, max_gap: MaxGap) -> Bool {
@@ -83,6 +96,7 @@ pub spec fn Arm.has_unlogged_work(self, joint: Joint, max_gap: MaxGap) -> Bool {
 // Returns an account for each of the arm's joints, in their order.
 pub fn Arm.accounts(self, max_gap: MaxGap) -> List<Account> {
   claim result.size == @joints.size
+  claim every at, account in result { account.arm == @name and account.is_kept_for(@joints[at]) }
 
   // A joint with unlogged work is a lower bound, and is never called comfortable.
   claim every at, account in result {
@@ -109,15 +123,29 @@ fn Arm.working_time(self, max_gap: MaxGap) -> List<Span> {
 }
 
 fn Arm.account_of(self, joint: Joint, work: [Span], max_gap: MaxGap) -> Account {
+  claim result.arm == @name and result.is_kept_for(joint)
   claim (result.unlogged > 0s) != is_all_logged(joint, work, max_gap)
 
   // A sample that's taken at the time of a replacement belongs to the new part.
   samples = joint.history.samples[..]
   var retired_parts = List<Part>(), first = 0
-  for replaced in joint.replacements.sorted() {
+  replacements = joint.replacements.sorted()
+  for at, replaced in replacements {
+    invariant 0 <= first <= samples.size
+    invariant every i, sample in samples {
+      (i >= first) == (at == 0 or replacements[at - 1] <= sample.time)
+    }
+
     end = samples.partition_point(sample => sample.time < replaced)
     retired_parts.push(Part.after(samples[first..end], joint.curve, @schedule, max_gap))
     first = end
+  }
+
+  prove every i, sample in samples { (i >= first) == joint.is_present_part_at(sample.time) }
+  prove joint.samples_since_fitted() == samples[first..] by {
+    filter_join(samples[..first], samples[first..], sample => joint.is_present_part_at(sample.time))
+    filter_none(samples[..first], sample => joint.is_present_part_at(sample.time))
+    filter_all(samples[first..], sample => joint.is_present_part_at(sample.time))
   }
 
   Account {

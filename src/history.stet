@@ -1,5 +1,6 @@
 // One joint's loads in order of time, put together from any number of log files.
 
+import ./swings { is_thinned }
 import ./units { Load }
 
 pub data Sample { time: Moment, load: Load }
@@ -15,6 +16,14 @@ pub data Conflict { time: Moment }
 
 pub spec fn same_samples(a: [Sample], b: [Sample]) -> Bool {
   (every sample in a { b.has(sample) }) and (every sample in b { a.has(sample) })
+}
+
+pub spec fn loads_of(samples: [Sample]) -> [Load] { samples.map(sample => sample.load) }
+
+pub spec fn is_in_order(samples: [Sample]) -> Bool {
+  every i in 0..samples.size {
+    every j in i + 1..samples.size { samples[i].time < samples[j].time }
+  }
 }
 
 // The samples may be in any order. One that's repeated, as where two files overlap, is kept once.
@@ -45,5 +54,24 @@ pub proof fn splitting_changes_nothing(whole: List<Sample>, pieces: List<Sample>
 
   if History.new(whole) returns a and History.new(pieces) returns b {
     same_members_sorted(a.samples, b.samples, (x, y) => x.time < y.time)
+  }
+}
+
+// More samples leave the loads of the earlier ones in their order, wherever they fall in time.
+pub proof fn more_samples_keep_the_loads(few: [Sample], many: [Sample]) {
+  require is_in_order(few) and is_in_order(many)
+  require every sample in few { many.has(sample) }
+  claim is_thinned(loads_of(few), loads_of(many))
+  decreases many.size
+
+  if few.last() is some(last) {
+    rest = many[..many.size - 1]
+    prove loads_of(many)[..many.size - 1] == loads_of(rest)
+    prove loads_of(few)[..few.size - 1] == loads_of(few[..few.size - 1])
+    if many.last() == last {
+      more_samples_keep_the_loads(few[..few.size - 1], rest)
+    } else {
+      more_samples_keep_the_loads(few, rest)
+    }
   }
 }

@@ -2,7 +2,7 @@
 
 import ./coverage { MaxGap }
 import ./curve { Curve }
-import ./history { Sample }
+import ./history { Sample, loads_of }
 import ./rainflow { Counter }
 import ./schedule { Schedule }
 import ./units { Load }
@@ -33,8 +33,12 @@ pub fn Part.after(
   schedule: Schedule,
   max_gap: MaxGap,
 ) -> Part {
+  claim result.counter.loads == loads_of(samples) and result.curve == curve
+
   var part = Part { curve }
   for at, sample in samples {
+    invariant part.counter.loads == loads_of(samples[..at]) and part.curve == curve
+
     is_continuous = at > 0 and sample.time - samples[at - 1].time <= max_gap
     part.bear(sample.load, if is_continuous { schedule.task_leading_to(sample.time) } else { none })
   }
@@ -43,6 +47,8 @@ pub fn Part.after(
 }
 
 fn Part.bear(edit self, load: Load, task: Str?) {
+  claim @counter.loads == old @counter.loads + [load] and @curve == old @curve
+
   added = @counter.add(load, @curve)
   if added == 0 { return }
 

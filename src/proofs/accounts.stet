@@ -2,6 +2,39 @@
 
 part of accounts
 
+// From one run to the next, a joint's damage never falls, if it keeps its table and its samples and
+// has no newer replacement. New samples may be from any time, and the tasks, the other joints and
+// the longest gap may all change.
+pub proof fn damage_never_falls(
+  earlier: Arm,
+  later: Arm,
+  was_at: Size,
+  now_at: Size,
+  earlier_gap: MaxGap,
+  later_gap: MaxGap,
+) {
+  require was_at < earlier.joints.size and now_at < later.joints.size
+
+  spec was = earlier.joints[was_at]
+  spec now = later.joints[now_at]
+
+  require now.curve == was.curve
+  require every sample in was.history.samples { now.history.samples.has(sample) }
+  require every replaced in now.replacements {
+    any known in was.replacements { replaced <= known }
+  }
+
+  claim if earlier.accounts(earlier_gap) returns before
+      and later.accounts(later_gap) returns after {
+    before[was_at].part.damage <= after[now_at].part.damage
+  }
+
+  more_samples_keep_the_loads(was.samples_since_fitted(), now.samples_since_fitted())
+  if earlier.accounts(earlier_gap) returns before and later.accounts(later_gap) returns after {
+    thinning_adds_no_damage(before[was_at].part.counter, after[now_at].part.counter, was.curve)
+  }
+}
+
 // A joint that was silent when another of its arm took a sample is never called comfortable.
 pub proof fn silence_is_never_comfortable(
   arm: Arm,
