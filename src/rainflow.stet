@@ -153,7 +153,19 @@ pub fn Counter.half_cycles(self) -> Int { 2 * @closed.size + @open.size }
 
 // Returns how many half cycles there are of each range, largest range first.
 pub fn Counter.half_cycles_by_range(self) -> List<(Range, Int)> {
+  claim every (range, count) in result {
+    count == 2 * @closed.count_of(range) + @open.count_of(range)
+  }
+
+  claim every range in @closed + @open { result.any(row => row.0 == range) }
+  claim every at in 1..result.size { result[at - 1].0 > result[at].0 }
+
   var halves = @closed + @closed + @open
   halves.sort_by_int(range => -range)
+  proof runs_count_each_range(halves)
+  prove every range in halves {
+    halves.count_of(range) == 2 * @closed.count_of(range) + @open.count_of(range)
+  }
+
   halves.chunks_by(range => range).map(same => (same[0], same.size))
 }

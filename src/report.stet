@@ -54,6 +54,7 @@ fn joint_table(joints: [Account]) -> Text {
 
 fn life_used(account: Account) -> Text {
   claim if account.is_lower_bound() { result.starts_with("at least ") }
+  claim result.ends_with(format_percent(account.part.damage))
 
   percent = format_percent(account.part.damage)
   if account.is_lower_bound() { "at least {percent}" } else { percent }

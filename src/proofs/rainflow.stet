@@ -204,3 +204,33 @@ proof fn thinning_adds_no_capped_damage(few: Counter, many: Counter, curve: Curv
     prove step * few.half_cycles_from(cap) <= step * many.half_cycles_from(cap)
   }
 }
+
+// In a sorted list, each range has one run, which holds all of its copies.
+proof fn runs_count_each_range(halves: [Range]) {
+  require every i in 0..halves.size {
+    every j in i..halves.size { halves[i] >= halves[j] }
+  }
+
+  spec runs = halves.chunks_by(range => range)
+  claim every run in runs { halves.has(run[0]) and run.size == halves.count_of(run[0]) }
+  claim every range in halves {
+    any run in runs { run[0] == range }
+  }
+
+  claim every at in 1..runs.size { runs[at - 1][0] > runs[at][0] }
+
+  decreases halves.size
+
+  if halves.size > 0 {
+    end = runs[0].size
+    rest = halves[end..]
+    prove runs == [halves[..end]] + rest.chunks_by(range => range)
+    prove every i in 0..end { halves[i] == halves[0] }
+    prove every range in rest { range < halves[0] }
+    runs_count_each_range(rest)
+    prove halves.count_of(halves[0]) == end by { count_of_concat(halves[..end], rest, halves[0]) }
+    prove every range in rest { halves.count_of(range) == rest.count_of(range) } by {
+      count_of_concat(halves[..end], rest, range)
+    }
+  }
+}
