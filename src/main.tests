@@ -126,6 +126,67 @@ test "however a log's lines are dealt into files, the output is the same" (
   })
 }
 
+// Returns the life used in a joint's row of the report, as it's printed.
+fn printed_life(arm: Str, joint: Str) -> Text {
+  report = run_command("site").stdout
+  row = report.lines().first_where(line => line.words().list().first_items(2) == [arm, joint])
+    else panic("each joint has a row")
+  row.words().first_where(word => word.ends_with("%")) else panic("each row has a figure")
+}
+
+test "a replacement restarts its own joint's figure, and no other" with scenarios {
+  with_site(() => {
+    write_file("site/joints.csv", "arm,joint,curve\n1,1,steel\n1,2,steel\n2,1,steel\n")
+    joints = [("1", "1"), ("1", "2"), ("2", "1")]
+    write_file("site/tasks.csv", "arm,task,start,end\n")
+    for (arm, joint) in joints {
+      lines = List.filled_by(9, at => "2020-01-06T08:00:0{at}Z,{arm},{joint},{at % 2 * 10}\n")
+      write_file("site/logs/{arm}-{joint}", lines.join(""))
+    }
+
+    // The new part's first sample is the one at the time of its replacement.
+    write_file(
+      "site/replacements.csv",
+      "arm,joint,date\n1,2,2020-01-06T08:00:05Z\n1,2,2020-01-06\n",
+    )
+    expect joints.map(((arm, joint)) => printed_life(arm, joint)) == ["8.00%", "3.00%", "8.00%"]
+  })
+}
+
+test "as a log's lines arrive in any order, the printed figure never falls" (
+  samples: List<(Level, u8)>,
+) with scenarios {
+  with_site(() => {
+    lines = log_lines("elbow", samples.first_items(8).map(sample => Int(sample.0)))
+    var before = 0.0
+    for at in List.filled_by(lines.size, at => at).sorted_by(at => samples[at].1) {
+      write_file("site/logs/{at}", lines[at])
+      now = printed_life("A", "elbow").trim_suffix("%").to_float() else panic("that's a number")
+      expect now >= before
+      before = now
+    }
+  })
+}
+
+test "a hidden folder holds no logs" with scenarios {
+  with_site(() => {
+    write_file("site/logs/.old/a.csv", "load,arm,joint,time\nnot a sample")
+    write_file("site/logs/a.csv", log_lines("elbow", standard_loads).join(""))
+    expect run_command("site --cycles") == CommandResult { stdout: standard_cycles }
+  })
+}
+
+test "a log that's cut inside a quoted cell is refused" with scenarios {
+  with_site(() => {
+    write_file("site/logs/a", "time,arm,joint,load,note\n2020-01-06T08:00:00Z,A,elbow,1,\"two\n")
+    write_file("site/logs/b", "lines\"\n2020-01-06T08:00:01Z,A,elbow,2,\n")
+    expect run_command("site") == CommandResult {
+      exit_code: 1,
+      stderr: "fatigue: logs/b: line 1: an unquoted cell contains a quote\n",
+    }
+  })
+}
+
 test "--max-gap decides whether a sparse log is continuous" with scenarios {
   with_site(() => {
     for joint in ["elbow", "wrist"] {

@@ -24,3 +24,16 @@ test "a percentage is rounded down, and small ones keep three digits" {
   expect format_percent(whole_life - 1) == "99.99%"
   expect format_percent(i128(whole_life) * 1000) == "100000.00%"
 }
+
+fn shown(damage: Int) -> F64 {
+  format_percent(damage).trim_suffix("%").to_float() else panic("that's a number")
+}
+
+type Step = Int where 0 <= it < 1000
+type Power = Int where 0 <= it <= 15
+
+test "more damage never prints as less" (digits: Step, power: Power, below: Step, above: Step) {
+  // A round number is where a digit or the number of places changes.
+  round = digits * 10.pow(power)
+  expect shown(max(round - below, 0)) <= shown(round) <= shown(round + above)
+}
