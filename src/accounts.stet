@@ -129,21 +129,13 @@ fn Arm.account_of(self, joint: Joint, work: [Span], max_gap: MaxGap) -> Account 
   // A sample that's taken at the time of a replacement belongs to the new part.
   samples = joint.history.samples[..]
   var retired_parts = List<Part>(), first = 0
-  replacements = joint.replacements.sorted()
-  for at, replaced in replacements {
-    invariant 0 <= first <= samples.size
-    invariant every i, sample in samples {
-      (i >= first) == (at == 0 or replacements[at - 1] <= sample.time)
-    }
-
+  for replaced in joint.replacements.sorted() {
     end = samples.partition_point(sample => sample.time < replaced)
     retired_parts.push(Part.after(samples[first..end], joint.curve, @schedule, max_gap))
     first = end
   }
 
-  prove every i, sample in samples { (i >= first) == joint.is_present_part_at(sample.time) }
   prove joint.samples_since_fitted() == samples[first..] by {
-    filter_join(samples[..first], samples[first..], sample => joint.is_present_part_at(sample.time))
     filter_none(samples[..first], sample => joint.is_present_part_at(sample.time))
     filter_all(samples[first..], sample => joint.is_present_part_at(sample.time))
   }

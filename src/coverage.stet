@@ -44,16 +44,11 @@ pub fn unlogged_time(history: History, span: Span, max_gap: MaxGap) -> Duration 
     invariant if unlogged > 0s { not is_span_logged(history, span, max_gap) }
 
     sample = history.samples[at]
-    prove if done < span.end and done < sample.time - reach {
-      span.has(done) and not is_logged(history, done, max_gap)
-    }
-
     if done >= span.end or sample.time - reach >= span.end { break }
     unlogged += max(sample.time - reach - done, 0s)
     done = max(done, sample.time + reach)
   }
 
-  prove if done < span.end { span.has(done) and not is_logged(history, done, max_gap) }
   unlogged + max(span.end - done, 0s)
 }
 
@@ -100,10 +95,6 @@ pub fn work_shown(history: History, max_gap: MaxGap) -> List<Span> {
           <= history.samples[at - 1].time
           <= last.end
           <= history.samples[at - 1].time + 1us
-    }
-
-    invariant every time: Moment {
-      covers(spans, time) == any done in 0..at { shows_work(history, done, time, max_gap) }
     }
 
     if at > 0 and is_reached_by_work(history, at, max_gap) {

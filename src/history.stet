@@ -66,8 +66,6 @@ pub proof fn more_samples_keep_the_loads(few: [Sample], many: [Sample]) {
 
   if few.last() is some(last) {
     rest = many[..many.size - 1]
-    prove loads_of(many)[..many.size - 1] == loads_of(rest)
-    prove loads_of(few)[..few.size - 1] == loads_of(few[..few.size - 1])
     if many.last() == last {
       more_samples_keep_the_loads(few[..few.size - 1], rest)
     } else {

@@ -37,6 +37,7 @@ pub fn Part.after(
 
   var part = Part { curve }
   for at, sample in samples {
+    // No sample is skipped, even one that follows a gap or belongs to no task.
     invariant part.counter.loads == loads_of(samples[..at]) and part.curve == curve
 
     is_continuous = at > 0 and sample.time - samples[at - 1].time <= max_gap

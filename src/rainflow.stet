@@ -28,7 +28,6 @@ pub type Counter {
 pub fn Counter.new() -> Counter {
   claim result.closed.is_empty() and result.open.is_empty() and result.loads.is_empty()
 
-  proof first_load_agrees([], false)
   Counter {}
 }
 
@@ -44,8 +43,6 @@ spec fn count_from(ranges: [Int], size: Int) -> Int { ranges.count(range => rang
 pub proof fn half_cycles_are_swings(counter: Counter, size: Range) {
   require size > 0
   claim counter.half_cycles_from(size) == swing_count(counter.loads, size)
-
-  prove agrees_at(counter.loads, counter.closed, counter.open, counter.is_rising, size)
 
   open_swings_are_counted(counter.open, counter.loads.last() else 0, counter.is_rising, size)
 }
@@ -79,10 +76,7 @@ pub fn Counter.add(edit self, load: Load, curve: Curve) -> i128 {
     return 0
   }
 
-  if load == previous {
-    proof steady_load_agrees(was.loads, @closed, @open, @is_rising, load)
-    return 0
-  }
+  if load == previous { return 0 }
 
   is_rising = load > previous
   if @open.is_empty() or is_rising != @is_rising {

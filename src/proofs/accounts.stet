@@ -77,5 +77,4 @@ pub proof fn sparse_swings_are_never_comfortable(arm: Arm, own: Size, at: Size, 
 
   unseen = earlier.time + max_gap / 2
   prove shows_work(history, at, unseen, max_gap) and not is_logged(history, unseen, max_gap)
-  prove arm.has_unlogged_work(arm.joints[own], max_gap)
 }

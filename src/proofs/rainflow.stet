@@ -38,24 +38,6 @@ proof fn first_load_agrees(loads: [Load], is_rising: Bool) {
   claim agrees(loads, [], [], is_rising)
 }
 
-proof fn steady_load_agrees(
-  loads: [Load],
-  closed: [Int],
-  open: [Int],
-  is_rising: Bool,
-  load: Load,
-) {
-  require agrees(loads, closed, open, is_rising) and loads.last() == load
-  claim agrees(loads + [load], closed, open, is_rising)
-
-  prove every size: Int {
-    if size > 0 { agrees_at(loads + [load], closed, open, is_rising, size) }
-  } by {
-    prove agrees_at(loads, closed, open, is_rising, size)
-    prove watch(loads + [load], size) == watch(loads, size).after(load, size)
-  }
-}
-
 proof fn new_swing_agrees(loads: [Load], closed: [Int], open: [Int], was_rising: Bool, load: Load) {
   require agrees(loads, closed, open, was_rising) and loads.size > 0
 
@@ -64,17 +46,6 @@ proof fn new_swing_agrees(loads: [Load], closed: [Int], open: [Int], was_rising:
   require open.is_empty() or (step > 0) != was_rising
 
   claim agrees(loads + [load], closed, open + [step.abs()], step > 0)
-
-  prove every size: Int {
-    if size > 0 {
-      agrees_at(loads + [load], closed, open + [step.abs()], step > 0, size)
-    }
-  } by {
-    prove agrees_at(loads, closed, open, was_rising, size)
-    prove watch(loads + [load], size) == watch(loads, size).after(load, size)
-    prove watch_open(open + [step.abs()], load, step > 0, size)
-      == watch_open(open, load - step, was_rising, size).after(load, size)
-  }
 }
 
 proof fn longer_swing_agrees(loads: [Load], closed: [Int], earlier: [Int], swing: Int, load: Load) {
@@ -85,21 +56,6 @@ proof fn longer_swing_agrees(loads: [Load], closed: [Int], earlier: [Int], swing
   require agrees(loads, closed, earlier + [swing], step > 0)
 
   claim agrees(loads + [load], closed, earlier + [swing + step.abs()], step > 0)
-
-  prove every size: Int {
-    if size > 0 {
-      agrees_at(loads + [load], closed, earlier + [swing + step.abs()], step > 0, size)
-    }
-  } by {
-    before = watch_open(earlier, start_of(swing, load - step, step > 0), step <= 0, size)
-    prove agrees_at(loads, closed, earlier + [swing], step > 0, size)
-    prove watch(loads + [load], size) == watch(loads, size).after(load, size)
-    prove watch_open(earlier + [swing], load - step, step > 0, size)
-      == before.after(load - step, size)
-    prove watch_open(earlier + [swing + step.abs()], load, step > 0, size)
-      == before.after(load, size)
-    prove before.after(load - step, size).after(load, size) == before.after(load, size)
-  }
 }
 
 // The four-point rule: `inner` lies within the swings on either side of it.
@@ -128,12 +84,8 @@ proof fn closed_cycle_agrees(
     before = watch_open(earlier, a, not is_rising, size)
     direct = before.after(d, size)
     prove agrees_at(loads, closed, earlier + [outer, inner, swing], is_rising, size)
-    prove watch_open(earlier + [outer], b, is_rising, size) == before.after(b, size)
-    prove watch_open(earlier + [outer, inner], c, not is_rising, size)
-      == before.after(b, size).after(c, size)
     prove watch_open(earlier + [outer, inner, swing], d, is_rising, size)
       == before.after(b, size).after(c, size).after(d, size)
-    prove watch_open(earlier + [outer - inner + swing], d, is_rising, size) == direct
     prove before.after(b, size).after(c, size).after(d, size)
       == Watcher { ..direct, swings: direct.swings + if inner >= size { 2 } else { 0 } }
   }
@@ -194,7 +146,7 @@ proof fn thinning_adds_no_capped_damage(few: Counter, many: Counter, curve: Curv
     thinning_adds_no_capped_damage(few, many, curve, cap - 1)
     thinning_adds_no_swings(few.loads, many.loads, cap)
     half_cycles_are_swings(few, cap)
-    half_cycles_are_swings(many, cap)
+    half_cycles_are_swings(many, cap)  // So `many` has at least as many ranges that reach the cap.
     cost_never_falls(curve, cap - 1, cap)
     raising_the_cap(few.closed, curve, cap)
     raising_the_cap(few.open, curve, cap)
