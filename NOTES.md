@@ -50,7 +50,8 @@ SPEC.md leaves these open. Each has the answer that the program gives today.
 - Every file under logs/ is read as a log, unless its name or its folder's begins with a dot. logs/
   may be a link, but a link inside it may not lead out of it.
 - All the rows of a log have the same columns. Without a header, the first row that could be read in
-  two ways stops the run, even if a later row would have settled it.
+  two ways stops the run, even if a later row would have settled it. A way in which it has just one
+  bad cell counts, since that may be damage.
 - Names are matched exactly, apart from spaces around them.
 - These are refused: a replacement in the future, two tasks at once on one arm, two different loads
   for one joint at one time, an arm or a joint that joints.csv doesn't list, and a log whose last line

@@ -2,7 +2,7 @@
 //
 // A log that was split by lines has no header after its first piece, and nothing says which file
 // that piece is. So a file without one may have the header of any log of the site, or the usual
-// columns. Its rows rule out those that they don't fit, and what's left has to agree.
+// columns. Its rows rule out those that are far from fitting, and what's left has to agree.
 
 import time
 import ./rows { BadRow, Header, Layout }
@@ -65,7 +65,7 @@ pub fn LogFile.add(edit self, cells: [Text], edit site: Site) {
   site.add_reading(reading_in(@headers[0].row(cells)))
 }
 
-// Returns the headers that the row fits, and fails unless they all read it alike.
+// Returns the headers that the row may have, and fails unless they all read it alike.
 fn possible_headers(headers: [Header], cells: [Text], site: Site) -> List<Header> {
   claim if succeeds { result.size > 0 }
   claim every header in headers {
@@ -74,18 +74,25 @@ fn possible_headers(headers: [Header], cells: [Text], site: Site) -> List<Header
     }
   }
 
-  // A row is only refused here if two headers really disagree about it.
+  // Nor is a row read at all if it may be a damaged one under any of the headers.
+  claim every header in headers {
+    if succeeds and may_have(header, cells, site) {
+      reading_under(result[0], cells, site) == reading_under(header, cells, site)
+    }
+  }
+
+  // A row is only refused here if two headers that it may have disagree about it.
   claim if fails {
     any a in headers {
       any b in headers {
-        reading_under(a, cells, site) is some(x)
-          and reading_under(b, cells, site) is some(y)
-          and x != y
+        may_have(a, cells, site)
+          and may_have(b, cells, site)
+          and reading_under(a, cells, site) != reading_under(b, cells, site)
       }
     }
   }
 
-  fitting = headers.filter(header => reading_under(header, cells, site) is not none)
+  fitting = headers.filter(header => may_have(header, cells, site))
   first = fitting.first() else {
     // The row is bad under any header, so keep the one that can best say why.
     return [headers.first_where(header => header.width == cells.size) else headers[0]]
@@ -97,6 +104,15 @@ fn possible_headers(headers: [Header], cells: [Text], site: Site) -> List<Header
   }
 
   fitting
+}
+
+// One bad cell doesn't rule a header out. It may be damage, such as a broken sensor's NaN, and then
+// the whole file could be read under another header, with a temperature for its load.
+fn may_have(header: Header, cells: [Text], site: Site) -> Bool {
+  claim if reading_under(header, cells, site) is not none { result }
+
+  row = header.row(cells) catch _ { return false }
+  site.bad_cells_in_log(row) <= 1
 }
 
 // Returns what the row says under this header, or none if that isn't a sample of the site's joints.

@@ -90,3 +90,27 @@ test "a row that fits no header is refused for what's wrong with it" {
     == `expected a joint of A in joints.csv, but found "knee"`
   expect outcome(["A,elbow"], ["{noon},A,elbow,5,20"]) == "expected 4 cells, but found 5"
 }
+
+test "one damaged cell never hands a piece to another header" {
+  heat = ["time,arm,joint,load,heat", "time,arm,joint,heat,load"]
+  expect outcome(["A,elbow"], ["{noon},A,elbow,NaN,20"], beside: heat) == needs_header
+
+  sent = ["time,sent,arm,joint,load", "sent,time,arm,joint,load"]
+  expect outcome(["A,elbow"], ["12:00,{noon},A,elbow,5"], beside: sent) == needs_header
+
+  // This may be a joint 3 that joints.csv has left out of arm 1.
+  expect outcome(["1,1", "3,1"], ["{noon},3,1,5"], beside: [swapped]) == needs_header
+}
+
+test "every order of the four columns is told from all the others" {
+  names = ["time", "arm", "joint", "load"]
+  values = [noon, "A", "elbow", "5"]
+  orders = List
+    .filled_by(256, code => List.filled_by(4, at => code / 4.pow(at) % 4))
+    .filter(order => Set.of(order).size == 4)
+  headers = orders.map(order => order.map(at => names[at]).join(","))
+  for order in orders {
+    line = order.map(at => values[at]).join(",")
+    expect outcome(["A,elbow"], [line], beside: headers.map(header => header[..])) == "A elbow 5"
+  }
+}

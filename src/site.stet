@@ -71,7 +71,7 @@ fn Site.add_replacement(edit self, arm: Str, joint: Str, date: Str) {
 // What a row of a log says.
 pub data Reading { arm: Str, joint: Str, sample: Sample }
 
-pub fn reading_in(row: Row) -> Reading {
+pub inline fn reading_in(row: Row) -> Reading {
   sample = Sample { time: time_in(row.cell(0)), load: load_in(row.cell(3)) }
   Reading { arm: row.cell(1), joint: row.cell(2), sample }
 }
@@ -82,6 +82,23 @@ pub fn Site.add_reading(edit self, reading: Reading) {
 
 pub fn Site.has_joint(self, arm: Str, name: Str) -> Bool {
   @arms.get(arm) is some(rows) and rows.joints.has(name)
+}
+
+// Returns how many cells of a log's row would have to change for it to be accepted.
+pub fn Site.bad_cells_in_log(self, row: Row) -> Int {
+  claim if reading_in(row) returns reading and @has_joint(reading.arm, reading.joint) {
+    result == 0
+  }
+
+  (arm, joint) = (row.cell(1), row.cell(2))
+  is_either_listed = @arms.has(arm) or @arms.any((_, rows) => rows.joints.has(joint))
+  are_good = [
+    time.parse(row.cell(0)) is not none,
+    parse_load(row.cell(3)) is not none,
+    is_either_listed,
+    @has_joint(arm, joint),
+  ]
+  are_good.count(is_good => not is_good)
 }
 
 fn Site.arm(self, name: Str) -> edit ArmRows fails BadRow {
