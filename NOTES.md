@@ -38,6 +38,7 @@ SPEC.md leaves these open. Each has the answer that the program gives today.
 - Loads are read to the nearest millionth, up to 1e12 either way, and times to the microsecond.
 - A sample accounts for half of `--max-gap` on either side of it. Other working time is unlogged, and
   that includes a task which is listed but still in the future.
+- A joint that only misses another's lone sample has a microsecond of unlogged work, shown as 0:00:01.
 - Counting goes on across a gap in a log, as if the load had moved straight from one side to the other.
 - Damage is charged to the task that was under way when it rose, so a task that widens an earlier
   swing pays the difference. A rise outside any task, or across a gap, goes to "(no task)".

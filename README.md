@@ -38,7 +38,8 @@ A log counts as continuous if its samples are at most 5s apart.
 Life used is Miner's sum over the rainflow cycles of the part that's fitted now. A joint is
 `comfortable` below 50%, on `watch` from there, and `LIFE USED UP` from 100%. Its figure is a lower
 bound if it has unlogged working hours, no samples at all, or a cycle above its table. A lower bound
-below 50% is `unknown`. A task's wear is the life that it used, added up over all joints and parts.
+below 50% is `unknown`. Working hours are an arm's tasks, and the times when any of its logs shows
+work. A task's wear is the life that it used, added up over all joints and parts.
 
 `out/fatigue example --cycles` prints the cycle counts as CSV. `out/fatigue example --max-gap 200ms`
 sets how far apart the samples of a continuous log may be. The default is 5s, so set it to suit your
@@ -59,35 +60,58 @@ Each run reads the whole folder and saves nothing. [example/](example) is a smal
 Timestamps need a time zone, as in `2026-03-02T08:00:00.25Z` or `2026-03-02T09:00:00+01:00`. Columns
 may be in any order, and others are ignored.
 
-Logs may be split between any two rows, may overlap, and may have any names that don't begin with a
-dot. One without a header has the columns of another of the site's logs, or else the four in the
-order above, whichever its rows fit. So keep the piece that has the header with the others. If a row
-fits in two ways that disagree, as it can where arms and joints are both named 1 and 2, the run stops
-and names the file. Copy the header to the top of it.
+Logs may be split at any line, may overlap, and may have any names that don't begin with a dot. One
+without a header has the columns of another of the site's logs, or else the four in the order above,
+whichever its rows fit. So keep the piece that has the header with the others. If a row fits in two
+ways that disagree, as it can where arms and joints are both named 1 and 2, the run stops and names
+the file. Copy the header to the top of it. A cut inside a quoted cell stops the run too.
 
 Samples are held in memory. 24 million of them, in 830 MB of logs, took 9 seconds and 430 MB.
 [NOTES.md](NOTES.md) has the finer rules, and the questions that the engineers should confirm.
 
 ## What's proved, and what's tested
-Proved, for every input:
-- The same samples make the same load history, however they're ordered, split or repeated, and
-  cycles are counted from that history. Reading the samples out of the files is only tested.
-- Counting one more load never lowers a part's damage. That a late log which fills an earlier gap
-  never lowers it either is only tested, as is starting again at a replacement.
-- If any moment of a task since a joint's last replacement has no sample within half of `--max-gap`,
-  the joint is a lower bound, its figure begins with "at least", and its status isn't comfortable.
-  The length of the unlogged time, work that shows only in another joint's log, and that a fully
-  logged joint isn't marked are only tested.
-- A part's damage is the sum of what its counted half cycles cost, and a larger range never costs
-  less. The tasks' shares and the "(no task)" share add up to that damage exactly. Which task is
-  charged is only tested.
-- Ranking the joints puts them in order of life used, and leaves none out.
+The proofs cover every input, in runs that produce a report.
 
-Only tested:
-- The counts are those of ASTM E1049. They're compared with the standard's own procedure on its
-  worked example, on every short history and on generated ones.
-- Costs follow the engineers' table, exactly at its rows and by a power law between and below them.
-- The tasks' wear per hour and their ranking, the report's text, and the refusal of bad input.
+**Splitting a log**
+- Proved: a valid row of a piece with no header gives the sample that its own header would give, or
+  the run stops. That needs its header to be among those found in the site's logs.
+- Proved: the same samples make the same load history, however they're ordered, split or repeated.
+- Only tested: finding the files and their headers, reading CSV, times and numbers, filing each
+  sample under its joint, and that a piece is accepted when only one header fits it.
+
+**Damage never falls**
+- Proved: the part in a joint's account has borne each sample of its history since the last
+  replacement, once and in order, and no other.
+- Proved: from one run to the next, that part's damage doesn't fall if the joint keeps its table and
+  its samples, and has no newer replacement. New samples may be from any time, such as a late log
+  that fills a gap. Deleting a log or editing a table can lower it, since nothing is saved.
+- Only tested: reading replacements.csv, the damage of parts that were taken out, and rounding the
+  damage to a percentage.
+
+**Lower bounds**
+- Proved: a joint has unlogged time exactly if, at some moment of work since its last replacement, it
+  has no sample within half of `--max-gap`. Work is a task, or what any log of the arm shows
+  (question 5 in NOTES.md). Then it's a lower bound, its figure begins with "at least", and its status
+  isn't comfortable.
+- Proved: so a joint is never comfortable if, after its last replacement, it was silent when another
+  of its arm took a sample, or its load changed beside a sample with no other within `--max-gap`.
+- Only tested: the length of the unlogged time, and marking a joint that has no samples or a cycle
+  above its table.
+- Not known: work outside any task that left no sample, or that fell between two continuous runs.
+
+**Counts and shares**
+- Proved: for every size, a part has as many half cycles of at least that range as its loads have
+  swings of at least that size, up and down in turn. The counts by range behind `--cycles` list each
+  range once, with its number of half cycles.
+- Proved: a part's damage is the sum of what its half cycles cost, and a larger range never costs
+  less. The tasks' shares and the "(no task)" share add up to that damage exactly.
+- Proved: ranking the joints puts them in order of life used, and leaves none out.
+- Only tested: that the counts are those of ASTM E1049. They're compared with the standard's own
+  procedure on its worked example, on every short history and on generated ones.
+- Only tested: that costs follow the engineers' table, exactly at its rows and by a power law between
+  and below them.
+- Only tested: which task is charged, the tasks' wear per hour and their ranking, putting the
+  accounts into the report's text and the CSV, and the refusal of bad input.
 
 Indexes and arithmetic that aren't proved safe are checked at run time, and stop the program rather
 than give a wrong figure.
