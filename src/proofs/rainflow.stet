@@ -86,6 +86,8 @@ proof fn closed_cycle_agrees(
     prove agrees_at(loads, closed, earlier + [outer, inner, swing], is_rising, size)
     prove watch_open(earlier + [outer, inner, swing], d, is_rising, size)
       == before.after(b, size).after(c, size).after(d, size)
+
+    // Going by way of b and c makes two more swings if the cycle is large enough, and else none.
     prove before.after(b, size).after(c, size).after(d, size)
       == Watcher { ..direct, swings: direct.swings + if inner >= size { 2 } else { 0 } }
   }
