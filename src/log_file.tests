@@ -98,6 +98,10 @@ test "one damaged cell never hands a piece to another header" {
   sent = ["time,sent,arm,joint,load", "sent,time,arm,joint,load"]
   expect outcome(["A,elbow"], ["12:00,{noon},A,elbow,5"], beside: sent) == needs_header
 
+  // This may be an arm B that joints.csv has left out, run by an operator named A.
+  by = ["time,arm,by,joint,load", "time,by,arm,joint,load"]
+  expect outcome(["A,elbow"], ["{noon},B,A,elbow,5"], beside: by) == needs_header
+
   // This may be a joint 3 that joints.csv has left out of arm 1.
   expect outcome(["1,1", "3,1"], ["{noon},3,1,5"], beside: [swapped]) == needs_header
 }

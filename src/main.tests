@@ -78,6 +78,28 @@ test "a log has the same cycles wherever it's split, whatever its columns" with 
   })
 }
 
+test "several logs with their own columns may be split at once" with scenarios {
+  with_site(() => {
+    write_file("site/joints.csv", "arm,joint,curve\nA,elbow,steel\nA,wrist,steel\nB,elbow,steel\n")
+    logs = [
+      ("joint,arm,time,load", "A", "elbow"),
+      ("time,arm,joint,load,heat", "A", "wrist"),
+      ("load,heat,time,arm,joint", "B", "elbow"),
+    ]
+    var expected = "arm,joint,range,cycles\n"
+    for at, (columns, arm, joint) in logs {
+      lines = lines_with(columns, arm, joint)
+      write_file("site/logs/{at}-start", "\n,,,\n{columns}\n{lines[..4].join("")}")
+      write_file("site/logs/{at}-end", lines[4..].join(""))
+      for row in standard_cycles.lines()[1..] {
+        expected.add("{row.replace("A,elbow", "{arm},{joint}")}\n")
+      }
+    }
+
+    expect run_command("site --cycles") == CommandResult { stdout: expected }
+  })
+}
+
 test "where arms and joints share names, a piece never goes to another joint" with scenarios {
   with_site(() => {
     write_file("site/joints.csv", "arm,joint,curve\n1,1,steel\n1,2,steel\n2,1,steel\n2,2,steel\n")
@@ -132,6 +154,18 @@ fn printed_life(arm: Str, joint: Str) -> Text {
   row = report.lines().first_where(line => line.words().list().first_items(2) == [arm, joint])
     else panic("each joint has a row")
   row.words().first_where(word => word.ends_with("%")) else panic("each row has a figure")
+}
+
+test "each joint is charged by its own table" with scenarios {
+  with_site(() => {
+    write_file(
+      "site/curves.csv",
+      "curve,range,cycles\nsteel,10,50\ntin,10,5\nsteel,20,10\ntin,20,1\n",
+    )
+    write_file("site/joints.csv", "arm,joint,curve\nA,elbow,tin\nA,wrist,steel\n")
+    write_file("site/logs/a", (log_lines("elbow", [0, 10]) + log_lines("wrist", [0, 10])).join(""))
+    expect printed_life("A", "elbow") == "10.00%" and printed_life("A", "wrist") == "1.00%"
+  })
 }
 
 test "a replacement restarts its own joint's figure, and no other" with scenarios {
