@@ -1,4 +1,4 @@
-import ./fixtures { arm, each_second, joint, percent, shift }
+import ./fixtures { arm, at_seconds, each_second, joint, percent, shift }
 
 fn ranked(arms: [Arm]) -> List<TaskWear> {
   rank_tasks(arms, arms.flat_map(each => each.accounts(2s)), 2s)
@@ -47,4 +47,19 @@ test "a task that was never logged has no rate, and ties go by name" {
   expect tasks.map(wear => wear.task) == ["look", "wait", "cut"]
   expect tasks[0].damage_per_hour() == i128(0) and tasks[0].worst_joint() is none
   expect tasks[2].damage_per_hour() is none
+}
+
+test "a task doesn't look gentle because the joint that it wears stopped logging" {
+  elbow = each_second(0, [0, 20, 0]) + each_second(100, List.filled_by(21, at => at % 2 * 10))
+  wrist = each_second(0, [0; 121])
+  shifts = [shift("cut", 0, 60), shift("lift", 100, 120)]
+  tasks = ranked([arm("A", shifts, [joint("elbow", elbow), joint("wrist", wrist)])])
+  expect tasks.map(wear => wear.task) == ["cut", "lift"]
+  expect tasks[0].damage_per_hour() == i128(5 * percent) * 3600
+}
+
+test "a task whose log is too sparse to show its pace has no rate, rather than a rate of 0" {
+  samples = at_seconds([(0, 0), (3, 20), (6, 0), (9, 20)])
+  expect ranked([arm("A", [shift("cut", 0, 9)], [joint("elbow", samples)])])[0].damage_per_hour()
+    is none
 }
