@@ -1,3 +1,4 @@
+import ./accounts { Joint }
 import ./fixtures { arm, at_seconds, each_second, joint, percent, shift }
 
 fn ranked(arms: [Arm]) -> List<TaskWear> {
@@ -62,4 +63,26 @@ test "a task whose log is too sparse to show its pace has no rate, rather than a
   samples = at_seconds([(0, 0), (3, 20), (6, 0), (9, 20)])
   expect ranked([arm("A", [shift("cut", 0, 9)], [joint("elbow", samples)])])[0].damage_per_hour()
     is none
+}
+
+type Second = Int where 0 <= it <= 6
+
+// Returns a joint that swings by this range every second, with just these samples left of its log.
+fn steady(name: Str, range: Int, kept: [Second]) -> Joint {
+  joint(name, at_seconds(kept.map(second => (Int(second), second % 2 * range))))
+}
+
+test "whichever samples are lost, a steady task keeps its rate if each joint's log still shows it" (
+  logs: [List<Second>; 4],
+) {
+  shifts = [shift("cut", 0, 6)]
+  arms = [
+    arm("A", shifts, [steady("elbow", 20, logs[0]), steady("wrist", 10, logs[1])]),
+    arm("B", shifts, [steady("elbow", 10, logs[2]), steady("wrist", 20, logs[3])]),
+  ]
+  cut = rank_tasks(arms, arms.flat_map(each => each.accounts(1s)), 1s)[0]
+
+  showing = logs.count(kept => kept.any(second => kept.any(next => next == second + 1)))
+  if showing == logs.size { expect cut.damage_per_hour() == i128(6 * percent) * 3600 }
+  if showing == 0 { expect cut.damage_per_hour() is none }
 }
