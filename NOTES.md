@@ -42,8 +42,9 @@ SPEC.md leaves these open. Each has the answer that the program gives today.
 - Counting goes on across a gap in a log, as if the load had moved straight from one side to the other.
 - Damage is charged to the task that was under way when it rose, so a task that widens an earlier
   swing pays the difference. A rise outside any task, or across a gap, goes to "(no task)".
-- Wear per hour is divided by logged hours, averaged over an arm's joints. A task that was never
-  logged has an unknown rate, and is ranked last.
+- A task's Logged and Unlogged hours are averaged over an arm's joints. In its wear per hour, each arm
+  counts for as long as its best-logged joint showed the task, rounded up to a second. A task that no
+  continuous log shows has an unknown rate, and is ranked last.
 - Joints that tie are ranked in the order of joints.csv, arm by arm, and tasks that tie by name.
 - A sample at the time of a replacement belongs to the new part. Gaps from before it no longer count.
 - `--cycles` lists only the parts that are fitted now.

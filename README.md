@@ -14,9 +14,9 @@ north  shoulder          0.265%  comfortable    12.0  original
 north  wrist           0.00313%  comfortable     6.0  2026-03-05
 
 TASKS, BY WEAR PER HOUR
-Task        Wear per hour     Wear   Logged  Unlogged  Hardest on
+Task        Wear per hour     Wear   Logged  Unlogged  Hardest on   Note
 cut pipe          427.33%    3.56%  0:00:30   0:00:00  north elbow
-lift drum         138.16%    1.98%  0:00:52   0:00:09  north elbow
+lift drum         222.17%    1.98%  0:00:52   0:00:09  north elbow
 swab floor          2.90%  0.0241%  0:00:30   0:00:00  north elbow
 
 WHAT USED EACH JOINT'S LIFE
@@ -40,6 +40,10 @@ Life used is Miner's sum over the rainflow cycles of the part that's fitted now.
 bound if it has unlogged working hours, no samples at all, or a cycle above its table. A lower bound
 below 50% is `unknown`. Working hours are an arm's tasks, and the times when any of its logs shows
 work. A task's wear is the life that it used, added up over all joints and parts.
+
+Wear per hour adds up the rates of an arm's joints, each taken from the stretches in which that
+joint's log is continuous. So it differs from Wear over Logged where a log has holes, and it's a lower
+bound if one of the joints has no such stretch.
 
 `out/fatigue example --cycles` prints the cycle counts as CSV. `out/fatigue example --max-gap 200ms`
 sets how far apart the samples of a continuous log may be. The default is 5s, so set it to suit your

@@ -3,6 +3,7 @@
 import ./coverage { MaxGap }
 import ./curve { Curve }
 import ./history { Sample, loads_of }
+import ./pace { Pace }
 import ./rainflow { Counter }
 import ./schedule { Schedule }
 import ./units { Load }
@@ -14,6 +15,7 @@ pub type Part {
   pub readonly damage: i128 = 0,
   pub readonly damage_by_task: Map<Text, i128> = Map(),
   pub readonly unassigned_damage: i128 = 0,
+  pub readonly pace_by_task: Map<Text, Pace> = Map(),
 }
   claim @damage == @counter.damage(@curve)
   // No damage is lost or charged twice.
@@ -40,18 +42,23 @@ pub fn Part.after(
     // No sample is skipped, even one that follows a gap or belongs to no task.
     invariant part.counter.loads == loads_of(samples[..at]) and part.curve == curve
 
-    is_continuous = at > 0 and sample.time - samples[at - 1].time <= max_gap
-    part.bear(sample.load, if is_continuous { schedule.task_leading_to(sample.time) } else { none })
+    step = sample.time - samples[max(at - 1, 0)].time
+    task = if at > 0 and step <= max_gap { schedule.task_leading_to(sample.time) } else { none }
+    damage = part.bear(sample.load, task)
+    if task is some(name) {
+      part.pace_by_task.get_or_insert(name, Pace {}).add(Pace { damage, time: step })
+    }
   }
 
   part
 }
 
-fn Part.bear(edit self, load: Load, task: Str?) {
+// Returns the damage that this load adds.
+fn Part.bear(edit self, load: Load, task: Str?) -> i128 {
   claim @counter.loads == old @counter.loads + [load] and @curve == old @curve
 
   added = @counter.add(load, @curve)
-  if added == 0 { return }
+  if added == 0 { return 0 }
 
   @damage += added
   if task is some(name) {
@@ -59,6 +66,8 @@ fn Part.bear(edit self, load: Load, task: Str?) {
   } else {
     @unassigned_damage += added
   }
+
+  added
 }
 
 // Whether a cycle was larger than any in the engineers' table, and so may have cost more than it

@@ -78,20 +78,31 @@ fn lower_bound_note(account: Account) -> Text {
 
 fn task_table(tasks: [TaskWear]) -> Text {
   var rows: List<List<Text>> = [
-    ["Task", "Wear per hour", "Wear", "Logged", "Unlogged", "Hardest on"],
+    ["Task", "Wear per hour", "Wear", "Logged", "Unlogged", "Hardest on", "Note"],
   ]
   for wear in tasks {
     rows.push([
       wear.task,
-      if wear.damage_per_hour() is some(rate) { format_percent(rate) } else { "unknown" },
+      wear_per_hour(wear),
       format_percent(wear.damage()),
       format_hours(wear.logged),
       format_hours(wear.unlogged),
       wear.worst_joint() else "",
+      task_note(wear),
     ])
   }
 
   unicode.format_table(rows, [:left, :right, :right, :right, :right])
+}
+
+fn wear_per_hour(wear: TaskWear) -> Text {
+  percent = format_percent(wear.damage_per_hour() else return "unknown")
+  if wear.unseen_joints().is_empty() { percent } else { "at least {percent}" }
+}
+
+fn task_note(wear: TaskWear) -> Text {
+  unseen = wear.unseen_joints()
+  if unseen.is_empty() { "" } else { "lower bound: no continuous log of {unseen.join(" or ")}" }
 }
 
 fn share_table(joints: [Account]) -> Text {

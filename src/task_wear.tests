@@ -29,6 +29,15 @@ test "a task's wear adds up over arms, joints and retired parts" {
   expect tasks[0].worst_joint() == "A wrist"
 }
 
+test "arms count toward a task's rate by how long they were seen to do it" {
+  tasks = ranked([
+    arm("A", [shift("cut", 0, 3)], [joint("elbow", each_second(0, [0, 10, 0, 10]))]),
+    arm("B", [shift("cut", 0, 60)], [joint("elbow", each_second(0, [0, 20]))]),
+    arm("C", [shift("cut", 0, 60)], [joint("elbow", [])]),
+  ])
+  expect tasks[0].damage_per_hour() == i128(2 * percent) * 3600
+}
+
 test "unlogged hours don't make a task look gentle" {
   shifts = [shift("cut", 0, 2), shift("cut", 100, 200)]
   cut = ranked([arm("A", shifts, [joint("elbow", each_second(0, [0, 10, 0]))])])[0]
@@ -84,5 +93,11 @@ test "whichever samples are lost, a steady task keeps its rate if each joint's l
 
   showing = logs.count(kept => kept.any(second => kept.any(next => next == second + 1)))
   if showing == logs.size { expect cut.damage_per_hour() == i128(6 * percent) * 3600 }
-  if showing == 0 { expect cut.damage_per_hour() is none }
+  expect (showing == 0) == (cut.damage_per_hour() is none)
+
+  // Any other rate is lower, and names a joint that it leaves out.
+  if cut.damage_per_hour() is some(rate) {
+    expect rate <= i128(6 * percent) * 3600
+    expect (rate == i128(6 * percent) * 3600) == cut.unseen_joints().is_empty()
+  }
 }

@@ -5,9 +5,9 @@ north  shoulder          0.265%  comfortable    12.0  original
 north  wrist           0.00313%  comfortable     6.0  2026-03-05
 
 TASKS, BY WEAR PER HOUR
-Task        Wear per hour     Wear   Logged  Unlogged  Hardest on
+Task        Wear per hour     Wear   Logged  Unlogged  Hardest on   Note
 cut pipe          427.33%    3.56%  0:00:30   0:00:00  north elbow
-lift drum         138.16%    1.98%  0:00:52   0:00:09  north elbow
+lift drum         222.17%    1.98%  0:00:52   0:00:09  north elbow
 swab floor          2.90%  0.0241%  0:00:30   0:00:00  north elbow
 
 WHAT USED EACH JOINT'S LIFE
