@@ -1,4 +1,4 @@
-import ./fixtures { each_second, percent, shift, short_lived }
+import ./fixtures { at_seconds, each_second, percent, shift, short_lived }
 
 fn worn_by(samples: [Sample]) -> Part {
   Part.after(samples, short_lived(), Schedule([shift("cut", 0, 2), shift("grind", 2, 20)]), 2s)
@@ -27,4 +27,9 @@ test "swings outside any task, or across a gap, are counted but charged to no ta
 test "a swing above the table's top row is noticed" {
   expect not worn_by(each_second(0, [0, 20, 0])).is_beyond_table()
   expect worn_by(each_second(0, [0, 20, -1])).is_beyond_table()
+}
+
+test "a task pays for its swings even if its log is sparse" {
+  part = worn_by(at_seconds([(2, 0), (8, 20), (14, 0), (20, 20)]))
+  expect part.damage_by_task.get("grind") == i128(15 * percent)
 }
