@@ -33,3 +33,26 @@ test "a task pays for its swings even if its log is sparse" {
   part = worn_by(at_seconds([(2, 0), (8, 20), (14, 0), (20, 20)]))
   expect part.damage_by_task.get("grind") == i128(15 * percent)
 }
+
+type Second = Int where 0 <= it < 25
+type Level = Int where 0 <= it <= 20
+
+test "a task pays for all that happened between its own samples, and nothing from far outside it" (
+  drawn: Map<Second, Level>,
+) {
+  pairs = drawn.map((second, load) => (Int(second), Int(load))).sorted()
+  part = worn_by(at_seconds(pairs))
+  for (task, start, end) in [("cut", 0, 2), ("grind", 2, 20)] {
+    share = part.damage_by_task.get(task) else 0
+    first = pairs.find_where(pair => start <= pair.0 <= end) else {
+      expect share == 0
+      continue
+    }
+
+    // A continuous log also shows the movement that led up to the task's first sample.
+    has_lead_in = first > 0 and pairs[first].0 > start and pairs[first].0 - pairs[first - 1].0 <= 2
+    before = worn_by(at_seconds(pairs[..if has_lead_in { first } else { first + 1 }]))
+    after = worn_by(at_seconds(pairs.filter(pair => pair.0 <= end)))
+    expect share == after.damage - before.damage
+  }
+}
