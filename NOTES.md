@@ -41,7 +41,8 @@ SPEC.md leaves these open. Each has the answer that the program gives today.
 - A joint that only misses another's lone sample has a microsecond of unlogged work, shown as 0:00:01.
 - Counting goes on across a gap in a log, as if the load had moved straight from one side to the other.
 - Damage is charged to the task that was under way when it rose, so a task that widens an earlier
-  swing pays the difference. A rise outside any task, or across a gap, goes to "(no task)".
+  swing pays the difference. A rise outside any task goes to "(no task)", and so does one across a
+  gap in the log, unless the whole gap is within one row of tasks.csv.
 - A task's Logged and Unlogged hours are averaged over an arm's joints. In its wear per hour, each arm
   counts for as long as its best-logged joint showed the task, rounded up to a second. A task that no
   continuous log shows has an unknown rate, and is ranked last.

@@ -6,6 +6,7 @@ import ./history { Sample, loads_of }
 import ./pace { Pace }
 import ./rainflow { Counter }
 import ./schedule { Schedule }
+import ./spans { Span }
 import ./units { Load }
 
 // Damage is counted in units of which `units.whole_life` wear a part out.
@@ -27,8 +28,7 @@ pub type Part {
 // Returns a new part once it has been through these samples, which are in order of time.
 //
 // Counting goes on across a gap in the log. The load did get from one side of the gap to the other,
-// and whatever else it did there could only have added damage. But no task is charged for that
-// step, since nobody saw when it happened.
+// and whatever else it did there could only have added damage.
 pub fn Part.after(
   samples: [Sample],
   curve: Frozen<Curve>,
@@ -42,15 +42,22 @@ pub fn Part.after(
     // No sample is skipped, even one that follows a gap or belongs to no task.
     invariant part.counter.loads == loads_of(samples[..at]) and part.curve == curve
 
-    step = sample.time - samples[max(at - 1, 0)].time
-    task = if at > 0 and step <= max_gap { schedule.task_leading_to(sample.time) } else { none }
+    step = Span { start: samples[max(at - 1, 0)].time, end: sample.time }
+    task = task_behind(step, schedule, max_gap)
     damage = part.bear(sample.load, task)
-    if task is some(name) {
-      part.pace_by_task.get_or_insert(name, Pace {}).add(Pace { damage, time: step })
+    if task is some(name) and step.length() <= max_gap {
+      part.pace_by_task.get_or_insert(name, Pace {}).add(Pace { damage, time: step.length() })
     }
   }
 
   part
+}
+
+// Returns the task that pays for the movement from one sample to the next. Nobody saw when the load
+// moved in a gap, so a task only pays for one that's wholly within its shift.
+fn task_behind(step: Span, schedule: Schedule, max_gap: MaxGap) -> Str? {
+  shift = try schedule.shift_leading_to(step.end)
+  if step.length() <= max_gap or shift.span.start <= step.start { shift.task } else { none }
 }
 
 // Returns the damage that this load adds.

@@ -18,9 +18,11 @@ test "a task that widens a swing pays for the difference" {
   expect part.damage_by_task.get("grind") == i128(4 * percent)
 }
 
-test "swings outside any task, or across a gap, are counted but charged to no task" {
+test "swings outside any task, or across a gap that began before one, are charged to no task" {
   expect worn_by(each_second(30, [0, 10])).unassigned_damage == 1 * percent
-  expect worn_by(each_second(5, [0]) + each_second(8, [20])).unassigned_damage == 5 * percent
+  expect worn_by(each_second(1, [0]) + each_second(4, [20])).unassigned_damage == 5 * percent
+  expect worn_by(each_second(1, [0]) + each_second(3, [20])).unassigned_damage == 0
+  expect worn_by(each_second(5, [0]) + each_second(8, [20])).unassigned_damage == 0
   expect worn_by(each_second(5, [0]) + each_second(7, [20])).unassigned_damage == 0
 }
 

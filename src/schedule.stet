@@ -25,9 +25,9 @@ pub fn Schedule.new(take shifts: List<Shift>) -> Schedule {
   Schedule { shifts }
 }
 
-// Returns the task that was under way just before this time. A sample shows the movement that led
+// Returns the shift that was under way just before this time. A sample shows the movement that led
 // up to it, so one that's taken at a changeover belongs to the task that's ending.
-pub fn Schedule.task_leading_to(self, time: Moment) -> Str? {
+pub fn Schedule.shift_leading_to(self, time: Moment) -> read Shift? {
   shift = try @shifts.get(@shifts.partition_point(each => each.span.end < time))
-  if shift.span.start < time { shift.task } else { none }
+  if shift.span.start < time { shift } else { none }
 }

@@ -4,7 +4,7 @@ test "a time belongs to the task that led up to it" {
   schedule = Schedule([shift("lift", 6, 7), shift("cut", 1, 3), shift("grind", 3, 4)])
   tasks = List.filled_by(
     9,
-    second => Text(schedule.task_leading_to(Moment.from_seconds(second)) else "-"),
+    second => Text(schedule.shift_leading_to(Moment.from_seconds(second))?.task else "-"),
   )
   expect tasks.join(" ") == "- - cut cut grind - - lift -"
 }

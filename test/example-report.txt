@@ -13,7 +13,7 @@ swab floor          2.90%  0.0241%  0:00:30   0:00:00  north elbow
 WHAT USED EACH JOINT'S LIFE
 Arm    Joint     Task         Life used
 north  elbow     cut pipe         2.96%
-north  elbow     lift drum        1.71%
+north  elbow     lift drum        1.72%
 north  elbow     swab floor     0.0174%
 north  elbow     (no task)      0.0167%
 north  shoulder  lift drum       0.259%
