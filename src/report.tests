@@ -44,3 +44,15 @@ test "hours are rounded up to a second" {
   expect format_hours(1us) == "0:00:01"
   expect format_hours(100h + 2m + 3s) == "100:02:03"
 }
+
+test "a task that overloaded a part is a lower bound, even once that part is replaced" {
+  samples = each_second(0, [0, 2000, 0]) + each_second(10, [0, 20, 0])
+  shifts = [shift("pry", 0, 2), shift("cut", 10, 12)]
+  arms = [arm("A", shifts, [joint("elbow", samples, replaced_at: [5])])]
+  expect task_table(rank_tasks(arms, arms[0].accounts(2s), 2s)) == """
+    Task       Wear per hour             Wear   Logged  Unlogged  Hardest on  Note
+    cut            18000.00%           10.00%  0:00:02   0:00:00  A elbow
+    pry   at least 18000.00%  at least 10.00%  0:00:02   0:00:00  A elbow     lower bound: a range above the table of A elbow
+
+    """
+}
