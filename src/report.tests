@@ -1,4 +1,6 @@
-import ./fixtures { arm, each_second, joint, shift }
+import ./accounts { Joint }
+import ./curve { Curve, Row }
+import ./fixtures { arm, at_seconds, each_second, joint, shift }
 import ./task_wear { rank_tasks }
 
 test "joints and tasks are ranked, and each lower bound says why it is one" {
@@ -55,4 +57,36 @@ test "a task that overloaded a part is a lower bound, even once that part is rep
     pry   at least 18000.00%  at least 10.00%  0:00:02   0:00:00  A elbow     lower bound: a range above the table of A elbow
 
     """
+}
+
+type Level = Int where 0 <= it <= 30
+
+// Returns the report's rows for the tasks, in order of name, as their cells' words.
+fn task_rows(elbow: Joint) -> List<List<Text>> {
+  arms = [arm("A", [shift("cut", 0, 3), shift("pry", 3, 30)], [elbow])]
+  rows = task_table(rank_tasks(arms, arms[0].accounts(2s), 2s)).lines()[1..].sorted()
+  rows.map(row => row.words().map(word => Text(word)))
+}
+
+test "a task's figure is only printed as exact if a longer table would leave it the same" (
+  samples: List<(Level, Bool)>,
+  replaced_at: Level,
+) {
+  // A sample may come after a gap.
+  var pairs = List<(Int, Int)>()
+  for (load, is_late) in samples {
+    pairs.push(((pairs.last()?.0 else -1) + (if is_late { 3 } else { 1 }), load))
+  }
+
+  elbow = joint("elbow", at_seconds(pairs), replaced_at: [replaced_at])
+  rows = [
+    Row { range: 10, cycles: 50 },
+    Row { range: 20, cycles: 10 },
+    Row { range: 30, cycles: 1 },
+  ]
+  in_full = task_rows(Joint { ..elbow, curve: Frozen.of(Curve(rows)) })
+  for at, row in task_rows(elbow) {
+    expect not in_full[at].has("least")
+    expect row.has("least") or row == in_full[at]
+  }
 }
