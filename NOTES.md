@@ -8,7 +8,7 @@ SPEC.md leaves these open. Each has the answer that the program gives today.
    engineers' tables have to allow for the mean load that a joint works at.
 3. **What does a range outside a table cost?** Below the table, its lowest slope goes on, unless the
    table gives an endurance limit. Above it, nothing is guessed: the cycle costs what the top row
-   does, and the joint is marked as a lower bound.
+   does. The joint is marked as a lower bound until its part is replaced, and the task for good.
 4. **When on a replacement date was the part changed?** At the start of that day in UTC, so that the
    new part bears the whole day. A full timestamp can be given instead.
 5. **Which hours are working hours?** Those in which an arm has a task label, and those in which any

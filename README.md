@@ -43,7 +43,8 @@ work. A task's wear is the life that it used, added up over all joints and parts
 
 Wear per hour adds up the rates of an arm's joints, each taken from the stretches in which that
 joint's log is continuous. So it differs from Wear over Logged where a log has holes, and it's a lower
-bound if one of the joints has no such stretch.
+bound if one of the joints has no such stretch. A task's wear and its rate are both lower bounds if it
+took a joint above its table.
 
 `out/fatigue example --cycles` prints the cycle counts as CSV. `out/fatigue example --max-gap 200ms`
 sets how far apart the samples of a continuous log may be. The default is 5s, so set it to suit your

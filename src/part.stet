@@ -17,6 +17,7 @@ pub type Part {
   pub readonly damage_by_task: Map<Text, i128> = Map(),
   pub readonly unassigned_damage: i128 = 0,
   pub readonly pace_by_task: Map<Text, Pace> = Map(),
+  pub readonly tasks_beyond_table: Set<Text> = Set(),
 }
   claim @damage == @counter.damage(@curve)
   // No damage is lost or charged twice.
@@ -42,11 +43,20 @@ pub fn Part.after(
     // No sample is skipped, even one that follows a gap or belongs to no task.
     invariant part.counter.loads == loads_of(samples[..at]) and part.curve == curve
 
-    step = Span { start: samples[max(at - 1, 0)].time, end: sample.time }
+    previous = samples[max(at - 1, 0)]
+    step = Span { start: previous.time, end: sample.time }
     task = task_behind(step, schedule, max_gap)
     damage = part.bear(sample.load, task)
-    if task is some(name) and step.length() <= max_gap {
+    name = task else continue
+    if step.length() <= max_gap {
       part.pace_by_task.get_or_insert(name, Pace {}).add(Pace { damage, time: step.length() })
+    }
+
+    // Any cycle that this step closed lies within the last swing.
+    if sample.load != previous.load
+        and part.counter.open.last() is some(swing)
+        and swing > curve.top_range() {
+      part.tasks_beyond_table.add(name)
     }
   }
 

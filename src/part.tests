@@ -58,3 +58,9 @@ test "a task pays for all that happened between its own samples, and nothing fro
     expect share == after.damage - before.damage
   }
 }
+
+test "only a task that moves a swing above the table is marked for it" {
+  expect worn_by(each_second(0, [0, 20, 0, 20])).tasks_beyond_table.is_empty()
+  expect worn_by(each_second(0, [0, 0, 30, 30, 25])).tasks_beyond_table == Set.of(["cut"])
+  expect worn_by(each_second(0, [0, 0, 30, 31])).tasks_beyond_table == Set.of(["cut", "grind"])
+}

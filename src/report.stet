@@ -56,8 +56,12 @@ fn life_used(account: Account) -> Text {
   claim if account.is_lower_bound() { result.starts_with("at least ") }
   claim result.ends_with(format_percent(account.part.damage))
 
-  percent = format_percent(account.part.damage)
-  if account.is_lower_bound() { "at least {percent}" } else { percent }
+  figure(account.part.damage, is_lower_bound: account.is_lower_bound())
+}
+
+fn figure(damage: i128, is_lower_bound: Bool) -> Text {
+  percent = format_percent(damage)
+  if is_lower_bound { "at least {percent}" } else { percent }
 }
 
 fn lower_bound_note(account: Account) -> Text {
@@ -84,7 +88,7 @@ fn task_table(tasks: [TaskWear]) -> Text {
     rows.push([
       wear.task,
       wear_per_hour(wear),
-      format_percent(wear.damage()),
+      figure(wear.damage(), is_lower_bound: not wear.joints_beyond_table.is_empty()),
       format_hours(wear.logged),
       format_hours(wear.unlogged),
       wear.worst_joint() else "",
@@ -96,13 +100,22 @@ fn task_table(tasks: [TaskWear]) -> Text {
 }
 
 fn wear_per_hour(wear: TaskWear) -> Text {
-  percent = format_percent(wear.damage_per_hour() else return "unknown")
-  if wear.unseen_joints().is_empty() { percent } else { "at least {percent}" }
+  rate = wear.damage_per_hour() else return "unknown"
+  figure(
+    rate,
+    is_lower_bound: not wear.joints_beyond_table.is_empty() or not wear.unseen_joints().is_empty(),
+  )
 }
 
 fn task_note(wear: TaskWear) -> Text {
+  var reasons = List<Text>()
   unseen = wear.unseen_joints()
-  if unseen.is_empty() { "" } else { "lower bound: no continuous log of {unseen.join(" or ")}" }
+  if not unseen.is_empty() { reasons.push("no continuous log of {unseen.join(" or ")}") }
+  if not wear.joints_beyond_table.is_empty() {
+    reasons.push("a range above the table of {wear.joints_beyond_table.keys().join(" and ")}")
+  }
+
+  if reasons.is_empty() { "" } else { "lower bound: {reasons.join(", ")}" }
 }
 
 fn share_table(joints: [Account]) -> Text {

@@ -23,9 +23,9 @@ test "joints and tasks are ranked, and each lower bound says why it is one" {
     A    grip       at least 0.00%  unknown         0.0  original    lower bound: no samples, 0:00:09 of work unlogged
 
     TASKS, BY WEAR PER HOUR
-    Task        Wear per hour    Wear   Logged  Unlogged  Hardest on  Note
-    cut    at least 39600.00%  12.00%  0:00:02   0:00:01  A shoulder  lower bound: no continuous log of A grip
-    grind  at least 21600.00%  12.00%  0:00:01   0:00:01  A wrist     lower bound: no continuous log of A shoulder or A grip
+    Task        Wear per hour             Wear   Logged  Unlogged  Hardest on  Note
+    cut    at least 39600.00%  at least 12.00%  0:00:02   0:00:01  A shoulder  lower bound: no continuous log of A grip, a range above the table of A shoulder
+    grind  at least 21600.00%           12.00%  0:00:01   0:00:01  A wrist     lower bound: no continuous log of A shoulder or A grip
 
     WHAT USED EACH JOINT'S LIFE
     Arm  Joint     Task       Life used

@@ -13,6 +13,7 @@ pub data TaskWear {
   task: Text,
   damage_by_joint: Map<Text, i128> = Map(),
   paces_by_arm: Map<Text, Map<Text, Pace>> = Map(),
+  joints_beyond_table: Set<Text> = Set(),
   logged: Duration = 0s,
   unlogged: Duration = 0s,
 }
@@ -93,6 +94,11 @@ fn charge(edit tasks: Map<Text, TaskWear>, account: Account, part: Part) {
     edit paces = wear.paces_by_arm.get(account.arm) else panic("that's this arm's schedule")
     edit total = paces.get(account.joint) else panic("each of the arm's joints has a pace")
     total.add(pace)
+  }
+
+  for task in part.tasks_beyond_table {
+    edit wear = tasks.get(task) else panic("only a task in a schedule is marked")
+    wear.joints_beyond_table.add("{account.arm} {account.joint}")
   }
 }
 

@@ -29,4 +29,7 @@ echo "two million samples took $(( $(date +%s) - start )) s"
 
 grep -Eq '^A +steady +5\.00% +comfortable +500000\.0 ' out
 grep -Eq '^A +fading +at least 5\.00% +unknown +500000\.0 .* above the table' out
-[ "$(grep -Ec '^task[01] +0\.360% +5\.00% +13:53:20 +0:00:00 ' out)" = 2 ]
+
+# The fading joint's first swing, in task1, is the only one above the table.
+grep -Eq '^task0 +0\.360% +5\.00% +13:53:20 +0:00:00 ' out
+grep -Eq '^task1 +at least 0\.360% +at least 5\.00% +13:53:20 +0:00:00 .* table of A fading$' out
