@@ -298,3 +298,16 @@ test "a missing file or a bad option exits with 2" with scenarios {
     expect run_command("--help").stdout.contains("--max-gap")
   })
 }
+
+test "a log at 60 Hz is whole if --max-gap is its longest step" with scenarios {
+  with_site(() => {
+    start = Moment.from_seconds(1_578_297_600)
+    for joint in ["elbow", "wrist"] {
+      lines = List.filled_by(481, at => "{start + at * 1s / 60},A,{joint},0\n")
+      write_file("site/logs/{joint}.csv", lines.join(""))
+    }
+
+    expect run_command("site --max-gap 16.667ms").stdout.count("comfortable") == 2
+    expect run_command("site --max-gap 16.666ms").stdout.count("comfortable") == 0
+  })
+}
