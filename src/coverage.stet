@@ -52,6 +52,13 @@ pub fn unlogged_time(history: History, span: Span, max_gap: MaxGap) -> Duration 
   unlogged + max(span.end - done, 0s)
 }
 
+// No time is unlogged between two samples that are at most the longest gap apart.
+pub proof fn continuous_log_has_no_holes(history: History, a: Sample, b: Sample, max_gap: MaxGap) {
+  require history.samples.has(a) and history.samples.has(b)
+  require 0 <= b.time.micros() - a.time.micros() <= max_gap.micros()
+  claim unlogged_time(history, Span { start: a.time, end: b.time }, max_gap) == 0s
+}
+
 // Whether no other sample of the log is within the longest gap of this one.
 pub spec fn stands_alone(history: History, sample: Sample, max_gap: MaxGap) -> Bool {
   every other in history.samples {
