@@ -10,7 +10,7 @@ pub type MaxGap = Duration where it >= 1ms, "has to be at least 1ms"
 // holes, and a logger needn't start on the very microsecond that a task does.
 pub spec fn is_logged(history: History, time: Moment, max_gap: MaxGap) -> Bool {
   any sample in history.samples {
-    -max_gap.micros() / 2 <= time.micros() - sample.time.micros() < max_gap.micros() / 2
+    -max_gap.micros() <= 2 * (time.micros() - sample.time.micros()) < max_gap.micros()
   }
 }
 
@@ -25,8 +25,10 @@ pub fn unlogged_time(history: History, span: Span, max_gap: MaxGap) -> Duration 
   claim result >= 0s
   claim (result == 0s) == is_span_logged(history, span, max_gap)
 
-  reach = max_gap / 2
-  first = history.samples.partition_point(sample => sample.time + reach <= span.start)
+  // The two halves have to make the whole gap, even if that's an odd number of microseconds.
+  behind = max_gap / 2
+  ahead = max_gap - behind
+  first = history.samples.partition_point(sample => sample.time + ahead <= span.start)
   var done = span.start, unlogged = 0s
   for at in first..history.samples.size {
     invariant unlogged >= 0s
@@ -38,15 +40,15 @@ pub fn unlogged_time(history: History, span: Span, max_gap: MaxGap) -> Duration 
 
     invariant done >= span.start
     invariant done >= span.end or every i in 0..at {
-      history.samples[i].time.micros() + reach.micros() <= done.micros()
+      history.samples[i].time.micros() + ahead.micros() <= done.micros()
     }
 
     invariant if unlogged > 0s { not is_span_logged(history, span, max_gap) }
 
     sample = history.samples[at]
-    if done >= span.end or sample.time - reach >= span.end { break }
-    unlogged += max(sample.time - reach - done, 0s)
-    done = max(done, sample.time + reach)
+    if done >= span.end or sample.time - behind >= span.end { break }
+    unlogged += max(sample.time - behind - done, 0s)
+    done = max(done, sample.time + ahead)
   }
 
   unlogged + max(span.end - done, 0s)

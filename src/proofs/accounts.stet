@@ -51,7 +51,7 @@ pub proof fn silence_is_never_comfortable(
   require time < time + 1us  // This only leaves out the last Moment, in 18,000 years.
   require every replaced in arm.joints[silent].replacements { replaced < time }
   require every sample in arm.joints[silent].history.samples {
-    2 * (sample.time.micros() - time.micros()).abs() > max_gap.micros()
+    (sample.time.micros() - time.micros()).abs() > max_gap.micros().ceil_div(2)
   }
 
   claim if arm.accounts(max_gap) returns accounts { accounts[silent].status() is not :comfortable }
@@ -75,6 +75,6 @@ pub proof fn sparse_swings_are_never_comfortable(arm: Arm, own: Size, at: Size, 
 
   claim if arm.accounts(max_gap) returns accounts { accounts[own].status() is not :comfortable }
 
-  unseen = earlier.time + max_gap / 2
+  unseen = earlier.time + (max_gap - max_gap / 2)
   prove shows_work(history, at, unseen, max_gap) and not is_logged(history, unseen, max_gap)
 }
