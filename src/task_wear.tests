@@ -101,3 +101,15 @@ test "whichever samples are lost, a steady task keeps its rate if each joint's l
     expect (rate == i128(6 * percent) * 3600) == cut.unseen_joints().is_empty()
   }
 }
+
+test "joints whose names run together alike aren't added up as one" {
+  cut = ranked([
+    arm(
+      "north",
+      [shift("cut", 0, 3)],
+      [joint("upper arm", each_second(0, [0, 10, 0, 10])), joint("wrist", each_second(0, [0, 20]))],
+    ),
+    arm("north upper", [shift("cut", 0, 3)], [joint("arm", each_second(0, [0, 10, 0, 10]))]),
+  ])[0]
+  expect cut.worst_joint() == "north wrist"
+}
