@@ -113,3 +113,27 @@ test "joints whose names run together alike aren't added up as one" {
   ])[0]
   expect cut.worst_joint() == "north wrist"
 }
+
+type Words = Int where 1 <= it <= 3
+type Swings = Int where 1 <= it <= 6
+
+test "whatever the names, a task is hardest on the joint that it wore most" (
+  drawn: Map<Words, Map<Words, Swings>>,
+) {
+  var arms = List<Arm>()
+  for arm_words, swings_by_joint in drawn {
+    joints = swings_by_joint.map((words, swings) => {
+      joint(name_of(words), each_second(0, List.filled_by(swings + 1, at => at % 2 * 10)))
+    })
+
+    if not joints.is_empty() {
+      arms.push(arm(name_of(arm_words), [shift("cut", 0, 6)], joints))
+    }
+  }
+
+  worst =
+    arms.flat_map(each => each.accounts(2s)).max_by(account => account.part.damage) else return
+  expect ranked(arms)[0].worst_joint() == "{worst.arm} {worst.joint}"
+}
+
+fn name_of(words: Words) -> Text { "x ".repeat(words).trim() }
