@@ -88,7 +88,7 @@ fn task_table(tasks: [TaskWear]) -> Text {
     rows.push([
       wear.task,
       wear_per_hour(wear),
-      figure(wear.damage(), is_lower_bound: not wear.joints_beyond_table.is_empty()),
+      figure(wear.damage(), is_lower_bound: not wear.joints_beyond_table().is_empty()),
       format_hours(wear.logged),
       format_hours(wear.unlogged),
       wear.worst_joint() else "",
@@ -103,7 +103,8 @@ fn wear_per_hour(wear: TaskWear) -> Text {
   rate = wear.damage_per_hour() else return "unknown"
   figure(
     rate,
-    is_lower_bound: not wear.joints_beyond_table.is_empty() or not wear.unseen_joints().is_empty(),
+    is_lower_bound: not wear.joints_beyond_table().is_empty()
+      or not wear.unseen_joints().is_empty(),
   )
 }
 
@@ -111,8 +112,8 @@ fn task_note(wear: TaskWear) -> Text {
   var reasons = List<Text>()
   unseen = wear.unseen_joints()
   if not unseen.is_empty() { reasons.push("no continuous log of {unseen.join(" or ")}") }
-  if not wear.joints_beyond_table.is_empty() {
-    reasons.push("a range above the table of {wear.joints_beyond_table.keys().join(" and ")}")
+  if not wear.joints_beyond_table().is_empty() {
+    reasons.push("a range above the table of {wear.joints_beyond_table().join(" and ")}")
   }
 
   if reasons.is_empty() { "" } else { "lower bound: {reasons.join(", ")}" }

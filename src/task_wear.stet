@@ -6,53 +6,67 @@ import ./pace { Pace }
 import ./part { Part }
 import ./spans { Span }
 
-// A task's wear and hours on all arms. A replacement doesn't undo what a task did, so the damage
-// includes that to parts which have since been retired. `paces_by_arm` has each joint of the arms
-// that did the task.
+// A task's wear and hours. `joints` has each joint of the arms that did the task, arm by arm.
 pub data TaskWear {
   task: Text,
-  damage_by_joint: Map<Text, i128> = Map(),
-  paces_by_arm: Map<Text, Map<Text, Pace>> = Map(),
-  joints_beyond_table: Set<Text> = Set(),
+  joints: List<JointWear> = [],
   logged: Duration = 0s,
   unlogged: Duration = 0s,
 }
 
-pub fn TaskWear.damage(self) -> i128 { @damage_by_joint.values().sum() }
+// What a task did to one joint. A replacement doesn't undo that, so it includes the parts which
+// have since been retired.
+pub data JointWear {
+  arm: Text,
+  joint: Text,
+  damage: i128 = 0,
+  pace: Pace = Pace {},
+  is_beyond_table: Bool = false,
+}
+
+fn JointWear.label(self) -> Text { "{@arm} {@joint}" }
+
+fn JointWear.add(edit self, task: Str, part: Part) {
+  @damage += part.damage_by_task.get(task) else 0
+  if part.pace_by_task.get(task) is some(pace) { @pace.add(pace) }
+  if part.tasks_beyond_table.has(task) { @is_beyond_table = true }
+}
+
+pub fn TaskWear.damage(self) -> i128 { @joints.sum(wear => wear.damage) }
 
 // Each joint's rate goes by its own log, since the one that wears may be the one that dropped out.
 // An arm wears at the sum of its joints' rates, and counts for as long as it was seen to. This is
 // none for a task that no continuous log shows.
 pub fn TaskWear.damage_per_hour(self) -> i128? {
   var weighted: i128 = 0, total_seconds = 0
-  for _, paces in @paces_by_arm {
-    seconds = longest_time(paces).round_up(1s).seconds()
-    weighted += paces.filter_map((_, pace) => pace.per_hour()).sum() * seconds
+  for arm in @joints.chunks_by(wear => wear.arm[..]) {
+    seconds = time_seen(arm).round_up(1s).seconds()
+    weighted += arm.filter_map(wear => wear.pace.per_hour()).sum() * seconds
     total_seconds += seconds
   }
 
   if total_seconds > 0 { weighted / total_seconds } else { none }
 }
 
-fn longest_time(paces: Map<Text, Pace>) -> Duration {
-  paces.map((_, pace) => pace.time).max() else panic("an arm has a joint")
+fn time_seen(arm: [JointWear]) -> Duration {
+  arm.map(wear => wear.pace.time).max() else panic("an arm has a joint")
 }
 
 // Returns the joints whose wear is missing from the rate, though the rest of their arm's is in it.
 pub fn TaskWear.unseen_joints(self) -> List<Text> {
-  var unseen = List<Text>()
-  for arm, paces in @paces_by_arm {
-    if longest_time(paces) == 0s { continue }
-    for joint, pace in paces {
-      if pace.time == 0s { unseen.push("{arm} {joint}") }
-    }
-  }
+  @joints
+    .chunks_by(wear => wear.arm[..])
+    .filter(arm => time_seen(arm) > 0s)
+    .flat_map(arm => arm.filter(wear => wear.pace.time == 0s).map(wear => wear.label()))
+}
 
-  unseen
+pub fn TaskWear.joints_beyond_table(self) -> List<Text> {
+  @joints.filter(wear => wear.is_beyond_table).map(wear => wear.label())
 }
 
 pub fn TaskWear.worst_joint(self) -> Text? {
-  @damage_by_joint.entry_list().max_by(entry => entry.value)?.key
+  worst = try @joints.max_by(wear => wear.damage)
+  if worst.damage > 0 { worst.label() } else { none }
 }
 
 // Returns every task, with the most wear per hour first, and those whose rate is unknown last.
@@ -64,16 +78,14 @@ pub fn rank_tasks(arms: [Arm], accounts: [Account], max_gap: MaxGap) -> List<Tas
       edit wear = tasks.get_or_insert(shift.task, TaskWear { task: shift.task })
       wear.logged += logged
       wear.unlogged += shift.span.length() - logged
-      _ = wear.paces_by_arm.get_or_insert_by(
-        arm.name,
-        () => Map.of(arm.joints, joint => (joint.name, Pace {})),
-      )
-    }
-  }
 
-  for account in accounts {
-    for part in account.retired_parts { charge(edit tasks, account, part) }
-    charge(edit tasks, account, account.part)
+      // An account covers all of its arm's shifts, so it's added at the first of them.
+      if wear.joints.last()?.arm != arm.name {
+        for account in accounts {
+          if account.arm == arm.name { wear.joints.push(joint_wear(account, shift.task)) }
+        }
+      }
+    }
   }
 
   var ranked = tasks.values()
@@ -83,23 +95,11 @@ pub fn rank_tasks(arms: [Arm], accounts: [Account], max_gap: MaxGap) -> List<Tas
   ranked
 }
 
-fn charge(edit tasks: Map<Text, TaskWear>, account: Account, part: Part) {
-  for task, damage in part.damage_by_task {
-    edit wear = tasks.get(task) else panic("damage is only charged to a task in a schedule")
-    wear.damage_by_joint.get_or_insert("{account.arm} {account.joint}", 0) += damage
-  }
-
-  for task, pace in part.pace_by_task {
-    edit wear = tasks.get(task) else panic("a pace is only kept for a task in a schedule")
-    edit paces = wear.paces_by_arm.get(account.arm) else panic("that's this arm's schedule")
-    edit total = paces.get(account.joint) else panic("each of the arm's joints has a pace")
-    total.add(pace)
-  }
-
-  for task in part.tasks_beyond_table {
-    edit wear = tasks.get(task) else panic("only a task in a schedule is marked")
-    wear.joints_beyond_table.add("{account.arm} {account.joint}")
-  }
+fn joint_wear(account: Account, task: Str) -> JointWear {
+  var wear = JointWear { arm: account.arm, joint: account.joint }
+  for part in account.retired_parts { wear.add(task, part) }
+  wear.add(task, account.part)
+  wear
 }
 
 // Returns the average over the arm's joints, so an hour in which half of them logged is half an
