@@ -9,17 +9,29 @@ SPEC.md leaves these open. Each has the answer that the program gives today.
 3. **What does a range outside a table cost?** Below the table, its lowest slope goes on, unless the
    table gives an endurance limit. Above it, nothing is guessed: the cycle costs what the top row
    does. The joint is marked as a lower bound until its part is replaced, and the task for good.
-4. **When on a replacement date was the part changed?** At the start of that day in UTC, so that the
-   new part bears the whole day. A full timestamp can be given instead.
+4. **When on a replacement date was the part changed?** At the start of that day in UTC. East of
+   UTC that's too late: in Japan, a new part's work before 09:00 goes to the old part, and the new one
+   can read 0.00% and comfortable. A full timestamp avoids this. Should a bare date be refused, or
+   does the site have a time zone to read it in?
 5. **Which hours are working hours?** Those in which an arm has a task label, and those in which any
    of its joints is logging, even for a single sample. A gap in a log is work too, all of it, if the
    load changes across it and the sample at either end is lone, with no other within `--max-gap`. So
    one stray sample can mark days as unlogged. A gap between two continuous runs, however short they
    are, is taken for a pause even if the load differs, or every night would count as work. Work in
-   such a gap is only known from tasks.csv.
+   such a gap is only known from tasks.csv. So outside any task, a joint stays comfortable if an hour
+   of its arm's log is lost, or if its logger takes just two samples a minute, a second apart. Should
+   work outside any task make a lower bound by itself?
 6. **What if a piece of a log has no header, and could be read in two ways?** The run stops, and asks
    for a header. The same files could be one split log or two logs with different columns, so a guess
-   could charge the wrong joint.
+   could charge the wrong joint. But if the piece with the header is lost, the rest may fit another
+   log's header or the usual order, and is then read that way with no warning. A steady temperature
+   can pass for the load, and a worn joint read 0.00% and comfortable. Should every piece have to
+   have a header?
+7. **Should `--cycles` say which joints are lower bounds?** It doesn't: only the report does. A column
+   for it would change the format that other tools read.
+8. **Should a log be doubted when it's well formed but unlikely?** It isn't. A sensor that's stuck at
+   one load through a task gives a comfortable joint. A sample from a wrong clock goes to the part that
+   its time says, so one that's dated in the future outlasts a replacement.
 
 ## Rules that must always hold
 1. Splitting a continuous log into several files never changes the cycle counts.
@@ -35,7 +47,8 @@ SPEC.md leaves these open. Each has the answer that the program gives today.
 - A swing that nothing has paired yet counts as half a cycle.
 - Between a table's rows, life follows a straight line on log-log axes. A table needs two rows with a
   number of cycles, and may not give a larger range a longer life. A fraction of a cycle is dropped.
-- Loads are read to the nearest millionth, up to 1e12 either way, and times to the microsecond.
+- Loads are read to the nearest millionth or to 15 digits, whichever is coarser, up to 1e12 either
+  way. Times are read to the microsecond, and the Fitted date is in UTC.
 - A sample accounts for half of `--max-gap` on either side of it. Other working time is unlogged, and
   that includes a task which is listed but still in the future.
 - A joint that only misses another's lone sample has a microsecond of unlogged work, shown as 0:00:01.
@@ -51,7 +64,7 @@ SPEC.md leaves these open. Each has the answer that the program gives today.
 - `--cycles` lists only the parts that are fitted now.
 - Percentages are rounded down, and hours up to a whole second.
 - Every file under logs/ is read as a log, unless its name or its folder's begins with a dot. logs/
-  may be a link, but a link inside it may not lead out of it.
+  may be a link, but a link inside it has to lead to a file inside it.
 - All the rows of a log have the same columns. Without a header, the first row that could be read in
   two ways stops the run, even if a later row would have settled it. A way in which it has just one
   bad cell counts, since that may be damage.

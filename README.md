@@ -43,8 +43,8 @@ work. A task's wear is the life that it used, added up over all joints and parts
 
 Wear per hour adds up the rates of an arm's joints, each taken from the stretches in which that
 joint's log is continuous. So it differs from Wear over Logged where a log has holes, and it's a lower
-bound if one of the joints has no such stretch. A task's wear and its rate are both lower bounds if it
-took a joint above its table.
+bound if one of the joints has no such stretch. A task's wear and its rate are both lower bounds if
+it took a joint above its table.
 
 `out/fatigue example --cycles` prints the cycle counts as CSV. `out/fatigue example --max-gap 200ms`
 sets how far apart the samples of a continuous log may be. The default is 5s, so set it to suit your
@@ -59,7 +59,7 @@ Each run reads the whole folder and saves nothing. [example/](example) is a smal
 | curves.csv | curve, range, cycles | a row of an engineers' table: the cycles to failure at a peak-to-valley range (not an amplitude). `inf` cycles mark an endurance limit |
 | joints.csv | arm, joint, curve | a joint, and the table that applies to it |
 | tasks.csv | arm, task, start, end | a stretch of work. List work that has no log too, such as work from before logging began |
-| replacements.csv | arm, joint, date | a new part, as a date or a timestamp. The file may have only its header |
+| replacements.csv | arm, joint, date | a new part, as a timestamp or a date, which means 00:00 UTC. East of UTC, give a timestamp. The file may have only its header |
 | logs/… | time, arm, joint, load | a sample, in the same unit as the joint's table |
 
 Timestamps need a time zone, as in `2026-03-02T08:00:00.25Z` or `2026-03-02T09:00:00+01:00`. Columns
@@ -67,9 +67,10 @@ may be in any order, and others are ignored.
 
 Logs may be split at any line, may overlap, and may have any names that don't begin with a dot. One
 without a header has the columns of another of the site's logs, or else the four in the order above,
-whichever its rows fit. So keep the piece that has the header with the others. If a row fits in two
-ways that disagree, as it can where arms and joints are both named 1 and 2, the run stops and names
-the file. Copy the header to the top of it. A cut inside a quoted cell stops the run too.
+whichever its rows fit. So keep the piece that has the header with the others, or they may be read
+with the wrong columns. If a row fits in two ways that disagree, as it can where arms and joints are
+both named 1 and 2, the run stops and names the file. Copy the header to the top of it. A cut inside
+a quoted cell stops the run too.
 
 Samples are held in memory. 24 million of them, in 830 MB of logs, took 9 seconds and 430 MB.
 [NOTES.md](NOTES.md) has the finer rules, and the questions that the engineers should confirm.
@@ -100,9 +101,11 @@ The proofs cover every input, in runs that produce a report.
   isn't comfortable.
 - Proved: so a joint is never comfortable if, after its last replacement, it was silent when another
   of its arm took a sample, or its load changed beside a sample with no other within `--max-gap`.
-- Only tested: the length of the unlogged time, and marking a joint that has no samples or a cycle
-  above its table.
-- Not known: work outside any task that left no sample, or that fell between two continuous runs.
+- Proved: no time is unlogged between two of a joint's samples that are at most `--max-gap` apart.
+- Only tested: the length of the unlogged time, marking a joint that has no samples or a cycle above
+  its table, and marking a task.
+- Not known: work outside any task that left no sample, or that fell between two continuous runs. A
+  joint can be called comfortable in spite of it, so list all work in tasks.csv.
 
 **Counts and shares**
 - Proved: for every size, a part has as many half cycles of at least that range as its loads have
