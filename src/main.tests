@@ -1,5 +1,6 @@
 // These tests run the real main on a simulated machine.
 import server/scenarios { CommandResult, run_command, write_file }
+import ./rows { Layout }
 
 // Runs a test's commands beside a site with one arm, which has no logs yet.
 fn with_site(scene: fn()) {
@@ -309,5 +310,86 @@ test "a log at 60 Hz is whole if --max-gap is its longest step" with scenarios {
 
     expect run_command("site --max-gap 16.667ms").stdout.count("comfortable") == 2
     expect run_command("site --max-gap 16.666ms").stdout.count("comfortable") == 0
+  })
+}
+
+// Replaces one of the site's tables.
+fn write_rows(layout: Layout, rows: [Text]) {
+  write_file("site/{layout.name}.csv", "{layout.columns}\n{rows.map(row => "{row}\n").join("")}")
+}
+
+// Runs a test's commands beside a site that has these joints, each written as "arm,joint", and no
+// tasks or logs yet.
+fn with_joints(joints: [Str], scene: fn()) {
+  with_site(() => {
+    write_rows(:joints, joints.map(joint => "{joint},steel"))
+    write_rows(:tasks, [])
+    scene()
+  })
+}
+
+// Returns a log's lines, with a sample for each second from 08:00 on 2026-03-02 in this zone.
+fn morning_lines(joint: Str, zone: Str, loads: [Int]) -> Text {
+  lines = List.filled_by(loads.size, at => {
+    "2026-03-02T08:00:{at.zero_pad(2)}{zone},{joint},{loads[at]}\n"
+  })
+
+  lines.join("")
+}
+
+const six_cycles = [0, 20, 0, 20, 0, 20, 0, 20, 0, 20, 0, 20, 0]
+
+fn needs_timestamp(joint: Str, date: Str) -> CommandResult {
+  CommandResult {
+    exit_code: 1,
+    stderr: "fatigue: replacements.csv: {joint} needs a timestamp in place of {date}, since the site has times east of UTC\n",
+  }
+}
+
+test "if a log is written east of UTC, a replacement needs a timestamp" with scenarios {
+  with_joints(["north,elbow"], () => {
+    write_file("site/logs/a.csv", log_header + morning_lines("north,elbow", "+09:00", six_cycles))
+    write_rows(:replacements, ["north,elbow,2026-03-02"])
+    expect run_command("site") == needs_timestamp("north elbow", "2026-03-02")
+
+    write_rows(:replacements, ["north,elbow,2026-03-02T06:00:00+09:00"])
+    expect printed_life("north", "elbow") == "60.00%"
+  })
+}
+
+test "if a task is written east of UTC, a replacement needs a timestamp" with scenarios {
+  with_joints(["north,elbow"], () => {
+    lines = morning_lines("north,elbow", "Z", six_cycles).replace("03-02T08", "03-01T23")
+    write_file("site/logs/a.csv", log_header + lines)
+    write_rows(:tasks, ["north,cut,2026-03-02T08:00:00+09:00,2026-03-02T08:00:12+09:00"])
+    write_rows(:replacements, ["north,elbow,2026-03-02"])
+    expect run_command("site --cycles") == needs_timestamp("north elbow", "2026-03-02")
+  })
+}
+
+test "at UTC and west of it, a replacement may have only a date" with scenarios {
+  with_joints(["north,elbow"], () => {
+    write_file("site/logs/a.csv", log_header + morning_lines("north,elbow", "+00:00", six_cycles))
+    write_rows(:tasks, ["north,cut,2026-03-02T03:00:00-05:00,2026-03-02T03:00:12-05:00"])
+    write_rows(:replacements, ["north,elbow,2026-03-02"])
+    expect run_command("site") == CommandResult {
+      stdout: """
+        JOINTS, BY LIFE USED
+        Arm    Joint  Life used  Status  Cycles  Fitted      Note
+        north  elbow     60.00%  watch      6.0  2026-03-02
+
+        TASKS, BY WEAR PER HOUR
+        Task  Wear per hour    Wear   Logged  Unlogged  Hardest on   Note
+        cut       18000.00%  60.00%  0:00:12   0:00:00  north elbow
+
+        WHAT USED EACH JOINT'S LIFE
+        Arm    Joint  Task  Life used
+        north  elbow  cut      60.00%
+
+        A joint is watched once it has used 50% of its life.
+        A log counts as continuous if its samples are at most 5s apart.
+
+        """,
+    }
   })
 }
