@@ -393,3 +393,74 @@ test "at UTC and west of it, a replacement may have only a date" with scenarios 
     }
   })
 }
+
+table Zone    | suffix: Str | minutes_east: Int {
+  utc         | "Z"         | 0
+  plus_zero   | "+00:00"    | 0
+  minus_zero  | "-00:00"    | 0
+  minute_west | "-00:01"    | -1
+  new_york    | "-05:00"    | -300
+  minute_east | "+00:01"    | 1
+  japan       | "+0900"     | 540
+}
+
+// Writes a time as it's shown by a clock in this zone.
+fn Zone.stamp(self, time: Moment) -> Text { "{time + @minutes_east * 1m}".replace("Z", @suffix) }
+
+const march_2 = Moment.from_seconds(1_772_409_600)  // This is 00:00 UTC on 2026-03-02.
+
+type MinuteOfDay = Int where 0 <= it < 1440
+
+test "in no zone does a report leave out work from the day that a part was fitted" (
+  zone: Zone,
+  minute: MinuteOfDay,
+) with scenarios {
+  with_site(() => {
+    start = march_2 + (minute - zone.minutes_east) * 1m
+    write_file(
+      "site/logs/a",
+      "{zone.stamp(start)},A,elbow,0\n{zone.stamp(start + 1s)},A,elbow,20\n",
+    )
+    write_rows(:replacements, ["A,elbow,2026-03-02"])
+    if run_command("site") != needs_timestamp("A elbow", "2026-03-02") {
+      expect printed_life("A", "elbow") == "5.00%"
+    }
+  })
+}
+
+// A sample may be in the logs twice, written in two zones.
+type ZonedSamples = List<(Piece, Zone, Piece)> where it.size <= 4
+
+// Writes a task for arm A, and samples of its elbow, each given as its second, its zone and its
+// file. Only one of the files has a header.
+fn write_zoned_work(task: (Zone, Zone), samples: ZonedSamples) {
+  write_rows(:tasks, ["A,cut,{task.0.stamp(march_2)},{task.1.stamp(march_2 + 2s)}"])
+  for piece in 0..3 {
+    lines = samples
+      .filter(sample => sample.2 == piece)
+      .map(((second, zone, _)) => "elbow,A,{zone.stamp(march_2 + second * 1s)},{second * 5}\n")
+    header = if piece == 1 { "joint,arm,time,load\n" } else { "" }
+    write_file("site/logs/{piece}", header + lines.join(""))
+  }
+}
+
+test "zones only matter if one is east of UTC and a replacement has just a date" (
+  task: (Zone, Zone),
+  samples: ZonedSamples,
+  has_bare_date: Bool,
+) with scenarios {
+  with_joints(["A,elbow", "B,wrist"], () => {
+    // Neither another arm nor a later replacement excuses a bare date.
+    earlier = if has_bare_date { "2026-02-01" } else { "2026-02-01T00:00:00Z" }
+    write_rows(:replacements, ["B,wrist,{earlier}", "B,wrist,2026-03-01T09:00:00+09:00"])
+    write_zoned_work((:utc, :utc), samples.map(((second, _, piece)) => (second, Zone.utc, piece)))
+    in_utc = run_command("site")
+    expect in_utc.exit_code == 0
+
+    write_zoned_work(task, samples)
+    zones = samples.map(sample => sample.1) + [task.0, task.1]
+    is_refused = has_bare_date and zones.any(zone => zone.minutes_east > 0)
+    expect run_command("site")
+      == if is_refused { needs_timestamp("B wrist", "2026-02-01") } else { in_utc }
+  })
+}
