@@ -9,10 +9,6 @@ SPEC.md leaves these open. Each has the answer that the program gives today.
 3. **What does a range outside a table cost?** Below the table, its lowest slope goes on, unless the
    table gives an endurance limit. Above it, nothing is guessed: the cycle costs what the top row
    does. The joint is marked as a lower bound until its part is replaced, and the task for good.
-4. **When on a replacement date was the part changed?** At the start of that day in UTC. East of
-   UTC that's too late: in Japan, a new part's work before 09:00 goes to the old part, and the new one
-   can read 0.00% and comfortable. A full timestamp avoids this. Should a bare date be refused, or
-   does the site have a time zone to read it in?
 5. **Which hours are working hours?** Those in which an arm has a task label, and those in which any
    of its joints is logging, even for a single sample. A gap in a log is work too, all of it, if the
    load changes across it and the sample at either end is lone, with no other within `--max-gap`. So
@@ -61,6 +57,9 @@ SPEC.md leaves these open. Each has the answer that the program gives today.
   continuous log shows has an unknown rate, and is ranked last.
 - Joints that tie are ranked in the order of joints.csv, arm by arm, and tasks that tie by name.
 - A sample at the time of a replacement belongs to the new part. Gaps from before it no longer count.
+- One time east of UTC rules out every bare date, even another arm's or one that a later replacement
+  follows. Offsets in replacements.csv itself, or in a column that's ignored, don't count. If only
+  the logs are east of UTC, a date that hasn't begun in UTC is refused as one in the future.
 - `--cycles` lists only the parts that are fitted now.
 - Percentages are rounded down, and hours up to a whole second.
 - Every file under logs/ is read as a log, unless its name or its folder's begins with a dot. logs/

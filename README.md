@@ -59,11 +59,15 @@ Each run reads the whole folder and saves nothing. [example/](example) is a smal
 | curves.csv | curve, range, cycles | a row of an engineers' table: the cycles to failure at a peak-to-valley range (not an amplitude). `inf` cycles mark an endurance limit |
 | joints.csv | arm, joint, curve | a joint, and the table that applies to it |
 | tasks.csv | arm, task, start, end | a stretch of work. List work that has no log too, such as work from before logging began |
-| replacements.csv | arm, joint, date | a new part, as a timestamp or a date, which means 00:00 UTC. East of UTC, give a timestamp. The file may have only its header |
+| replacements.csv | arm, joint, date | a new part, as a timestamp or a date, which means 00:00 UTC. East of UTC, it has to be a timestamp. The file may have only its header |
 | logs/… | time, arm, joint, load | a sample, in the same unit as the joint's table |
 
 Timestamps need a time zone, as in `2026-03-02T08:00:00.25Z` or `2026-03-02T09:00:00+01:00`. Columns
 may be in any order, and others are ignored.
+
+If any time in tasks.csv or in a log has an offset above +00:00, a replacement that has only a date
+stops the run, since the files can't tell when that day began. An eastern site that writes all its
+times in UTC isn't caught, and there a new part's first hours of work can go to the old part.
 
 Logs may be split at any line, may overlap, and may have any names that don't begin with a dot. One
 without a header has the columns of another of the site's logs, or else the four in the order above,
@@ -91,8 +95,8 @@ The proofs cover every input, in runs that produce a report.
 - Proved: from one run to the next, that part's damage doesn't fall if the joint keeps its table and
   its samples, and has no newer replacement. New samples may be from any time, such as a late log
   that fills a gap. Deleting a log or editing a table can lower it, since nothing is saved.
-- Only tested: reading replacements.csv, the damage of parts that were taken out, and rounding the
-  damage to a percentage.
+- Only tested: reading replacements.csv, refusing a bare date east of UTC, the damage of parts that
+  were taken out, and rounding the damage to a percentage.
 
 **Lower bounds**
 - Proved: a joint has unlogged time exactly if, at some moment of work since its last replacement, it

@@ -6,7 +6,7 @@
 
 import time
 import ./rows { BadRow, Header, Layout }
-import ./site { Reading, Site, reading_in }
+import ./site { Reading, Site }
 
 // `headers` are those that the file may have, going by its rows so far.
 pub type LogFile { headers: List<Header>, is_started: Bool = false }
@@ -62,7 +62,7 @@ pub fn LogFile.add(edit self, cells: [Text], edit site: Site) {
   }
 
   if @headers.size > 1 { @headers = possible_headers(@headers, cells, site) }
-  site.add_reading(reading_in(@headers[0].row(cells)))
+  site.add_reading(site.reading_in(@headers[0].row(cells)))
 }
 
 // Returns the headers that the row may have, and fails unless they all read it alike.
@@ -117,6 +117,6 @@ fn may_have(header: Header, cells: [Text], site: Site) -> Bool {
 
 // Returns what the row says under this header, or none if that isn't a sample of the site's joints.
 fn reading_under(header: Header, cells: [Text], site: Site) -> Reading? {
-  reading = reading_in(header.row(cells)) catch _ { return none }
+  reading = site.reading_in(header.row(cells)) catch _ { return none }
   if site.has_joint(reading.arm, reading.joint) { reading } else { none }
 }

@@ -16,8 +16,10 @@ fn add_row(edit site: Site, layout: Layout, line: Str) {
 
 // Reads a log beside others that have these headers. Returns each sample's arm, joint and load, or
 // else why the log was refused.
-fn outcome(joints: [Str], lines: [Str], beside: [Str] = []) -> Text {
+fn outcome(joints: [Str], lines: [Str], beside: [Str] = [], replacements: [Str] = []) -> Text {
   var site = site_with(joints)
+  for line in replacements { add_row(edit site, :replacements, line) }
+
   var log = LogFile(beside.map(line => Header.find(:log, cells_of(line))))
   for line in lines {
     log.add(cells_of(line), edit site) catch e { return e.message }
@@ -73,6 +75,15 @@ test "a row that could have either of two loads or times is refused" {
 
   sent = ["time,sent,arm,joint,load", "sent,time,arm,joint,load"]
   expect outcome(["A,elbow"], ["{noon},2026-01-05T12:00:01Z,A,elbow,5"], beside: sent)
+    == needs_header
+}
+
+test "a time that could be in either of two zones is only refused beside a bare date" {
+  local = ["time,local,arm,joint,load", "local,time,arm,joint,load"]
+  line =
+    each("{noon},2026-01-05T21:00:00+09:00,A,elbow,5", "2026-01-05T21:00:00+09:00,{noon},A,elbow,5")
+  expect outcome(["A,elbow"], [line], beside: local) == "A elbow 5"
+  expect outcome(["A,elbow"], [line], beside: local, replacements: ["A,elbow,1969-12-31"])
     == needs_header
 }
 

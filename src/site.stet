@@ -10,12 +10,17 @@ import ./spans { Span }
 import ./units { Load, Range, parse_load }
 
 // The rows so far. A row can only name what has been declared, so curves have to be added first,
-// and then joints.
+// and then joints. The logs come last.
 pub type Site {
   now: Moment,
   curves: Map<Text, List<curve.Row>> = Map(),
   arms: Map<Text, ArmRows> = Map(),
+  first_bare_date: BareDate? = none,
+  is_east: Bool = false,
 }
+
+// A replacement that has no time of day.
+type BareDate { arm: Text, joint: Text, date: Text }
 
 type ArmRows { shifts: List<Shift> = [], joints: Map<Text, JointRows> = Map() }
 type JointRows { curve: Text, replacements: List<Moment> = [], samples: List<Sample> = [] }
@@ -31,7 +36,7 @@ pub fn Site.add(edit self, layout: Layout, row: Row) {
     :joints => @add_joint(name_in(row.cell(0), "arm"), name_in(row.cell(1), "joint"), row.cell(2))
     :tasks => @add_shift(row.cell(0), name_in(row.cell(1), "task"), row.cell(2), row.cell(3))
     :replacements => @add_replacement(row.cell(0), row.cell(1), row.cell(2))
-    :log => @add_reading(reading_in(row))
+    :log => @add_reading(@reading_in(row))
   }
 }
 
@@ -49,35 +54,47 @@ fn Site.add_joint(edit self, arm: Str, joint: Str, curve_name: Str) {
 }
 
 fn Site.add_shift(edit self, arm: Str, task: Str, start_cell: Str, end_cell: Str) {
-  start = time_in(start_cell)
-  end = time_in(end_cell)
-  if end <= start { fail BadRow { message: "a task has to end after it starts" } }
-  @arm(arm).shifts.push(Shift { task, span: Span { start, end } })
+  start = stamp_in(start_cell)
+  end = stamp_in(end_cell)
+  if end.time <= start.time { fail BadRow { message: "a task has to end after it starts" } }
+  @arm(arm).shifts.push(Shift { task, span: Span { start: start.time, end: end.time } })
+  if start.is_east or end.is_east { @is_east = true }
 }
 
 fn Site.add_replacement(edit self, arm: Str, joint: Str, date: Str) {
-  replaced = time.Date.parse(date).map(day => day.start_of_day())
+  day = time.Date.parse(date)
+  replaced = day?.start_of_day()
     else time.parse(date)
     else fail bad_cell(date, "a date such as 2026-03-01, or a timestamp")
 
-  // A plan or a mistyped year would clear the damage of a part that's still in the arm.
-  if replaced > @now {
+  // A plan or a mistyped year would clear the damage of a part that's still in the arm. But east
+  // of UTC a bare date may be today's, so that's left to `into_arms`, which asks for a timestamp.
+  if replaced > @now and not (day is not none and @is_east) {
     fail BadRow { message: "the replacement on {date} hasn't happened yet" }
   }
 
   @joint(arm, joint).replacements.push(replaced)
+  if day is not none and @first_bare_date is none {
+    @first_bare_date = BareDate { arm, joint, date }
+  }
 }
 
-// What a row of a log says.
-pub data Reading { arm: Str, joint: Str, sample: Sample }
+// What a row of a log says. `is_east` is only set at a site with a bare date, since anywhere else
+// two headers that read a row's time in different zones still agree about it.
+pub data Reading { arm: Str, joint: Str, sample: Sample, is_east: Bool }
 
-pub inline fn reading_in(row: Row) -> Reading {
-  sample = Sample { time: time_in(row.cell(0)), load: load_in(row.cell(3)) }
-  Reading { arm: row.cell(1), joint: row.cell(2), sample }
+pub inline fn Site.reading_in(self, row: Row) -> Reading {
+  from row
+
+  stamp = stamp_in(row.cell(0))
+  sample = Sample { time: stamp.time, load: load_in(row.cell(3)) }
+  is_east = stamp.is_east and @first_bare_date is not none
+  Reading { arm: row.cell(1), joint: row.cell(2), sample, is_east }
 }
 
 pub fn Site.add_reading(edit self, reading: Reading) {
   @joint(reading.arm, reading.joint).samples.push(reading.sample)
+  if reading.is_east { @is_east = true }
 }
 
 pub fn Site.has_joint(self, arm: Str, name: Str) -> Bool {
@@ -86,7 +103,7 @@ pub fn Site.has_joint(self, arm: Str, name: Str) -> Bool {
 
 // Returns how many cells of a log's row would have to change for it to be accepted.
 pub fn Site.bad_cells_in_log(self, row: Row) -> Int {
-  claim if reading_in(row) returns reading and @has_joint(reading.arm, reading.joint) {
+  claim if @reading_in(row) returns reading and @has_joint(reading.arm, reading.joint) {
     result == 0
   }
 
@@ -118,8 +135,15 @@ fn name_in(cell: Str, column: Str) -> Str {
   cell
 }
 
-fn time_in(cell: Str) -> Moment {
-  time.parse(cell) else fail bad_cell(cell, "a timestamp such as 2026-03-01T08:00:00Z")
+// A time, and whether it was written with an offset above +00:00.
+type Stamp { time: Moment, is_east: Bool }
+
+fn stamp_in(cell: Str) -> Stamp {
+  (written, offset) = time.Timestamp.parse_zoned(cell) catch _ {
+    fail bad_cell(cell, "a timestamp such as 2026-03-01T08:00:00Z")
+  }
+
+  Stamp { time: written.moment(), is_east: offset > 0 }
 }
 
 fn load_in(cell: Str) -> Load {
@@ -145,6 +169,14 @@ fn cycles_in(cell: Str) -> Cycles? {
 // Returns the arms and their joints in the order of joints.csv.
 pub fn Site.into_arms(take self) -> List<Arm> {
   if @arms.is_empty() { fail Contradiction { message: "joints.csv lists no joints" } }
+
+  // East of UTC a day begins before 00:00 UTC, so the new part's first work would go to the old
+  // one.
+  if @is_east and @first_bare_date is some(bare) {
+    fail Contradiction {
+      message: "replacements.csv: {bare.arm} {bare.joint} needs a timestamp in place of {bare.date}, since the site has times east of UTC",
+    }
+  }
 
   var curves = Map<Text, Frozen<Curve>>()
   for name, rows in @curves {

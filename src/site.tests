@@ -49,6 +49,17 @@ test "a replacement in the future is refused" {
   expect refusal(:replacements, "A,elbow,{date}") == "the replacement on {date} hasn't happened yet"
 }
 
+test "east of UTC, today's date is refused for its form, and not as one in the future" {
+  var site = Site(moment("2026-03-02T08:30:00+09:00"))
+  site.add_lines(:curves, "steel,10,50\nsteel,20,10")
+  site.add_lines(:joints, "A,elbow,steel")
+  site.add_lines(:tasks, "A,cut,2026-03-02T08:00:00+09:00,2026-03-02T08:10:00+09:00")
+  site.add_lines(:replacements, "A,elbow,2026-03-02")
+  expect site.into_arms() fails Contradiction {
+    message: "replacements.csv: A elbow needs a timestamp in place of 2026-03-02, since the site has times east of UTC",
+  }
+}
+
 test "bad curves and joints are refused" {
   expect refusal(:curves, ",300,10") == "the curve has no name"
   range = each("0", "-5", "1e-9", "big")
