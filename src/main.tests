@@ -464,3 +464,32 @@ test "zones only matter if one is east of UTC and a replacement has just a date"
       == if is_refused { needs_timestamp("B wrist", "2026-02-01") } else { in_utc }
   })
 }
+
+test "--cycles marks each lower bound, and has a row for a joint with no cycles" with scenarios {
+  with_joints(["north,elbow", "north,wrist", "south,elbow", "south,wrist", "south,grip"], () => {
+    write_rows(:tasks, [
+      "north,cut,2026-03-02T08:00:00+09:00,2026-03-02T08:00:59+09:00",
+      "south,swab,2026-03-02T08:00:00+09:00,2026-03-02T08:00:04+09:00",
+    ])
+    write_rows(:replacements, ["south,elbow,2026-03-02T06:00:00+09:00"])
+    lines = [
+      morning_lines("north,elbow", "+09:00", [0, 10, 0, 10, 0]),
+      morning_lines("south,elbow", "+09:00", [0, 20, 5, 15, 0]),
+      morning_lines("south,wrist", "+09:00", [3, 3, 3, 3, 3]),
+      morning_lines("south,grip", "+09:00", [0, 0, 30, 30, 30]),
+    ]
+    write_file("site/logs/a.csv", log_header + lines.join(""))
+    expect run_command("site --cycles") == CommandResult {
+      stdout: """
+        arm,joint,range,cycles,lower_bound
+        north,elbow,10,2.0,yes
+        north,wrist,0,0.0,yes
+        south,elbow,20,1.0,no
+        south,elbow,10,1.0,no
+        south,wrist,0,0.0,no
+        south,grip,30,0.5,yes
+
+        """,
+    }
+  })
+}
