@@ -23,8 +23,6 @@ SPEC.md leaves these open. Each has the answer that the program gives today.
    log's header or the usual order, and is then read that way with no warning. A steady temperature
    can pass for the load, and a worn joint read 0.00% and comfortable. Should every piece have to
    have a header?
-7. **Should `--cycles` say which joints are lower bounds?** It doesn't: only the report does. A column
-   for it would change the format that other tools read.
 8. **Should a log be doubted when it's well formed but unlikely?** It isn't. A sensor that's stuck at
    one load through a task gives a comfortable joint. A sample from a wrong clock goes to the part that
    its time says, so one that's dated in the future outlasts a replacement.
@@ -38,6 +36,7 @@ SPEC.md leaves these open. Each has the answer that the program gives today.
    life that the engineers' table gives it.
 5. The tasks' shares of a joint's damage add up to that damage: none is lost or charged twice.
 6. Input that is damaged or contradicts itself stops the report. It is never skipped.
+7. The report and `--cycles` list the same joints, and mark the same ones as lower bounds.
 
 ## Other rules
 - A swing that nothing has paired yet counts as half a cycle.
@@ -60,7 +59,7 @@ SPEC.md leaves these open. Each has the answer that the program gives today.
 - One time east of UTC rules out every bare date, even another arm's or one that a later replacement
   follows. Offsets in replacements.csv itself, or in a column that's ignored, don't count. If only
   the logs are east of UTC, a date that hasn't begun in UTC is refused as one in the future.
-- `--cycles` lists only the parts that are fitted now.
+- `--cycles` lists only the parts that are fitted now, in the order of joints.csv, arm by arm.
 - Percentages are rounded down, and hours up to a whole second.
 - Every file under logs/ is read as a log, unless its name or its folder's begins with a dot. logs/
   may be a link, but a link inside it has to lead to a file inside it.

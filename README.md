@@ -46,10 +46,13 @@ joint's log is continuous. So it differs from Wear over Logged where a log has h
 bound if one of the joints has no such stretch. A task's wear and its rate are both lower bounds if
 it took a joint above its table.
 
-`out/fatigue example --cycles` prints the cycle counts as CSV. `out/fatigue example --max-gap 200ms`
-sets how far apart the samples of a continuous log may be. The default is 5s, so set it to suit your
-loggers. The exit code is 0 for a report, whatever it says, 1 for bad input, 2 for a bad option or a
-file that can't be read, and 3 if the output was lost.
+`out/fatigue example --cycles` prints the cycle counts as CSV, with the columns arm, joint, range,
+cycles and lower_bound. The last is `yes` on every row of a joint whose life used the report gives as
+"at least", and otherwise `no`. A joint with no cycles has one row, with range `0` and cycles `0.0`.
+
+`out/fatigue example --max-gap 200ms` sets how far apart the samples of a continuous log may be. The
+default is 5s, so set it to suit your loggers. The exit code is 0 for a report, whatever it says, 1
+for bad input, 2 for a bad option or a file that can't be read, and 3 if the output was lost.
 
 ## A site's folder
 Each run reads the whole folder and saves nothing. [example/](example) is a small one.
@@ -108,6 +111,7 @@ The proofs cover every input, in runs that produce a report.
 - Proved: no time is unlogged between two of a joint's samples that are at most `--max-gap` apart.
 - Only tested: the length of the unlogged time, marking a joint that has no samples or a cycle above
   its table, and marking a task.
+- Only tested: that the report and `--cycles` list the same joints, and mark the same ones.
 - Not known: work outside any task that left no sample, or that fell between two continuous runs. A
   joint can be called comfortable in spite of it, so list all work in tasks.csv.
 

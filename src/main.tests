@@ -23,15 +23,15 @@ fn log_lines(joint: Str, loads: [Int]) -> List<Text> {
 }
 
 const standard_loads = [-2, 1, -3, 5, -1, 3, -4, 4, -2]
-const standard_cycles = """
-  arm,joint,range,cycles
-  A,elbow,9,0.5
-  A,elbow,8,1.0
-  A,elbow,6,0.5
-  A,elbow,4,1.5
-  A,elbow,3,0.5
+const cycles_header = "arm,joint,range,cycles,lower_bound\n"
 
-  """
+// Returns what --cycles lists for a joint, written as "arm,joint", that logged the standard's
+// loads.
+fn standard_rows(joint: Str) -> Text {
+  ["9,0.5", "8,1.0", "6,0.5", "4,1.5", "3,0.5"].map(count => "{joint},{count},no\n").join("")
+}
+
+const standard_cycles = cycles_header + standard_rows("A,elbow") + "A,wrist,0,0.0,yes\n"
 
 test "the example in ASTM E1049 has the same cycles wherever it's split" with scenarios {
   with_site(() => {
@@ -87,14 +87,12 @@ test "several logs with their own columns may be split at once" with scenarios {
       ("time,arm,joint,load,heat", "A", "wrist"),
       ("load,heat,time,arm,joint", "B", "elbow"),
     ]
-    var expected = "arm,joint,range,cycles\n"
+    var expected = Text(cycles_header)
     for at, (columns, arm, joint) in logs {
       lines = lines_with(columns, arm, joint)
       write_file("site/logs/{at}-start", "\n,,,\n{columns}\n{lines[..4].join("")}")
       write_file("site/logs/{at}-end", lines[4..].join(""))
-      for row in standard_cycles.lines()[1..] {
-        expected.add("{row.replace("A,elbow", "{arm},{joint}")}\n")
-      }
+      expected.add(standard_rows("{arm},{joint}"))
     }
 
     expect run_command("site --cycles") == CommandResult { stdout: expected }
@@ -116,8 +114,9 @@ test "where arms and joints share names, a piece never goes to another joint" wi
       }
 
       write_file("site/logs/b", header + lines[cut..].join(""))
-      expect run_command("site --cycles")
-        == CommandResult { stdout: standard_cycles.replace("A,elbow", "1,2") }
+      expect run_command("site --cycles") == CommandResult {
+        stdout: "{cycles_header}1,1,0,0.0,yes\n{standard_rows("1,2")}2,1,0,0.0,yes\n2,2,0,0.0,yes\n",
+      }
     }
   })
 }
