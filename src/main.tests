@@ -492,3 +492,108 @@ test "--cycles marks each lower bound, and has a row for a joint with no cycles"
     }
   })
 }
+
+// Returns a log's lines, with a sample for each five minutes from 08:00 UTC on 2026-03-02.
+fn five_minute_lines(joint: Str, loads: [Int]) -> Text {
+  List.filled_by(loads.size, at => "{march_2 + 8h + at * 5m},{joint},{loads[at]}\n").join("")
+}
+
+const ten_minute_cut = "north,cut,2026-03-02T08:00:00Z,2026-03-02T08:10:00Z"
+
+test "a joint whose load was stuck for ten minutes of a task is a lower bound" with scenarios {
+  with_joints(["north,elbow", "north,wrist"], () => {
+    write_rows(:tasks, [ten_minute_cut])
+    lines =
+      five_minute_lines("north,elbow", [0, 10, 0]) + five_minute_lines("north,wrist", [7, 7, 7])
+    write_file("site/logs/a.csv", log_header + lines)
+    expect run_command("site --max-gap 5m") == CommandResult {
+      stdout: """
+        JOINTS, BY LIFE USED
+        Arm    Joint       Life used  Status       Cycles  Fitted    Note
+        north  elbow           2.00%  comfortable     1.0  original
+        north  wrist  at least 0.00%  unknown         0.0  original  lower bound: load stuck during cut
+
+        TASKS, BY WEAR PER HOUR
+        Task  Wear per hour   Wear   Logged  Unlogged  Hardest on   Note
+        cut          12.00%  2.00%  0:10:00   0:00:00  north elbow
+
+        WHAT USED EACH JOINT'S LIFE
+        Arm    Joint  Task  Life used
+        north  elbow  cut       2.00%
+
+        A joint is watched once it has used 50% of its life.
+        A log counts as continuous if its samples are at most 300s apart.
+
+        """,
+    }
+  })
+}
+
+test "a load isn't stuck if it's brief, an old part's, or moves at the task's end" with scenarios {
+  with_joints(["north,elbow", "north,wrist", "north,grip"], () => {
+    write_rows(:tasks, [ten_minute_cut])
+    write_rows(:replacements, ["north,wrist,2026-03-03"])
+    lines = [
+      five_minute_lines("north,elbow", [7, 7, 7]).replace("08:10:00", "08:09:59"),
+      five_minute_lines("north,wrist", [7, 7, 7]),
+      five_minute_lines("north,grip", [7, 7, 17]),
+    ]
+    write_file("site/logs/a.csv", log_header + lines.join(""))
+    expect run_command("site --max-gap 5m") == CommandResult {
+      stdout: """
+        JOINTS, BY LIFE USED
+        Arm    Joint  Life used  Status       Cycles  Fitted      Note
+        north  grip       1.00%  comfortable     0.5  original
+        north  elbow      0.00%  comfortable     0.0  original
+        north  wrist      0.00%  comfortable     0.0  2026-03-03
+
+        TASKS, BY WEAR PER HOUR
+        Task  Wear per hour   Wear   Logged  Unlogged  Hardest on  Note
+        cut           6.00%  1.00%  0:10:00   0:00:00  north grip
+
+        WHAT USED EACH JOINT'S LIFE
+        Arm    Joint  Task  Life used
+        north  grip   cut       1.00%
+
+        A joint is watched once it has used 50% of its life.
+        A log counts as continuous if its samples are at most 300s apart.
+
+        """,
+    }
+  })
+}
+
+test "a stuck load is the note's last reason, and names the earliest task" with scenarios {
+  with_joints(["north,elbow"], () => {
+    write_rows(:tasks, [
+      "north,cut,2026-03-02T08:20:00Z,2026-03-02T08:33:30Z",
+      "north,swab,2026-03-02T08:10:00Z,2026-03-02T08:20:00Z",
+      "north,lift,2026-03-02T08:00:00Z,2026-03-02T08:10:00Z",
+    ])
+    write_file(
+      "site/logs/a.csv",
+      log_header + five_minute_lines("north,elbow", [0, 10, 0, 0, 0, 0, 0]),
+    )
+    expect run_command("site --max-gap 5m") == CommandResult {
+      stdout: """
+        JOINTS, BY LIFE USED
+        Arm    Joint       Life used  Status   Cycles  Fitted    Note
+        north  elbow  at least 2.00%  unknown     1.0  original  lower bound: 0:01:00 of work unlogged, load stuck during swab
+
+        TASKS, BY WEAR PER HOUR
+        Task  Wear per hour   Wear   Logged  Unlogged  Hardest on   Note
+        lift         12.00%  2.00%  0:10:00   0:00:00  north elbow
+        cut           0.00%  0.00%  0:12:30   0:01:00
+        swab          0.00%  0.00%  0:10:00   0:00:00
+
+        WHAT USED EACH JOINT'S LIFE
+        Arm    Joint  Task  Life used
+        north  elbow  lift      2.00%
+
+        A joint is watched once it has used 50% of its life.
+        A log counts as continuous if its samples are at most 300s apart.
+
+        """,
+    }
+  })
+}
