@@ -7,7 +7,7 @@ import ./curve { Curve }
 import ./history { History, Sample, is_in_order, loads_of, more_samples_keep_the_loads }
 import ./part { Part }
 import ./rainflow { thinning_adds_no_damage }
-import ./schedule { Schedule }
+import ./schedule { Schedule, Shift }
 import ./spans { Span, covers, union }
 import ./units { whole_life }
 

@@ -78,3 +78,32 @@ pub proof fn sparse_swings_are_never_comfortable(arm: Arm, own: Size, at: Size, 
   unseen = earlier.time + (max_gap - max_gap / 2)
   prove shows_work(history, at, unseen, max_gap) and not is_logged(history, unseen, max_gap)
 }
+
+// Nor is a joint whose present part logged just one load in a shift, over ten minutes or more,
+// whatever it logged before or since.
+pub proof fn stuck_load_is_never_comfortable(
+  arm: Arm,
+  own: Size,
+  shift: Shift,
+  first: Sample,
+  last: Sample,
+  max_gap: MaxGap,
+) {
+  require own < arm.joints.size and arm.schedule.shifts.has(shift)
+
+  spec joint = arm.joints[own]
+
+  require joint.history.samples.has(first) and joint.history.samples.has(last)
+  require every replaced in joint.replacements { replaced <= first.time }
+  require shift.span.start <= first.time and last.time <= shift.span.end
+  require last.time - first.time >= 10m
+  require every sample in joint.history.samples {
+    if shift.span.start <= sample.time <= shift.span.end and joint.is_present_part_at(sample.time) {
+      sample.load == first.load
+    }
+  }
+
+  claim if arm.accounts(max_gap) returns accounts {
+    accounts[own].is_lower_bound() and accounts[own].status() is not :comfortable
+  }
+}
