@@ -23,9 +23,9 @@ SPEC.md leaves these open. Each has the answer that the program gives today.
    log's header or the usual order, and is then read that way with no warning. A steady temperature
    can pass for the load, and a worn joint read 0.00% and comfortable. Should every piece have to
    have a header?
-8. **Should a log be doubted when it's well formed but unlikely?** It isn't. A sensor that's stuck at
-   one load through a task gives a comfortable joint. A sample from a wrong clock goes to the part that
-   its time says, so one that's dated in the future outlasts a replacement.
+8. **Should a log be doubted when it's well formed but unlikely?** Only for a stuck load. A sample
+   from a wrong clock goes to the part that its time says, so one that's dated in the future outlasts
+   a replacement.
 
 ## Rules that must always hold
 1. Splitting a continuous log into several files never changes the cycle counts.
@@ -37,6 +37,8 @@ SPEC.md leaves these open. Each has the answer that the program gives today.
 5. The tasks' shares of a joint's damage add up to that damage: none is lost or charged twice.
 6. Input that is damaged or contradicts itself stops the report. It is never skipped.
 7. The report and `--cycles` list the same joints, and mark the same ones as lower bounds.
+8. A joint whose load was stuck, by the rule in README.md, is never comfortable until its part is
+   replaced.
 
 ## Other rules
 - A swing that nothing has paired yet counts as half a cycle.
@@ -48,6 +50,8 @@ SPEC.md leaves these open. Each has the answer that the program gives today.
   that includes a task which is listed but still in the future.
 - A joint that only misses another's lone sample has a microsecond of unlogged work, shown as 0:00:01.
 - Counting goes on across a gap in a log, as if the load had moved straight from one side to the other.
+- A stuck load changes no damage, unlogged hours or task's figures. Gaps between its samples don't
+  matter, and rows of tasks.csv are never joined, even if they touch and have the same task.
 - Damage is charged to the task that was under way when it rose, so a task that widens an earlier
   swing pays the difference. A rise outside any task goes to "(no task)", and so does one across a
   gap in the log, unless the whole gap is within one row of tasks.csv.

@@ -37,9 +37,14 @@ A log counts as continuous if its samples are at most 5s apart.
 
 Life used is Miner's sum over the rainflow cycles of the part that's fitted now. A joint is
 `comfortable` below 50%, on `watch` from there, and `LIFE USED UP` from 100%. Its figure is a lower
-bound if it has unlogged working hours, no samples at all, or a cycle above its table. A lower bound
-below 50% is `unknown`. Working hours are an arm's tasks, and the times when any of its logs shows
-work. A task's wear is the life that it used, added up over all joints and parts.
+bound if it has unlogged working hours, no samples at all, a cycle above its table, or a stuck load.
+A lower bound below 50% is `unknown`. Working hours are an arm's tasks, and the times when any of its
+logs shows work. A task's wear is the life that it used, added up over all joints and parts.
+
+A load is stuck if the samples of the part that's fitted now, within one row of tasks.csv and with
+both ends included, all have one load, and the first and last are ten minutes or more apart. The note
+names the task of the earliest such row. So a joint whose load really was constant is marked too, and
+a sensor that sticks for only part of a row isn't.
 
 Wear per hour adds up the rates of an arm's joints, each taken from the stretches in which that
 joint's log is continuous. So it differs from Wear over Logged where a log has holes, and it's a lower
@@ -109,8 +114,10 @@ The proofs cover every input, in runs that produce a report.
 - Proved: so a joint is never comfortable if, after its last replacement, it was silent when another
   of its arm took a sample, or its load changed beside a sample with no other within `--max-gap`.
 - Proved: no time is unlogged between two of a joint's samples that are at most `--max-gap` apart.
+- Proved: a joint's account has a stuck load exactly if the rule above holds for one of its arm's
+  tasks since its last replacement. Then it's a lower bound, and its status isn't comfortable.
 - Only tested: the length of the unlogged time, marking a joint that has no samples or a cycle above
-  its table, and marking a task.
+  its table, the reasons in a note, and marking a task.
 - Only tested: that the report and `--cycles` list the same joints, and mark the same ones.
 - Not known: work outside any task that left no sample, or that fell between two continuous runs. A
   joint can be called comfortable in spite of it, so list all work in tasks.csv.

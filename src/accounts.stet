@@ -9,6 +9,7 @@ import ./part { Part }
 import ./rainflow { thinning_adds_no_damage }
 import ./schedule { Schedule, Shift }
 import ./spans { Span, covers, union }
+import ./stuck { first_stuck_task, was_stuck }
 import ./units { whole_life }
 
 pub data Arm { name: Text, schedule: Schedule, joints: List<Joint> } where joints.size > 0
@@ -16,7 +17,8 @@ pub data Arm { name: Text, schedule: Schedule, joints: List<Joint> } where joint
 pub data Joint { name: Text, curve: Frozen<Curve>, replacements: List<Moment>, history: History }
 
 // `part` is the one that's in the joint now, and `fitted` is none if that's the original.
-// `unlogged` is the working time since then that the joint's log doesn't account for.
+// `unlogged` is the working time since then that the joint's log doesn't account for, and
+// `stuck_during` is the first task since then in which its load was stuck.
 pub data Account {
   arm: Text,
   joint: Text,
@@ -25,6 +27,7 @@ pub data Account {
   retired_parts: List<Part>,
   unlogged: Duration,
   has_samples: Bool,
+  stuck_during: Text?,
 }
 
 pub table Status | label: Literal {
@@ -39,7 +42,7 @@ pub const watch_percent = 50
 
 // Whether the real damage may be more than was counted.
 pub fn Account.is_lower_bound(self) -> Bool {
-  @unlogged > 0s or not @has_samples or @part.is_beyond_table()
+  @unlogged > 0s or not @has_samples or @part.is_beyond_table() or @stuck_during is not none
 }
 
 pub fn Account.status(self) -> Status {
@@ -93,6 +96,10 @@ pub spec fn Arm.has_unlogged_work(self, joint: Joint, max_gap: MaxGap) -> Bool {
   }
 }
 
+pub spec fn Arm.has_stuck_load(self, joint: Joint) -> Bool {
+  any shift in @schedule.shifts { was_stuck(joint.samples_since_fitted(), shift.span) }
+}
+
 // Returns an account for each of the arm's joints, in their order.
 pub fn Arm.accounts(self, max_gap: MaxGap) -> List<Account> {
   claim result.size == @joints.size
@@ -110,6 +117,11 @@ pub fn Arm.accounts(self, max_gap: MaxGap) -> List<Account> {
     (account.unlogged > 0s) == @has_unlogged_work(@joints[at], max_gap)
   }
 
+  // A load is said to be stuck exactly if it was, since the last replacement.
+  claim every at, account in result {
+    (account.stuck_during is not none) == @has_stuck_load(@joints[at])
+  }
+
   work = @working_time(max_gap)
   @joints.map(joint => @account_of(joint, work, max_gap))
 }
@@ -125,6 +137,7 @@ fn Arm.working_time(self, max_gap: MaxGap) -> List<Span> {
 fn Arm.account_of(self, joint: Joint, work: [Span], max_gap: MaxGap) -> Account {
   claim result.arm == @name and result.is_kept_for(joint)
   claim (result.unlogged > 0s) != is_all_logged(joint, work, max_gap)
+  claim (result.stuck_during is not none) == @has_stuck_load(joint)
 
   // A sample that's taken at the time of a replacement belongs to the new part.
   samples = joint.history.samples[..]
@@ -148,6 +161,7 @@ fn Arm.account_of(self, joint: Joint, work: [Span], max_gap: MaxGap) -> Account 
     retired_parts,
     unlogged: joint.unlogged_work(work, max_gap),
     has_samples: not samples.is_empty(),
+    stuck_during: first_stuck_task(samples[first..], @schedule),
   }
 }
 

@@ -79,6 +79,26 @@ test "replacing one joint leaves the others alone" {
   expect arm("A", [], joints).accounts(max_gap).map(each => each.part.damage) == [0, 9 * percent]
 }
 
+// Returns a sample of this load at each of these minutes.
+fn steady(load: Int, minutes: [Int]) -> List<Sample> {
+  at_seconds(minutes.map(minute => (minute * 60, load)))
+}
+
+test "a load is only stuck if it's steady for all that one shift logged" {
+  samples = steady(7, [0, 5, 10, 15]) + steady(8, [16])
+  expect account([shift("cut", 0, 959)], samples).stuck_during == "cut"
+  expect account([shift("cut", 0, 960)], samples).stuck_during is none
+  expect account([shift("cut", 0, 450), shift("cut", 450, 900)], samples).stuck_during is none
+  expect account([], samples).stuck_during is none
+}
+
+test "a part that's fitted during a shift is judged by its own samples" {
+  shifts = [shift("cut", 0, 900)]
+  samples = steady(3, [0]) + steady(7, [5, 15])
+  expect account(shifts, samples, replaced_at: [300]).stuck_during == "cut"
+  expect account(shifts, samples, replaced_at: [301]).stuck_during is none
+}
+
 type Level = Int where -12 <= it <= 12
 type Second = Int where 0 <= it < 30
 

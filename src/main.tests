@@ -597,3 +597,17 @@ test "a stuck load is the note's last reason, and names the earliest task" with 
     }
   })
 }
+
+test "a load is stuck or not, wherever its log is split" with scenarios {
+  with_joints(["north,wrist"], () => {
+    write_rows(:tasks, [ten_minute_cut])
+    (loads, row) = each(([7, 7, 7], "0,0.0,yes"), ([7, 7, 8], "1,0.5,no"))
+    lines = five_minute_lines("north,wrist", loads).lines().map(line => "{line}\n")
+    for cut in 0..=lines.size {
+      write_file("site/logs/z.csv", log_header + lines[..cut].join(""))
+      write_file("site/logs/a", lines[cut..].join(""))
+      expect run_command("site --cycles --max-gap 5m")
+        == CommandResult { stdout: "{cycles_header}north,wrist,{row}\n" }
+    }
+  })
+}

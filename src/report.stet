@@ -77,6 +77,8 @@ fn lower_bound_note(account: Account) -> Text {
     reasons.push("a range above the table's {format_range(account.part.curve.top_range())}")
   }
 
+  if account.stuck_during is some(task) { reasons.push("load stuck during {task}") }
+
   "lower bound: {reasons.join(", ")}"
 }
 
