@@ -611,3 +611,17 @@ test "a load is stuck or not, wherever its log is split" with scenarios {
     }
   })
 }
+
+test "a sample from a clock that's years ahead stops the run" with scenarios {
+  with_joints(["north,elbow"], () => {
+    write_rows(:tasks, ["north,cut,2026-03-02T08:00:00Z,2026-03-02T08:00:04Z"])
+    write_rows(:replacements, ["north,elbow,2026-04-01"])
+    right = morning_lines("north,elbow", "Z", [0, 10, 0, 10, 0])
+    wrong = morning_lines("north,elbow", "Z", [0, 20, 0]).replace("2026", "2062")
+    write_file("site/logs/a.csv", log_header + right + wrong)
+    expect run_command("site") == CommandResult {
+      exit_code: 1,
+      stderr: "fatigue: logs/a.csv: line 7: the sample at 2062-03-02T08:00:00.000Z is more than 24 hours in the future\n",
+    }
+  })
+}
