@@ -80,6 +80,12 @@ pub spec fn Account.is_kept_for(self, joint: Joint) -> Bool {
     and @part.counter.loads == loads_of(joint.samples_since_fitted())
 }
 
+pub spec fn Arm.has_no_sample_after(self, time: Moment) -> Bool {
+  every joint in @joints {
+    every sample in joint.history.samples { sample.time <= time }
+  }
+}
+
 // An arm is at work during its tasks, and also whenever a joint's log shows it to be, since someone
 // may have forgotten to label the task.
 pub spec fn Arm.is_at_work(self, time: Moment, max_gap: MaxGap) -> Bool {

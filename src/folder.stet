@@ -11,6 +11,11 @@ import ./site { Site }
 pub data BadLine { file: Text, line: Int, message: Text }
 
 pub fn read_arms(folder: Path, now: Moment) -> List<Arm> {
+  // No part is charged for a sample from more than a day after the run.
+  claim if succeeds {
+    every arm in result { arm.has_no_sample_after(now + 24h) }
+  }
+
   var site = Site(now)
   for layout in [Layout.curves, :joints, :tasks, :replacements] {
     name = "{layout.name}.csv"

@@ -625,3 +625,32 @@ test "a sample from a clock that's years ahead stops the run" with scenarios {
     }
   })
 }
+
+type HoursAhead = Int where 22 <= it <= 26
+
+test "a sample is refused just if it's over a day ahead, in any zone and any piece of a log" (
+  samples: List<(HoursAhead, Zone, Bool)>,
+) with scenarios {
+  with_site(() => {
+    // The runs take a moment, so each sample is a minute short of its hour.
+    start = Clock.now().round_down(1s) - 1m
+    write_rows(:tasks, ["A,cut,{start + 1h},{start + 1000h}"])
+    pieces = [samples.filter(sample => sample.2), samples.filter(sample => not sample.2)]
+    var expected = ""
+    for number, piece in pieces {
+      var lines: List<Text> = if number == 1 { ["load,time,arm,joint\n"] } else { [] }
+      for (hours, zone, _) in piece {
+        time = start + hours * 1h
+        lines.push("0,{zone.stamp(time)},A,elbow\n")
+        if hours > 24 and expected.is_empty() {
+          expected = "fatigue: logs/{number}: line {lines.size}: the sample at {time} is more than 24 hours in the future\n"
+        }
+      }
+
+      write_file("site/logs/{number}", lines.join(""))
+    }
+
+    run = run_command("site")
+    expect run.stderr == expected and run.exit_code == if expected.is_empty() { 0 } else { 1 }
+  })
+}
