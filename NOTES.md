@@ -23,9 +23,6 @@ SPEC.md leaves these open. Each has the answer that the program gives today.
    log's header or the usual order, and is then read that way with no warning. A steady temperature
    can pass for the load, and a worn joint read 0.00% and comfortable. Should every piece have to
    have a header?
-8. **Should a log be doubted when it's well formed but unlikely?** Only for a stuck load. A sample
-   from a wrong clock goes to the part that its time says, so one that's dated in the future outlasts
-   a replacement.
 
 ## Rules that must always hold
 1. Splitting a continuous log into several files never changes the cycle counts.

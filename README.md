@@ -77,6 +77,10 @@ If any time in tasks.csv or in a log has an offset above +00:00, a replacement t
 stops the run, since the files can't tell when that day began. An eastern site that writes all its
 times in UTC isn't caught, and there a new part's first hours of work can go to the old part.
 
+A sample that's dated more than 24 hours after the time of the run stops it too, and the message gives
+its file and line. A clock that's behind, or less far ahead, isn't caught, and its samples go to the
+part that their times say. A task may be in the future.
+
 Logs may be split at any line, may overlap, and may have any names that don't begin with a dot. One
 without a header has the columns of another of the site's logs, or else the four in the order above,
 whichever its rows fit. So keep the piece that has the header with the others, or they may be read
@@ -103,8 +107,10 @@ The proofs cover every input, in runs that produce a report.
 - Proved: from one run to the next, that part's damage doesn't fall if the joint keeps its table and
   its samples, and has no newer replacement. New samples may be from any time, such as a late log
   that fills a gap. Deleting a log or editing a table can lower it, since nothing is saved.
-- Only tested: reading replacements.csv, refusing a bare date east of UTC, the damage of parts that
-  were taken out, and rounding the damage to a percentage.
+- Proved: no history that's read from a site has a sample from more than 24 hours after the run.
+- Only tested: that such a sample stops the run and an earlier one doesn't, reading replacements.csv,
+  refusing a bare date east of UTC, the damage of parts that were taken out, and rounding the damage
+  to a percentage.
 
 **Lower bounds**
 - Proved: a joint has unlogged time exactly if, at some moment of work since its last replacement, it

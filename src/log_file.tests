@@ -2,7 +2,7 @@ fn cells_of(line: Str) -> List<Text> { line.split(',').map(cell => Text(cell)) }
 
 // Returns a site with these joints, each written as "arm,joint".
 fn site_with(joints: [Str]) -> Site {
-  var site = Site(Moment.epoch())
+  var site = Site(time.parse(noon) else panic("that's a timestamp"))
   for line in ["steel,10,50", "steel,20,10"] { add_row(edit site, :curves, line) }
   for joint in joints { add_row(edit site, :joints, "{joint},steel") }
   site
@@ -83,7 +83,7 @@ test "a time that could be in either of two zones is only refused beside a bare 
   line =
     each("{noon},2026-01-05T21:00:00+09:00,A,elbow,5", "2026-01-05T21:00:00+09:00,{noon},A,elbow,5")
   expect outcome(["A,elbow"], [line], beside: local) == "A elbow 5"
-  expect outcome(["A,elbow"], [line], beside: local, replacements: ["A,elbow,1969-12-31"])
+  expect outcome(["A,elbow"], [line], beside: local, replacements: ["A,elbow,2026-01-01"])
     == needs_header
 }
 

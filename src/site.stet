@@ -18,12 +18,22 @@ pub type Site {
   first_bare_date: BareDate? = none,
   is_east: Bool = false,
 }
+  claim every _, arm in @arms { arm.has_no_sample_after(@now + max_clock_lead) }
+
+// How far a logger's clock may be ahead of the one that runs the report.
+const max_clock_lead = 24h
 
 // A replacement that has no time of day.
 type BareDate { arm: Text, joint: Text, date: Text }
 
 type ArmRows { shifts: List<Shift> = [], joints: Map<Text, JointRows> = Map() }
 type JointRows { curve: Text, replacements: List<Moment> = [], samples: List<Sample> = [] }
+
+spec fn ArmRows.has_no_sample_after(self, time: Moment) -> Bool {
+  every _, joint in @joints {
+    every sample in joint.samples { sample.time <= time }
+  }
+}
 
 // Rows that are each valid, but don't make sense together.
 pub data Contradiction { message: Text }
@@ -93,6 +103,13 @@ pub inline fn Site.reading_in(self, row: Row) -> Reading {
 }
 
 pub fn Site.add_reading(edit self, reading: Reading) {
+  // A sample from a wrong clock would be charged to each new part until its date came.
+  if reading.sample.time > @now + max_clock_lead {
+    fail BadRow {
+      message: "the sample at {reading.sample.time} is more than 24 hours in the future",
+    }
+  }
+
   @joint(reading.arm, reading.joint).samples.push(reading.sample)
   if reading.is_east { @is_east = true }
 }
@@ -168,6 +185,10 @@ fn cycles_in(cell: Str) -> Cycles? {
 
 // Returns the arms and their joints in the order of joints.csv.
 pub fn Site.into_arms(take self) -> List<Arm> {
+  claim if succeeds {
+    every arm in result { arm.has_no_sample_after(old @now + max_clock_lead) }
+  }
+
   if @arms.is_empty() { fail Contradiction { message: "joints.csv lists no joints" } }
 
   // East of UTC a day begins before 00:00 UTC, so the new part's first work would go to the old
@@ -192,6 +213,10 @@ pub fn Site.into_arms(take self) -> List<Arm> {
 }
 
 fn ArmRows.into_arm(take self, arm: Str, curves: Map<Text, Frozen<Curve>>) -> Arm {
+  claim every time: Moment {
+    if succeeds and (old self).has_no_sample_after(time) { result.has_no_sample_after(time) }
+  }
+
   schedule = Schedule(take @shifts) catch e {
     fail Contradiction {
       message: "tasks.csv: {arm} starts {e.later.task} at {e.later.span.start}, during {e.earlier.task}",

@@ -60,6 +60,14 @@ test "east of UTC, today's date is refused for its form, and not as one in the f
   }
 }
 
+test "a sample may be 24 hours ahead of the run and no more, but a task may be any time ahead" {
+  expect refusal(:log, "2026-06-02T12:00:00Z,A,elbow,1") == "accepted"
+  late = each("2026-06-02T12:00:00.000001Z", "2026-06-02T07:00:01-05:00", "9999-12-31T23:59:59Z")
+  expect refusal(:log, "{late},A,elbow,1")
+    == "the sample at {moment(late)} is more than 24 hours in the future"
+  expect refusal(:tasks, "A,cut,2062-03-02T08:00:00Z,2062-03-02T09:00:00Z") == "accepted"
+}
+
 test "bad curves and joints are refused" {
   expect refusal(:curves, ",300,10") == "the curve has no name"
   range = each("0", "-5", "1e-9", "big")
