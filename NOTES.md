@@ -1,28 +1,7 @@
 # Notes
 
 ## Open questions for the owner
-SPEC.md leaves these open. Each has the answer that the program gives today.
-
-1. **How much life may a joint use and still be "comfortably within its life"?** Less than half.
-2. **Does a cycle's mean load matter?** No. A table is looked up by a cycle's range alone, so the
-   engineers' tables have to allow for the mean load that a joint works at.
-3. **What does a range outside a table cost?** Below the table, its lowest slope goes on, unless the
-   table gives an endurance limit. Above it, nothing is guessed: the cycle costs what the top row
-   does. The joint is marked as a lower bound until its part is replaced, and the task for good.
-5. **Which hours are working hours?** Those in which an arm has a task label, and those in which any
-   of its joints is logging, even for a single sample. A gap in a log is work too, all of it, if the
-   load changes across it and the sample at either end is lone, with no other within `--max-gap`. So
-   one stray sample can mark days as unlogged. A gap between two continuous runs, however short they
-   are, is taken for a pause even if the load differs, or every night would count as work. Work in
-   such a gap is only known from tasks.csv. So outside any task, a joint stays comfortable if an hour
-   of its arm's log is lost, or if its logger takes just two samples a minute, a second apart. Should
-   work outside any task make a lower bound by itself?
-6. **What if a piece of a log has no header, and could be read in two ways?** The run stops, and asks
-   for a header. The same files could be one split log or two logs with different columns, so a guess
-   could charge the wrong joint. But if the piece with the header is lost, the rest may fit another
-   log's header or the usual order, and is then read that way with no warning. A steady temperature
-   can pass for the load, and a worn joint read 0.00% and comfortable. Should every piece have to
-   have a header?
+None.
 
 ## Rules that must always hold
 1. Splitting a continuous log into several files never changes the cycle counts.
@@ -36,13 +15,28 @@ SPEC.md leaves these open. Each has the answer that the program gives today.
 7. The report and `--cycles` list the same joints, and mark the same ones as lower bounds.
 8. A joint whose load was stuck, by the rule in README.md, is never comfortable until its part is
    replaced.
+9. How a log is split into files never changes whether a bare date is refused, `--cycles` marks a
+   lower bound, a load is stuck, or a sample is refused as too far ahead.
 
 ## Other rules
+- A joint is "comfortably within its life" only while it has used less than half of it.
+- A cycle's mean load doesn't matter. A table is looked up by a cycle's range alone, so the engineers'
+  tables have to allow for the mean load that a joint works at.
+- Below a table, its lowest slope goes on, unless the table gives an endurance limit. Above it, nothing
+  is guessed: the cycle costs what the top row does. The joint is marked as a lower bound until its
+  part is replaced, and the task for good.
 - A swing that nothing has paired yet counts as half a cycle.
 - Between a table's rows, life follows a straight line on log-log axes. A table needs two rows with a
   number of cycles, and may not give a larger range a longer life. A fraction of a cycle is dropped.
 - Loads are read to the nearest millionth or to 15 digits, whichever is coarser, up to 1e12 either
   way. Times are read to the microsecond, and the Fitted date is in UTC.
+- Working hours are those in which an arm has a task label, and those in which any of its joints is
+  logging, even for a single sample. A gap in a log is work too, all of it, if the load changes across
+  it and the sample at either end is lone, with no other within `--max-gap`. So one stray sample can
+  mark days as unlogged.
+- Work outside any task doesn't make a lower bound by itself. A gap between two continuous runs,
+  however short they are, is taken for a pause even if the load differs, or every night would count as
+  work. Work in such a gap is only known from tasks.csv.
 - A sample accounts for half of `--max-gap` on either side of it. Other working time is unlogged, and
   that includes a task which is listed but still in the future.
 - A joint that only misses another's lone sample has a microsecond of unlogged work, shown as 0:00:01.
@@ -64,6 +58,9 @@ SPEC.md leaves these open. Each has the answer that the program gives today.
 - Percentages are rounded down, and hours up to a whole second.
 - Every file under logs/ is read as a log, unless its name or its folder's begins with a dot. logs/
   may be a link, but a link inside it has to lead to a file inside it.
+- A piece of a log needn't have a header. If it could be read in two ways, the run stops and asks for
+  one, since a guess could charge the wrong joint. At a site with a bare date, two ways differ even if
+  they give the same time, when only one has it east of UTC.
 - All the rows of a log have the same columns. Without a header, the first row that could be read in
   two ways stops the run, even if a later row would have settled it. A way in which it has just one
   bad cell counts, since that may be damage.

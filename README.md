@@ -89,7 +89,7 @@ both named 1 and 2, the run stops and names the file. Copy the header to the top
 a quoted cell stops the run too.
 
 Samples are held in memory. 24 million of them, in 830 MB of logs, took 9 seconds and 430 MB.
-[NOTES.md](NOTES.md) has the finer rules, and the questions that the engineers should confirm.
+[NOTES.md](NOTES.md) has the finer rules.
 
 ## What's proved, and what's tested
 The proofs cover every input, in runs that produce a report.
@@ -115,7 +115,7 @@ The proofs cover every input, in runs that produce a report.
 **Lower bounds**
 - Proved: a joint has unlogged time exactly if, at some moment of work since its last replacement, it
   has no sample within half of `--max-gap`. Work is a task, or what any log of the arm shows
-  (question 5 in NOTES.md). Then it's a lower bound, its figure begins with "at least", and its status
+  (see NOTES.md). Then it's a lower bound, its figure begins with "at least", and its status
   isn't comfortable.
 - Proved: so a joint is never comfortable if, after its last replacement, it was silent when another
   of its arm took a sample, or its load changed beside a sample with no other within `--max-gap`.
