@@ -191,8 +191,7 @@ pub fn Site.into_arms(take self) -> List<Arm> {
 
   if @arms.is_empty() { fail Contradiction { message: "joints.csv lists no joints" } }
 
-  // East of UTC a day begins before 00:00 UTC, so the new part's first work would go to the old
-  // one.
+  // An eastern day begins before 00:00 UTC, so the old part would be given the new one's work.
   if @is_east and @first_bare_date is some(bare) {
     fail Contradiction {
       message: "replacements.csv: {bare.arm} {bare.joint} needs a timestamp in place of {bare.date}, since the site has times east of UTC",
