@@ -120,8 +120,9 @@ The proofs cover every input, in runs that produce a report.
 - Proved: so a joint is never comfortable if, after its last replacement, it was silent when another
   of its arm took a sample, or its load changed beside a sample with no other within `--max-gap`.
 - Proved: no time is unlogged between two of a joint's samples that are at most `--max-gap` apart.
-- Proved: a joint's account has a stuck load exactly if the rule above holds for one of its arm's
-  tasks since its last replacement. Then it's a lower bound, and its status isn't comfortable.
+- Proved: a joint's account has a stuck load exactly if, within one of its arm's tasks, its present
+  part's samples all have one load and span ten minutes or more. Then it's a lower bound, and its
+  status isn't comfortable.
 - Only tested: the length of the unlogged time, marking a joint that has no samples or a cycle above
   its table, the reasons in a note, and marking a task.
 - Only tested: that the report and `--cycles` list the same joints, and mark the same ones.
