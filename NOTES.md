@@ -1,7 +1,9 @@
 # Notes
 
 ## Open questions for the owner
-None.
+- Should a rate count rows of tasks.csv that are too short to be stuck? Today it does. So a dead
+  sensor in two five-minute rows gives a rate of 0, which can be lent, and can leave a joint
+  comfortable in a forecast.
 
 ## Rules that must always hold
 1. Splitting a continuous log into several files never changes the cycle counts.
@@ -17,6 +19,10 @@ None.
    replaced.
 9. How a log is split into files never changes whether a bare date is refused, `--cycles` marks a
    lower bound, a load is stuck, or a sample is refused as too far ahead.
+10. In a forecast, a joint's After is never below its Now, and adding work to a plan never lowers it.
+11. A joint that's a lower bound in the report, or has a planned task with no rate, is never
+    comfortable in a forecast.
+12. How a log is split into files never changes a forecast.
 
 ## Other rules
 - A joint is "comfortably within its life" only while it has used less than half of it.
@@ -41,8 +47,16 @@ None.
   that includes a task which is listed but still in the future.
 - A joint that only misses another's lone sample has a microsecond of unlogged work, shown as 0:00:01.
 - Counting goes on across a gap in a log, as if the load had moved straight from one side to the other.
-- A stuck load changes no damage, unlogged hours or task's figures. Gaps between its samples don't
-  matter, and rows of tasks.csv are never joined, even if they touch and have the same task.
+- A stuck load changes no damage, unlogged hours or task's figures in the report. Gaps between its
+  samples don't matter, and rows of tasks.csv are never joined, even if they touch and have the same
+  task.
+- For a forecast's rate, each part is judged stuck or not by its own samples. The movement that led up
+  to a stuck row's first sample is left out with the row, but can still put the task above the table.
+- A lender has the same curve if joints.csv gives it the same curve name. Equal tables under two names
+  don't count. Of lenders that tie, the one whose own row is first in joints.csv lends.
+- A plan's hours are read to the nearest microsecond. From there a forecast is exact until it's
+  printed, so a time just short of ten minutes shows as 0:10:00 and gives no rate.
+- The site is read before the plan, so if both are bad, the message and the exit code are the site's.
 - Damage is charged to the task that was under way when it rose, so a task that widens an earlier
   swing pays the difference. A rise outside any task goes to "(no task)", and so does one across a
   gap in the log, unless the whole gap is within one row of tasks.csv.
