@@ -25,6 +25,11 @@ pub fn each_second(from: Int, loads: [Int]) -> List<Sample> {
   List.filled_by(loads.size, at => Sample { time: Moment.from_seconds(from + at), load: loads[at] })
 }
 
+// Returns a sample for every five minutes, starting at 0.
+pub fn every_five_minutes(loads: [Int]) -> List<Sample> {
+  List.filled_by(loads.size, at => Sample { time: Moment.from_seconds(at * 300), load: loads[at] })
+}
+
 // Returns a sample for each pair of a second and a load.
 pub fn at_seconds(pairs: [(Int, Int)]) -> List<Sample> {
   pairs.map(((second, load)) => Sample { time: Moment.from_seconds(second), load })

@@ -2,21 +2,25 @@
 
 import ./coverage { MaxGap }
 import ./curve { Curve }
-import ./history { Sample, loads_of }
+import ./history { Sample, is_in_order, loads_of }
 import ./pace { Pace }
 import ./rainflow { Counter }
-import ./schedule { Schedule }
+import ./schedule { Schedule, Shift }
 import ./spans { Span }
+import ./stuck { is_stuck }
 import ./units { Load }
 
-// Damage is counted in units of which `units.whole_life` wear a part out.
+// Damage is counted in units of which `units.whole_life` wear a part out. A task's pace is kept in
+// two halves: `stuck` from the shifts in which this part's load was stuck, and `sound` from the
+// rest.
 pub type Part {
   pub readonly curve: Frozen<Curve>,
   pub readonly counter: Counter = Counter(),
   pub readonly damage: i128 = 0,
   pub readonly damage_by_task: Map<Text, i128> = Map(),
   pub readonly unassigned_damage: i128 = 0,
-  pub readonly pace_by_task: Map<Text, Pace> = Map(),
+  pub readonly sound_pace_by_task: Map<Text, Pace> = Map(),
+  pub readonly stuck_pace_by_task: Map<Text, Pace> = Map(),
   pub readonly tasks_beyond_table: Set<Text> = Set(),
 }
   claim @damage == @counter.damage(@curve)
@@ -36,38 +40,46 @@ pub fn Part.after(
   schedule: Schedule,
   max_gap: MaxGap,
 ) -> Part {
+  proved require is_in_order(samples)
   claim result.counter.loads == loads_of(samples) and result.curve == curve
 
   var part = Part { curve }
+  var judged: Span? = none, is_shift_stuck = false  // Each shift is judged just once.
   for at, sample in samples {
     // No sample is skipped, even one that follows a gap or belongs to no task.
     invariant part.counter.loads == loads_of(samples[..at]) and part.curve == curve
 
     previous = samples[max(at - 1, 0)]
     step = Span { start: previous.time, end: sample.time }
-    task = task_behind(step, schedule, max_gap)
-    damage = part.bear(sample.load, task)
-    name = task else continue
+    payer = shift_behind(step, schedule, max_gap)
+    damage = part.bear(sample.load, payer?.task)
+    shift = payer else continue
+    if judged != shift.span {
+      judged = shift.span
+      is_shift_stuck = is_stuck(samples, shift.span)
+    }
+
     if step.length() <= max_gap {
-      part.pace_by_task.get_or_insert(name, Pace {}).add(Pace { damage, time: step.length() })
+      edit paces = if is_shift_stuck { part.stuck_pace_by_task } else { part.sound_pace_by_task }
+      paces.get_or_insert(shift.task, Pace {}).add(Pace { damage, time: step.length() })
     }
 
     // Any cycle that this step closed lies within the last swing.
     if sample.load != previous.load
         and part.counter.open.last() is some(swing)
         and swing > curve.top_range() {
-      part.tasks_beyond_table.add(name)
+      part.tasks_beyond_table.add(shift.task)
     }
   }
 
   part
 }
 
-// Returns the task that pays for the movement from one sample to the next. Nobody saw when the load
-// moved in a gap, so a task only pays for one that's wholly within its shift.
-fn task_behind(step: Span, schedule: Schedule, max_gap: MaxGap) -> Str? {
+// Returns the shift that pays for the movement from one sample to the next. Nobody saw when the
+// load moved in a gap, so a task only pays for one that's wholly within its shift.
+fn shift_behind(step: Span, schedule: Schedule, max_gap: MaxGap) -> read Shift? {
   shift = try schedule.shift_leading_to(step.end)
-  if step.length() <= max_gap or shift.span.start <= step.start { shift.task } else { none }
+  if step.length() <= max_gap or shift.span.start <= step.start { shift } else { none }
 }
 
 // Returns the damage that this load adds.

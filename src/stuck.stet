@@ -38,7 +38,7 @@ pub fn first_stuck_task(samples: [Sample], schedule: Schedule) -> Text? {
   stuck.task
 }
 
-fn is_stuck(samples: [Sample], span: Span) -> Bool {
+pub fn is_stuck(samples: [Sample], span: Span) -> Bool {
   proved require is_in_order(samples)
   claim result == was_stuck(samples, span)
 

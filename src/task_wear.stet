@@ -15,12 +15,13 @@ pub data TaskWear {
 }
 
 // What a task did to one joint. A replacement doesn't undo that, so it includes the parts which
-// have since been retired.
+// have since been retired. `sound_pace` leaves out the shifts in which a part's load was stuck.
 pub data JointWear {
   arm: Text,
   joint: Text,
   damage: i128 = 0,
   pace: Pace = Pace {},
+  sound_pace: Pace = Pace {},
   is_beyond_table: Bool = false,
 }
 
@@ -28,7 +29,12 @@ fn JointWear.label(self) -> Text { "{@arm} {@joint}" }
 
 fn JointWear.add(edit self, task: Str, part: Part) {
   @damage += part.damage_by_task.get(task) else 0
-  if part.pace_by_task.get(task) is some(pace) { @pace.add(pace) }
+  if part.stuck_pace_by_task.get(task) is some(pace) { @pace.add(pace) }
+  if part.sound_pace_by_task.get(task) is some(pace) {
+    @pace.add(pace)
+    @sound_pace.add(pace)
+  }
+
   if part.tasks_beyond_table.has(task) { @is_beyond_table = true }
 }
 

@@ -1,5 +1,5 @@
 import ./accounts { Joint }
-import ./fixtures { arm, at_seconds, each_second, joint, percent, shift }
+import ./fixtures { arm, at_seconds, each_second, every_five_minutes, joint, percent, shift }
 
 fn ranked(arms: [Arm]) -> List<TaskWear> {
   rank_tasks(arms, arms.flat_map(each => each.accounts(2s)), 2s)
@@ -137,3 +137,20 @@ test "whatever the names, a task is hardest on the joint that it wore most" (
 }
 
 fn name_of(words: Words) -> Text { "x ".repeat(words).trim() }
+
+test "a shift in which a part's load was stuck is in its pace, but not in its sound pace" {
+  // The second shift is stuck, though the step that leads into it does damage.
+  shifts = [shift("cut", 0, 600), shift("cut", 700, 1500), shift("cut", 1500, 1800)]
+  samples = every_five_minutes([0, 10, 0, 20, 20, 20, 0])
+  elbow = joint("elbow", samples, replaced_at: [each(0, 9000)])
+  wear = joint_wear(arm("A", shifts, [elbow]).accounts(5m)[0], "cut")
+  expect wear.pace == Pace { damage: 12 * percent, time: 30m }
+  expect wear.sound_pace == Pace { damage: 7 * percent, time: 15m }
+}
+
+test "where two parts share a shift, only the stuck one's log is left out of the sound pace" {
+  samples = every_five_minutes(each([7, 7, 7, 0, 10, 0], [0, 10, 0, 7, 7, 7]))
+  elbow = joint("elbow", samples, replaced_at: [900])
+  wear = joint_wear(arm("A", [shift("cut", 0, 1500)], [elbow]).accounts(5m)[0], "cut")
+  expect wear.sound_pace == Pace { damage: 2 * percent, time: 10m }
+}
