@@ -14,7 +14,16 @@ import ./units { whole_life }
 
 pub data Arm { name: Text, schedule: Schedule, joints: List<Joint> } where joints.size > 0
 
-pub data Joint { name: Text, curve: Frozen<Curve>, replacements: List<Moment>, history: History }
+// How joints.csv lists a joint: the position of its row, from 0, and its curve's name.
+pub data Listing { position: Int, curve: Text }
+
+pub data Joint {
+  name: Text,
+  listing: Listing,
+  curve: Frozen<Curve>,
+  replacements: List<Moment>,
+  history: History,
+}
 
 // `part` is the one that's in the joint now, and `fitted` is none if that's the original.
 // `unlogged` is the working time since then that the joint's log doesn't account for, and
@@ -22,6 +31,7 @@ pub data Joint { name: Text, curve: Frozen<Curve>, replacements: List<Moment>, h
 pub data Account {
   arm: Text,
   joint: Text,
+  listing: Listing,
   part: Part,
   fitted: Moment?,
   retired_parts: List<Part>,
@@ -162,6 +172,7 @@ fn Arm.account_of(self, joint: Joint, work: [Span], max_gap: MaxGap) -> Account 
   Account {
     arm: @name,
     joint: joint.name,
+    listing: joint.listing,
     part: Part.after(samples[first..], joint.curve, @schedule, max_gap),
     fitted: joint.fitted(),
     retired_parts,

@@ -1,6 +1,6 @@
 // Small values for tests, with times in seconds since 1970.
 
-import ./accounts { Arm, Joint }
+import ./accounts { Arm, Joint, Listing }
 import ./curve { Curve, Row }
 import ./history { History, Sample }
 import ./schedule { Schedule, Shift }
@@ -37,7 +37,8 @@ pub fn at_seconds(pairs: [(Int, Int)]) -> List<Sample> {
 
 pub fn joint(name: Str, samples: [Sample], replaced_at: [Int] = []) -> Joint {
   replacements = replaced_at.map(second => Moment.from_seconds(second))
-  Joint { name, curve: short_lived(), replacements, history: History(copy samples) }
+  listing = Listing { position: 0, curve: "short-lived" }
+  Joint { name, listing, curve: short_lived(), replacements, history: History(copy samples) }
 }
 
 pub fn arm(name: Str, shifts: [Shift], joints: [Joint]) -> Arm {

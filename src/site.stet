@@ -1,7 +1,7 @@
 // Checks the rows of a site's files, and gathers them into arms and joints.
 
 import time
-import ./accounts { Arm, Joint }
+import ./accounts { Arm, Joint, Listing }
 import ./curve { Curve, Cycles }
 import ./history { History, Sample }
 import ./rows { BadRow, Layout, Row }
@@ -15,6 +15,7 @@ pub type Site {
   now: Moment,
   curves: Map<Text, List<curve.Row>> = Map(),
   arms: Map<Text, ArmRows> = Map(),
+  joint_count: Int = 0,
   first_bare_date: BareDate? = none,
   is_east: Bool = false,
 }
@@ -27,7 +28,7 @@ const max_clock_lead = 24h
 type BareDate { arm: Text, joint: Text, date: Text }
 
 type ArmRows { shifts: List<Shift> = [], joints: Map<Text, JointRows> = Map() }
-type JointRows { curve: Text, replacements: List<Moment> = [], samples: List<Sample> = [] }
+type JointRows { listing: Listing, replacements: List<Moment> = [], samples: List<Sample> = [] }
 
 spec fn ArmRows.has_no_sample_after(self, time: Moment) -> Bool {
   every _, joint in @joints {
@@ -60,7 +61,8 @@ fn Site.add_joint(edit self, arm: Str, joint: Str, curve_name: Str) {
 
   edit joints = @arms.get_or_insert(arm, ArmRows {}).joints
   if joints.has(joint) { fail BadRow { message: "{arm} {joint} is listed twice" } }
-  joints[joint] = JointRows { curve: curve_name }
+  joints[joint] = JointRows { listing: Listing { position: @joint_count, curve: curve_name } }
+  @joint_count += 1
 }
 
 fn Site.add_shift(edit self, arm: Str, task: Str, start_cell: Str, end_cell: Str) {
@@ -228,8 +230,14 @@ fn ArmRows.into_arm(take self, arm: Str, curves: Map<Text, Frozen<Curve>>) -> Ar
       fail Contradiction { message: "the logs give {arm} {name} two different loads at {e.time}" }
     }
 
-    curve = curves.get(joint.curve) else panic("add_joint checks that the curve exists")
-    joints.push(Joint { name, curve, replacements: joint.replacements, history })
+    curve = curves.get(joint.listing.curve) else panic("add_joint checks that the curve exists")
+    joints.push(Joint {
+      name,
+      listing: joint.listing,
+      curve,
+      replacements: joint.replacements,
+      history,
+    })
   }
 
   Arm { name: arm, schedule, joints }

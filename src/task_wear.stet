@@ -101,7 +101,7 @@ pub fn rank_tasks(arms: [Arm], accounts: [Account], max_gap: MaxGap) -> List<Tas
   ranked
 }
 
-fn joint_wear(account: Account, task: Str) -> JointWear {
+pub fn joint_wear(account: Account, task: Str) -> JointWear {
   var wear = JointWear { arm: account.arm, joint: account.joint }
   for part in account.retired_parts { wear.add(task, part) }
   wear.add(task, account.part)

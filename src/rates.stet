@@ -1,0 +1,56 @@
+// How fast a joint is expected to wear at a task, by its own logs or by another arm's.
+
+import ./accounts { Account }
+import ./fraction { Fraction }
+import ./pace { Pace }
+import ./task_wear { joint_wear }
+
+// Less logged time than this gives no rate.
+const shortest_basis = 10m
+
+// What one joint's forecast for one task rests on. `pace` is the joint's own, unless `lender` names
+// the arm that it's from. `is_beyond_table` is set if the task ever took either above its table.
+pub data Basis { pace: Pace, lender: Text? = none, is_beyond_table: Bool = false }
+
+pub fn Basis.has_rate(self) -> Bool { @pace.time >= shortest_basis }
+
+// The damage in each microsecond. A task with no rate adds nothing.
+pub fn Basis.rate(self) -> Fraction {
+  if @has_rate() { Fraction(@pace.damage, @pace.time.micros()) } else { Fraction(0) }
+}
+
+// Whether the task may do more damage than its rate says.
+pub fn Basis.is_lower_bound(self) -> Bool { not @has_rate() or @is_beyond_table }
+
+// A joint with no rate of its own borrows the highest from among the site's like joints.
+pub fn basis_for(account: Account, task: Str, site: [Account]) -> Basis {
+  own = own_basis(account, task)
+  if own.has_rate() { return own }
+
+  var best = own
+  for at in lenders_to(account, site) {
+    offer = own_basis(site[at], task)
+    if offer.has_rate() and (not best.has_rate() or best.rate().is_below(offer.rate())) {
+      is_beyond_table = own.is_beyond_table or offer.is_beyond_table
+      best = Basis { pace: offer.pace, lender: site[at].arm, is_beyond_table }
+    }
+  }
+
+  best
+}
+
+fn own_basis(account: Account, task: Str) -> Basis {
+  wear = joint_wear(account, task)
+  Basis { pace: wear.sound_pace, is_beyond_table: wear.is_beyond_table }
+}
+
+// Returns where the site has other arms' joints of this name and curve, the first listed first.
+fn lenders_to(account: Account, site: [Account]) -> List<Int> {
+  var lenders = List<Int>()
+  for at, other in site {
+    is_alike = other.joint == account.joint and other.listing.curve == account.listing.curve
+    if is_alike and other.arm != account.arm { lenders.push(at) }
+  }
+
+  lenders.sorted_by(at => site[at].listing.position)
+}
