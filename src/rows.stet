@@ -8,6 +8,7 @@ pub table Layout | columns: Str {
   tasks          | "arm,task,start,end"
   replacements   | "arm,joint,date"
   log            | "time,arm,joint,load"
+  plan           | "arm,task,hours"
 }
 
 // What's wrong with the row that was just read.

@@ -48,6 +48,7 @@ pub fn Site.add(edit self, layout: Layout, row: Row) {
     :tasks => @add_shift(row.cell(0), name_in(row.cell(1), "task"), row.cell(2), row.cell(3))
     :replacements => @add_replacement(row.cell(0), row.cell(1), row.cell(2))
     :log => @add_reading(@reading_in(row))
+    :plan => panic("a plan is no part of a site")
   }
 }
 
@@ -145,11 +146,11 @@ fn Site.joint(self, arm: Str, name: Str) -> edit JointRows fails BadRow {
   @arm(arm).joints.get(name) else fail bad_cell(name, "a joint of {arm} in joints.csv")
 }
 
-fn bad_cell(cell: Str, expected: Str) -> BadRow {
+pub fn bad_cell(cell: Str, expected: Str) -> BadRow {
   BadRow { message: "expected {expected}, but found \"{cell}\"" }
 }
 
-fn name_in(cell: Str, column: Str) -> Str {
+pub fn name_in(cell: Str, column: Str) -> Str {
   if cell.is_empty() { fail BadRow { message: "the {column} has no name" } }
   cell
 }
