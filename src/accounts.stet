@@ -59,9 +59,13 @@ pub fn Account.status(self) -> Status {
   claim (result is :used_up) == (@part.damage >= whole_life)
   claim (result is :comfortable) == (2 * @part.damage < whole_life and not @is_lower_bound())
 
-  if @part.damage >= whole_life { return :used_up }
-  if @part.damage >= whole_life / 100 * watch_percent { return :watch }
-  if @is_lower_bound() { :unknown } else { :comfortable }
+  status_at(@part.damage, is_lower_bound: @is_lower_bound())
+}
+
+pub fn status_at(damage: i128, is_lower_bound: Bool) -> Status {
+  if damage >= whole_life { return :used_up }
+  if damage >= whole_life / 100 * watch_percent { return :watch }
+  if is_lower_bound { :unknown } else { :comfortable }
 }
 
 // Whether the joint's log accounts for every moment of these spans since its last replacement.

@@ -24,8 +24,8 @@ pub fn Fraction.plus(self, other: Fraction) -> Fraction {
   }
 }
 
-pub fn Fraction.times(self, factor: Int) -> Fraction {
-  Fraction { top: @top.mul_int(factor), bottom: @bottom }
+pub fn Fraction.times(self, factor: i128) -> Fraction {
+  Fraction { top: @top.mul(Integer.from_i128(factor)), bottom: @bottom }
 }
 
 pub fn Fraction.minus(self, other: Fraction) -> Fraction { @plus(other.times(-1)) }
