@@ -1,12 +1,13 @@
-// Reads a site's folder. No other module touches files.
+// Reads a site's folder, and a plan. No other module touches files.
 
 import io
 import streams
 import system
 import ./accounts { Arm }
 import ./log_file { LogFile, header_in }
+import ./plan { Step, step_in }
 import ./rows { BadRow, Header, Layout, Reader, Table }
-import ./site { Site }
+import ./site { Contradiction, Site }
 
 pub data BadLine { file: Text, line: Int, message: Text }
 
@@ -47,6 +48,17 @@ pub fn read_arms(folder: Path, now: Moment) -> List<Arm> {
 }
 
 fn is_hidden(path: Str) -> Bool { path.split('/').any(name => name.starts_with(".")) }
+
+// `name` is what messages call the file.
+pub fn read_plan(path: Path, name: Str, arms: [Arm]) -> List<Step> {
+  var rows = Table { layout: :plan }, steps = List<Step>()
+  read_rows(path, name, :plan, :all_rows, cells => {
+    rows.add(cells, row => steps.push(step_in(row, arms)))
+  })
+
+  if steps.is_empty() { fail Contradiction { message: "{name} lists no work" } }
+  steps
+}
 
 type Extent = first_row | all_rows
 

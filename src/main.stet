@@ -4,6 +4,8 @@ import system
 import ./coverage { MaxGap }
 import ./cycle_list
 import ./folder { BadLine }
+import ./forecast { rank_forecasts }
+import ./forecast_report
 import ./report
 import ./site { Contradiction }
 import ./task_wear { rank_tasks }
@@ -13,10 +15,13 @@ import ./task_wear { rank_tasks }
 data Options {
   site: cli.File,
   cycles: Bool,          // print the cycle counts as CSV, in place of the report
+  plan: cli.File?,       // forecast the work in this CSV of arm,task,hours, in place of the report
   max_gap: MaxGap = 5s,  // the longest time between two samples of a continuous log
-}
+} where not cycles or plan is none, "--plan can't be used with --cycles"
 
-Options is cli.Cli { site as "SITE", max_gap as "--max-gap TIME" }
+Options is cli.Cli {
+  site as "SITE", plan as "--plan FILE", max_gap as "--max-gap TIME"
+}
 
 const bad_input: u8 = 1
 const unreadable_input: u8 = 2
@@ -24,7 +29,7 @@ const lost_output: u8 = 3
 
 fn main() -> u8 {
   options = cli.read<Options>("fatigue") catch e { return cli.report(e) }
-  arms = folder.read_arms(options.site.path(), Clock.now()) catch e {
+  output = output_for(options) catch e {
     return match e {
       BadLine(bad) => stop(bad_input, "{bad.file}: line {bad.line}: {bad.message}")
       Contradiction(bad) => stop(bad_input, bad.message)
@@ -32,19 +37,25 @@ fn main() -> u8 {
     }
   }
 
-  accounts = arms.flat_map(arm => arm.accounts(options.max_gap))
-  output = if options.cycles {
-    cycle_list.render(accounts)
-  } else {
-    tasks = rank_tasks(arms, accounts, options.max_gap)
-    report.render(accounts, tasks, options.max_gap)
-  }
-
   io.with_stdout(add => add(output)) catch e {
     return stop(lost_output, "the output is incomplete: {e.unquoted()}")
   }
 
   0
+}
+
+fn output_for(options: Options) -> Text {
+  arms = folder.read_arms(options.site.path(), Clock.now())
+  accounts = arms.flat_map(arm => arm.accounts(options.max_gap))
+  if options.plan is some(file) {
+    plan = folder.read_plan(file.path(), file.text(), arms)
+    forecast_report.render(rank_forecasts(accounts, plan), options.max_gap)
+  } else if options.cycles {
+    cycle_list.render(accounts)
+  } else {
+    tasks = rank_tasks(arms, accounts, options.max_gap)
+    report.render(accounts, tasks, options.max_gap)
+  }
 }
 
 fn stop(exit_code: u8, message: Str) -> u8 {

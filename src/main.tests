@@ -654,3 +654,89 @@ test "a sample is refused just if it's over a day ahead, in any zone and any pie
     expect run.stderr == expected and run.exit_code == if expected.is_empty() { 0 } else { 1 }
   })
 }
+
+// Returns a row of tasks.csv for an "arm,task", between these minutes after 08:00 on 2026-03-02.
+fn task_row(work: Str, from: Int, to: Int) -> Text {
+  "{work},{march_2 + 8h + from * 1m},{march_2 + 8h + to * 1m}"
+}
+
+const plan_header = "arm,task,hours\n"
+
+fn run_plan(plan: Str) -> CommandResult {
+  write_file("plan.csv", plan)
+  run_command("site --plan plan.csv --max-gap 5m")
+}
+
+fn forecast_of(tables: Str) -> CommandResult {
+  stdout = """
+    {tables}
+
+    A joint is watched once it has used 50% of its life.
+    A log counts as continuous if its samples are at most 300s apart.
+
+    """
+  CommandResult { stdout }
+}
+
+// Has A's elbow and wrist cut for ten minutes, and then lift for twenty.
+fn write_cut_and_lift() {
+  write_rows(:tasks, [task_row("A,cut", 0, 10), task_row("A,lift", 10, 30)])
+  write_file("site/logs/elbow", five_minute_lines("A,elbow", [0, 10, 0, 10, 10, 10, 0]))
+  write_file("site/logs/wrist", five_minute_lines("A,wrist", [0, 20, 0, 20, 10, 20, 20]))
+}
+
+test "--plan forecasts each joint of the arms in the plan" with scenarios {
+  with_joints(["A,elbow", "A,wrist", "B,elbow"], () => {
+    write_cut_and_lift()
+    tables = """
+      JOINTS, BY LIFE USED AFTER THE PLAN
+      Arm  Joint     Now  Plan adds   After  Status       Runs out  Note
+      A    wrist  17.00%     72.00%  89.00%  watch
+      A    elbow   4.00%     18.00%  22.00%  comfortable
+
+      WHAT THE PLAN WOULD USE
+      Arm  Joint  Task  Planned  Wear per hour    Adds  Based on  From
+      A    wrist  lift  2:00:00         21.00%  42.00%   0:20:00
+      A    wrist  cut   0:30:00         60.00%  30.00%   0:10:00
+      A    elbow  lift  2:00:00          6.00%  12.00%   0:20:00
+      A    elbow  cut   0:30:00         12.00%   6.00%   0:10:00
+      """
+    expect run_plan("{plan_header}A,lift,1.5\nA,cut,0.5\nA,lift,0.5\n") == forecast_of(tables)
+  })
+}
+
+test "a bad plan exits with 1, and the message says where it is" with scenarios {
+  with_joints(["A,elbow", "A,wrist", "B,elbow"], () => {
+    write_cut_and_lift()
+    (rows, message) = each(
+      ("A,cut,1\nZ,cut,1\n", `: line 3: expected an arm in joints.csv, but found "Z"`),
+      ("A,cut,0\n", `: line 2: expected a number of hours from 0.01 to 100000, but found "0"`),
+      ("\nA,,1\n", ": line 3: the task has no name"),
+      ("A,cut,1,5\n", ": line 2: expected 3 cells, but found 4"),
+      (",,\n", " lists no work"),
+    )
+    expect run_plan(plan_header + rows)
+      == CommandResult { exit_code: 1, stderr: "fatigue: plan.csv{message}\n" }
+  })
+}
+
+test "a plan needs a header" with scenarios {
+  with_site(() => {
+    expect run_plan(each("", "A,cut,1\n")) == CommandResult {
+      exit_code: 1,
+      stderr: "fatigue: plan.csv: line 1: expected a header with the columns arm,task,hours\n",
+    }
+  })
+}
+
+test "an unreadable plan, or one with --cycles, exits with 2" with scenarios {
+  with_site(() => {
+    expect run_command("site --plan plan.csv")
+      == CommandResult { exit_code: 2, stderr: "fatigue: plan.csv: no such file or folder\n" }
+
+    write_file("plan.csv", "{plan_header}A,cut,1\n")
+    both = run_command("site --plan plan.csv --cycles")
+    expect both.exit_code == 2 and both.stdout == ""
+    expect both.stderr.contains("--plan can't be used with --cycles")
+  })
+}

@@ -27,7 +27,7 @@ pub fn render(take accounts: List<Account>, tasks: [TaskWear], max_gap: MaxGap) 
 }
 
 // A report that's printed and passed on has to say what it assumed.
-fn legend(max_gap: MaxGap) -> Text {
+pub fn legend(max_gap: MaxGap) -> Text {
   """
     A joint is watched once it has used {watch_percent}% of its life.
     A log counts as continuous if its samples are at most {max_gap} apart.
@@ -45,28 +45,30 @@ fn joint_table(joints: [Account]) -> Text {
       account.status().label,
       format_half_cycles(account.part.counter.half_cycles()),
       if account.fitted is some(fitted) { "{time.date(fitted)}" } else { "original" },
-      lower_bound_note(account),
+      note_of(lower_bound_reasons(account)),
     ])
   }
 
   unicode.format_table(rows, [:left, :left, :right, :left, :right])
 }
 
-fn life_used(account: Account) -> Text {
+pub fn life_used(account: Account) -> Text {
   claim if account.is_lower_bound() { result.starts_with("at least ") }
   claim result.ends_with(format_percent(account.part.damage))
 
   figure(account.part.damage, is_lower_bound: account.is_lower_bound())
 }
 
-fn figure(damage: i128, is_lower_bound: Bool) -> Text {
+pub fn figure(damage: i128, is_lower_bound: Bool) -> Text {
   percent = format_percent(damage)
   if is_lower_bound { "at least {percent}" } else { percent }
 }
 
-fn lower_bound_note(account: Account) -> Text {
-  if not account.is_lower_bound() { return "" }
+pub fn note_of(reasons: [Text]) -> Text {
+  if reasons.is_empty() { "" } else { "lower bound: {reasons.join(", ")}" }
+}
 
+pub fn lower_bound_reasons(account: Account) -> List<Text> {
   var reasons = List<Text>()
   if not account.has_samples { reasons.push("no samples") }
   if account.unlogged > 0s {
@@ -79,7 +81,7 @@ fn lower_bound_note(account: Account) -> Text {
 
   if account.stuck_during is some(task) { reasons.push("load stuck during {task}") }
 
-  "lower bound: {reasons.join(", ")}"
+  reasons
 }
 
 fn task_table(tasks: [TaskWear]) -> Text {
@@ -118,7 +120,7 @@ fn task_note(wear: TaskWear) -> Text {
     reasons.push("a range above the table of {wear.joints_beyond_table().join(" and ")}")
   }
 
-  if reasons.is_empty() { "" } else { "lower bound: {reasons.join(", ")}" }
+  note_of(reasons)
 }
 
 fn share_table(joints: [Account]) -> Text {
@@ -139,7 +141,8 @@ fn share_table(joints: [Account]) -> Text {
 }
 
 // Writes hours, minutes and seconds. It rounds up, so that a short gap doesn't show as none.
-fn format_hours(length: Duration) -> Text {
-  seconds = length.round_up(1s).seconds()
-  "{seconds / 3600}:{(seconds / 60 % 60).zero_pad(2)}:{(seconds % 60).zero_pad(2)}"
+pub fn format_hours(length: Duration) -> Text { format_seconds(length.round_up(1s).seconds()) }
+
+pub fn format_seconds(seconds: i128) -> Text {
+  "{seconds / 3600}:{Int(seconds / 60 % 60).zero_pad(2)}:{Int(seconds % 60).zero_pad(2)}"
 }
