@@ -493,9 +493,11 @@ test "--cycles marks each lower bound, and has a row for a joint with no cycles"
   })
 }
 
-// Returns a log's lines, with a sample for each five minutes from 08:00 UTC on 2026-03-02.
-fn five_minute_lines(joint: Str, loads: [Int]) -> Text {
-  List.filled_by(loads.size, at => "{march_2 + 8h + at * 5m},{joint},{loads[at]}\n").join("")
+// Returns a log's lines, with a sample for each five minutes, from `after` past 08:00 UTC on
+// 2026-03-02.
+fn five_minute_lines(joint: Str, loads: [Int], after: Duration = 0s) -> Text {
+  start = march_2 + 8h + after
+  List.filled_by(loads.size, at => "{start + at * 5m},{joint},{loads[at]}\n").join("")
 }
 
 const ten_minute_cut = "north,cut,2026-03-02T08:00:00Z,2026-03-02T08:10:00Z"
@@ -738,5 +740,165 @@ test "an unreadable plan, or one with --cycles, exits with 2" with scenarios {
     both = run_command("site --plan plan.csv --cycles")
     expect both.exit_code == 2 and both.stdout == ""
     expect both.stderr.contains("--plan can't be used with --cycles")
+  })
+}
+
+const steel_and_tin: List<Text> = ["steel,10,50", "steel,20,10", "tin,10,2", "tin,20,1"]
+
+test "a forecast says when a joint runs out, whatever the plan's columns" with scenarios {
+  with_site(() => {
+    write_rows(:curves, steel_and_tin)
+    write_rows(:joints, ["A,elbow,steel", "A,wrist,steel", "A,grip,tin"])
+    write_cut_and_lift()
+    write_file("site/logs/grip", five_minute_lines("A,grip", [0, 10, 0, 10, 10, 10, 0]))
+    tables = """
+      JOINTS, BY LIFE USED AFTER THE PLAN
+      Arm  Joint      Now  Plan adds     After  Status         Runs out             Note
+      A    grip   100.00%   2400.00%  2500.00%  WILL NOT LAST  already
+      A    wrist   17.00%    390.00%   407.00%  WILL NOT LAST  2:05:42 during lift
+      A    elbow    4.00%     96.00%   100.00%  WILL NOT LAST  13:00:00 during cut
+
+      WHAT THE PLAN WOULD USE
+      Arm  Joint  Task   Planned  Wear per hour      Adds  Based on  From
+      A    grip   cut    3:00:00        300.00%   900.00%   0:10:00
+      A    grip   lift  10:00:00        150.00%  1500.00%   0:20:00
+      A    wrist  cut    3:00:00         60.00%   180.00%   0:10:00
+      A    wrist  lift  10:00:00         21.00%   210.00%   0:20:00
+      A    elbow  cut    3:00:00         12.00%    36.00%   0:10:00
+      A    elbow  lift  10:00:00          6.00%    60.00%   0:20:00
+      """
+    expect run_plan("hours,room,task,arm\n1,cell 3,cut,A\n10,cell 3,lift,A\n2,cell 4,cut,A\n")
+      == forecast_of(tables)
+  })
+}
+
+test "a forecast is a lower bound if the report is, or if a task has no rate" with scenarios {
+  with_joints(["A,elbow", "B,wrist", "C,grip"], () => {
+    tasks = [task_row("A,cut", 0, 10), task_row("A,swab", 10, 15), task_row("B,cut", 0, 40)]
+    write_rows(:tasks, tasks)
+    write_file("site/logs/a", five_minute_lines("A,elbow", [0, 10, 0, 10]))
+    write_file("site/logs/b", five_minute_lines("B,wrist", [0, 10, 0]))
+    write_file("site/logs/c", five_minute_lines("B,wrist", [20, 0], after: 35m))
+    tables = """
+      JOINTS, BY LIFE USED AFTER THE PLAN
+      Arm  Joint              Now        Plan adds            After  Status   Runs out  Note
+      B    wrist  at least 12.00%           28.00%  at least 40.00%  unknown            lower bound: 0:20:00 of work unlogged
+      A    elbow            3.00%  at least 12.00%  at least 15.00%  unknown            lower bound: no rate for weld, no rate for swab
+      C    grip    at least 0.00%   at least 0.00%   at least 0.00%  unknown            lower bound: no samples, no rate for cut
+
+      WHAT THE PLAN WOULD USE
+      Arm  Joint  Task  Planned  Wear per hour     Adds  Based on  From
+      B    wrist  cut   1:00:00         28.00%   28.00%   0:15:00
+      A    elbow  weld  2:00:00        unknown  unknown   0:00:00
+      A    elbow  cut   1:00:00         12.00%   12.00%   0:10:00
+      A    elbow  swab  1:00:00        unknown  unknown   0:05:00
+      C    grip   cut   1:00:00        unknown  unknown   0:00:00
+      """
+    expect run_plan("{plan_header}A,weld,2\nB,cut,1\nA,cut,1\nA,swab,1\nC,cut,1\n")
+      == forecast_of(tables)
+  })
+}
+
+test "a joint with no rate borrows the highest that has its name and curve" with scenarios {
+  with_site(() => {
+    write_rows(:curves, steel_and_tin)
+    write_rows(:joints, ["A,elbow,steel", "B,elbow,steel", "C,elbow,tin", "D,elbow,steel"])
+    write_rows(:tasks, [
+      task_row("A,cut", 0, 10),
+      task_row("B,cut", 0, 20),
+      task_row("C,cut", 0, 10),
+      task_row("D,swab", 0, 10),
+      task_row("D,cut", 10, 15),
+    ])
+    write_file("site/logs/a", five_minute_lines("A,elbow", [0, 10, 0]))
+    write_file("site/logs/b", five_minute_lines("B,elbow", [0, 20, 0, 20, 0]))
+    write_file("site/logs/c", five_minute_lines("C,elbow", [0, 10, 0]))
+    write_file("site/logs/d", five_minute_lines("D,elbow", [0, 10, 0, 10]))
+    tables = """
+      JOINTS, BY LIFE USED AFTER THE PLAN
+      Arm  Joint    Now  Plan adds   After  Status       Runs out  Note
+      D    elbow  3.00%     30.00%  33.00%  comfortable
+      A    elbow  2.00%      6.00%   8.00%  comfortable
+
+      WHAT THE PLAN WOULD USE
+      Arm  Joint  Task  Planned  Wear per hour    Adds  Based on  From
+      D    elbow  cut   0:30:00         60.00%  30.00%   0:20:00  B
+      A    elbow  cut   0:30:00         12.00%   6.00%   0:10:00
+      """
+    expect run_plan("{plan_header}A,cut,0.5\nD,cut,0.5\n") == forecast_of(tables)
+  })
+}
+
+test "a rate includes retired parts, but not the rows in which they were stuck" with scenarios {
+  with_joints(["A,elbow"], () => {
+    tasks = [task_row("A,cut", 0, 10), task_row("A,cut", 60, 80), task_row("A,cut", 180, 190)]
+    write_rows(:tasks, tasks)
+    write_rows(:replacements, ["A,elbow,2026-03-02T10:00:00Z"])
+    write_file("site/logs/a", five_minute_lines("A,elbow", [0, 10, 0]))
+    write_file("site/logs/b", five_minute_lines("A,elbow", [0, 0, 0, 0, 0], after: 1h))
+    write_file("site/logs/c", five_minute_lines("A,elbow", [0, 20, 0], after: 3h))
+    tables = """
+      JOINTS, BY LIFE USED AFTER THE PLAN
+      Arm  Joint     Now  Plan adds   After  Status  Runs out  Note
+      A    elbow  10.00%     45.00%  55.00%  watch
+
+      WHAT THE PLAN WOULD USE
+      Arm  Joint  Task  Planned  Wear per hour    Adds  Based on  From
+      A    elbow  cut   1:15:00         36.00%  45.00%   0:20:00
+      """
+    expect run_plan("{plan_header}A,cut,1.25\n") == forecast_of(tables)
+  })
+}
+
+test "a task that was ever above the table is a lower bound, for a borrower too" with scenarios {
+  with_joints(["A,elbow", "B,elbow"], () => {
+    tasks = [task_row("A,cut", 0, 10), task_row("A,lift", 120, 130), task_row("B,lift", 0, 10)]
+    write_rows(:tasks, tasks)
+    write_rows(:replacements, ["A,elbow,2026-03-02T09:00:00Z"])
+    write_file("site/logs/a", five_minute_lines("A,elbow", [0, 30, 0]))
+    write_file("site/logs/b", five_minute_lines("A,elbow", [0, 10, 0], after: 2h))
+    write_file("site/logs/c", five_minute_lines("B,elbow", [0, 10, 0]))
+    tables = """
+      JOINTS, BY LIFE USED AFTER THE PLAN
+      Arm  Joint    Now         Plan adds             After  Status         Runs out            Note
+      B    elbow  2.00%  at least 120.00%  at least 122.00%  WILL NOT LAST  1:38:00 during cut  lower bound: cut above the table
+      A    elbow  2.00%   at least 42.00%   at least 44.00%  unknown                            lower bound: cut above the table
+
+      WHAT THE PLAN WOULD USE
+      Arm  Joint  Task  Planned    Wear per hour              Adds  Based on  From
+      B    elbow  cut   2:00:00  at least 60.00%  at least 120.00%   0:10:00  A
+      A    elbow  cut   0:30:00  at least 60.00%   at least 30.00%   0:10:00
+      A    elbow  lift  1:00:00           12.00%            12.00%   0:10:00
+      """
+    expect run_plan("{plan_header}A,cut,0.5\nA,lift,1\nB,cut,2\n") == forecast_of(tables)
+  })
+}
+
+test "joints tie arm by arm, lenders row by row, and a twin of a curve is another" with scenarios {
+  with_site(() => {
+    write_rows(:curves, ["steel,10,50", "steel,20,10", "twin,10,50", "twin,20,10"])
+    joints = ["D,elbow,twin", "B,grip,steel", "C,elbow,steel", "B,elbow,steel", "A,elbow,steel"]
+    write_rows(:joints, joints.map(joint => Text(joint)))
+    write_rows(:tasks, ["B", "C", "D"].map(arm => task_row("{arm},cut", 0, 10)))
+    for arm in ["B", "C", "D"] {
+      write_file("site/logs/{arm}", five_minute_lines("{arm},elbow", [0, 10, 0]))
+    }
+
+    tables = """
+      JOINTS, BY LIFE USED AFTER THE PLAN
+      Arm  Joint             Now       Plan adds            After  Status       Runs out  Note
+      B    elbow           2.00%          12.00%           14.00%  comfortable
+      C    elbow           2.00%          12.00%           14.00%  comfortable
+      A    elbow  at least 0.00%          12.00%  at least 12.00%  unknown                lower bound: no samples
+      B    grip   at least 0.00%  at least 0.00%   at least 0.00%  unknown                lower bound: no samples, 0:10:00 of work unlogged, no rate for cut
+
+      WHAT THE PLAN WOULD USE
+      Arm  Joint  Task  Planned  Wear per hour     Adds  Based on  From
+      B    elbow  cut   1:00:00         12.00%   12.00%   0:10:00
+      C    elbow  cut   1:00:00         12.00%   12.00%   0:10:00
+      A    elbow  cut   1:00:01         12.00%   12.00%   0:10:00  C
+      B    grip   cut   1:00:00        unknown  unknown   0:00:00
+      """
+    expect run_plan("{plan_header}A,cut,1.00001\nC,cut,1\nB,cut,1") == forecast_of(tables)
   })
 }
