@@ -902,3 +902,40 @@ test "joints tie arm by arm, lenders row by row, and a twin of a curve is anothe
     expect run_plan("{plan_header}A,cut,1.00001\nC,cut,1\nB,cut,1") == forecast_of(tables)
   })
 }
+
+test "however logs are dealt into files, a forecast is the same" (
+  samples: List<(Bool, Piece, Piece, Piece)>,
+) with scenarios {
+  with_joints(["A,elbow", "B,elbow"], () => {
+    write_rows(:tasks, [
+      task_row("A,cut", 0, 10),
+      task_row("A,lift", 10, 60),
+      task_row("B,cut", 0, 60),
+    ])
+    write_rows(:replacements, ["A,elbow,2026-03-02T08:25:00Z"])
+
+    // With only three loads, some rows are stuck, and some go above the table.
+    var lines = List<Text>()
+    for at, (is_a, level, _, _) in samples {
+      after = samples[..at].count(sample => sample.0 == is_a) * 5m
+      lines.push(five_minute_lines(if is_a { "A,elbow" } else { "B,elbow" }, [level * 11], after))
+    }
+
+    plan = "{plan_header}A,cut,1\nB,lift,2\nA,lift,3\nB,cut,0.5\n"
+    write_file("site/logs/0", log_header + lines.join(""))
+    whole = run_plan(plan)
+    expect whole.exit_code == 0
+
+    // A line goes into one file or two.
+    for piece in 0..3 {
+      var text = ""
+      for at, (_, _, first, second) in samples {
+        if piece == first or piece == second { text.add(lines[at]) }
+      }
+
+      write_file("site/logs/{piece}", text)
+    }
+
+    expect run_plan(plan) == whole
+  })
+}
