@@ -1,7 +1,7 @@
 # Robot Arm Fatigue Ledger
 
 `fatigue` counts load cycles in remote handling arms' work logs, and reports how much fatigue life
-each joint has used and which tasks used it.
+each joint has used and which tasks used it. It also forecasts whether an arm will last a planned job.
 
     stet release -o out/fatigue
     out/fatigue example
@@ -58,6 +58,56 @@ cycles and lower_bound. The last is `yes` on every row of a joint whose life use
 `out/fatigue example --max-gap 200ms` sets how far apart the samples of a continuous log may be. The
 default is 5s, so set it to suit your loggers. The exit code is 0 for a report, whatever it says, 1
 for bad input, 2 for a bad option or a file that can't be read, and 3 if the output was lost.
+
+## Forecasting a job
+`--plan FILE` prints a forecast in place of the report. The plan is CSV, read like the site's tables,
+with the columns arm, task and hours (0.01 to 100000). Each arm does its rows in order.
+
+```
+arm,task,hours
+south,lift drum,2
+south,cut pipe,4
+south,lift drum,1.5
+```
+
+    out/fatigue example-forecast --plan example-forecast/plan.csv --max-gap 1m
+
+```
+JOINTS, BY LIFE USED AFTER THE PLAN
+Arm    Joint     Now  Plan adds    After  Status         Runs out                 Note
+south  elbow  0.636%    110.04%  110.67%  WILL NOT LAST  5:47:42 during cut pipe
+south  wrist  0.315%     10.14%   10.46%  comfortable
+
+WHAT THE PLAN WOULD USE
+Arm    Joint  Task       Planned  Wear per hour    Adds  Based on  From
+south  elbow  lift drum  3:30:00          3.81%  13.36%   0:10:00
+south  elbow  cut pipe   4:00:00         24.17%  96.68%   0:10:00  north
+south  wrist  lift drum  3:30:00          1.89%   6.63%   0:10:00
+south  wrist  cut pipe   4:00:00         0.879%   3.51%   0:10:00  north
+
+A joint is watched once it has used 50% of its life.
+A log counts as continuous if its samples are at most 60s apart.
+```
+
+**A forecast assumes that a task will be as hard as it has been on average.** Harder work can break a
+joint that was forecast to last.
+
+Now is the report's life used, Plan adds is the sum of rate times hours, and After is their total.
+Status follows the report's rules for After, but says `WILL NOT LAST` from 100%. Runs out is the
+arm's planned time at which the joint reaches 100%, rounded down to a second, or `already`.
+
+A joint's rate for a task is its damage over its time, in the stretches where its log is continuous.
+Retired parts count too, but nothing that a part logged in a row of tasks.csv in which its load was
+stuck. A rate needs ten minutes of what's left, which Based on shows. A joint with less borrows the
+highest rate among other arms' joints with the same name and curve, and From names that arm. Failing
+that, the task has no rate and adds nothing.
+
+Plan adds is a lower bound if a planned task has no rate, or ever took the joint or its lender above
+its table. After is one if Now or Plan adds is, and the note says why. Such a joint may run out sooner
+than the forecast says, or where it gives no time at all.
+
+The exit code is 0 for any forecast, 1 for a plan with a bad row or no rows, and 2 for a plan that
+can't be read, or for `--plan` with `--cycles`.
 
 ## A site's folder
 Each run reads the whole folder and saves nothing. [example/](example) is a small one.

@@ -1,5 +1,5 @@
 #!/bin/sh
-# Runs the built program, $PROGRAM, on the example site. It starts in an empty folder.
+# Runs the built program, $PROGRAM, on the example sites. It starts in an empty folder.
 set -eu
 here=$(dirname "$0")
 cp -R "$here/../example" site
@@ -17,6 +17,11 @@ expect_exit 0 site
 diff "$here/example-report.txt" out
 expect_exit 0 site --cycles
 mv out cycles
+
+# A plan may be outside its site.
+cp "$here/../example-forecast/plan.csv" .
+expect_exit 0 "$here/../example-forecast" --plan plan.csv --max-gap 1m
+diff "$here/example-forecast.txt" out
 
 # Nothing changes when the logs are cut into pieces in a folder below, and left there whole as well.
 mkdir site/logs/pieces

@@ -33,3 +33,9 @@ grep -Eq '^A +fading +at least 5\.00% +unknown +500000\.0 .* above the table' ou
 # The fading joint's first swing, in task1, is the only one above the table.
 grep -Eq '^task0 +0\.360% +5\.00% +13:53:20 +0:00:00 ' out
 grep -Eq '^task1 +at least 0\.360% +at least 5\.00% +13:53:20 +0:00:00 .* table of A fading$' out
+
+# A plan of 300,000 of the longest steps. The steady joint has 95% left, and uses 0.18% an hour.
+awk 'BEGIN { print "arm,task,hours"; for (n = 0; n < 300000; n++) print "A,task" n % 2 ",100000" }' > plan.csv
+"$PROGRAM" site --plan plan.csv > out
+grep -Eq '^A +steady +5\.00% +5400000000\.00% +5400000005\.00% +WILL NOT LAST +527:46:40 during task0$' out
+grep -Eq '^A +steady +task1 +15000000000:00:00 +0\.180% +2700000000\.00% +13:53:20$' out
