@@ -142,7 +142,7 @@ Samples are held in memory. 24 million of them, in 830 MB of logs, took 9 second
 [NOTES.md](NOTES.md) has the finer rules.
 
 ## What's proved, and what's tested
-The proofs cover every input, in runs that produce a report.
+The proofs cover every input, in runs that produce a report or a forecast.
 
 **Splitting a log**
 - Proved: a valid row of a piece with no header gives the sample that its own header would give, or
@@ -192,6 +192,21 @@ The proofs cover every input, in runs that produce a report.
   and below them.
 - Only tested: which task is charged, the tasks' wear per hour and their ranking, putting the
   accounts into the report's text and the CSV, and the refusal of bad input.
+
+**Forecasts**
+- Proved: every joint of an arm in the plan has a forecast. Before it's rounded for printing, its After
+  is exactly its Now plus rate times hours for each of that arm's rows.
+- Proved: After is never below Now. Putting rows anywhere in a plan, or making them longer, never
+  lowers it.
+- Proved: a joint that's a lower bound in the report, or has a planned task with no rate, is never
+  comfortable. A task has a rate exactly if ten minutes were found for the joint, or for another arm's
+  with its name and curve.
+- Proved: a joint won't last, and has a Runs out, exactly if its After is 100% or more.
+- Only tested, against a slow model: finding the time and damage behind a rate, leaving out stuck
+  rows, which joint lends, marking a task above the table, the time and task in Runs out, the order of
+  the joints, and putting the figures and statuses into the text.
+- Only tested: reading a plan, and that splitting a log leaves the printed forecast the same. It's
+  made from the load histories, for which that's proved above.
 
 Indexes and arithmetic that aren't proved safe are checked at run time, and stop the program rather
 than give a wrong figure.

@@ -1,9 +1,12 @@
 // How much life each joint will have used once its arm has done the planned work.
 
+part proofs/forecast
+
 import ./accounts { Account, Status, status_at }
 import ./fraction { Fraction }
 import ./plan { Step }
 import ./rates { Basis, basis_for }
+import ./ratio { Ratio, whole, order_carries_over, adding_keeps_order }
 import ./units { whole_life }
 
 // `tasks` is in order of first appearance, and `after` is the damage once they're all done.
@@ -34,6 +37,15 @@ pub fn Forecast.status(self) -> Status {
 // Returns a forecast for each joint of the arms in the plan, with the most worn after it first.
 pub fn rank_forecasts(site: [Account], plan: [Step]) -> List<Forecast> {
   from site
+  claim every account in site {
+    if plan.any(step => step.arm == account.arm) and Forecast(account, plan, site) returns joint {
+      any listed in result { identical(listed, joint) }
+    }
+  }
+
+  claim every joint in result {
+    any account in site { identical(joint, Forecast(account, plan, site)) }
+  }
 
   var forecasts = List<Forecast>()
   for account in site {
@@ -44,14 +56,26 @@ pub fn rank_forecasts(site: [Account], plan: [Step]) -> List<Forecast> {
   forecasts
 }
 
-fn Forecast.new(account: Account, plan: [Step], site: [Account]) -> Forecast {
+pub fn Forecast.new(account: Account, plan: [Step], site: [Account]) -> Forecast {
   from account
+  claim identical(result.account, account)
+  claim every step in plan {
+    if step.arm == account.arm {
+      result.tasks.get(step.task)?.basis == basis_for(account, step.task, site)
+    }
+  }
+
+  claim result.after.value().equals(damage_after(account, plan, result.tasks))
+  claim (result.runs_out is not none) == whole(whole_life).is_at_most(result.after.value())
 
   tasks = planned_tasks(account, plan, site)
   life = Fraction(whole_life)
   var used = Fraction(account.part.damage), elapsed: i128 = 0
   var runs_out: RunsOut? = if used.is_below(life) { none } else { :already }
-  for step in plan {
+  for at, step in plan {
+    invariant used.value().equals(damage_after(account, plan[..at], tasks))
+    invariant (runs_out is not none) == whole(whole_life).is_at_most(used.value())
+
     if step.arm != account.arm { continue }
 
     task = tasks.get(step.task) else panic("each of the arm's steps has a planned task")
@@ -61,6 +85,15 @@ fn Forecast.new(account: Account, plan: [Step], site: [Account]) -> Forecast {
       runs_out = :during(step.task, elapsed + life.minus(used).floor_div(rate))
     }
 
+    spec added = damage_in(step, tasks)
+    proof ratio.equals_make_equal_sums(
+      used.value(),
+      damage_after(account, plan[..at], tasks),
+      added,
+      next.value(),
+    )
+    proof ratio.adding_stays_above(life.value(), used.value(), added, next.value())
+
     used = next
     elapsed += step.length.micros()
   }
@@ -69,6 +102,12 @@ fn Forecast.new(account: Account, plan: [Step], site: [Account]) -> Forecast {
 }
 
 fn planned_tasks(account: Account, plan: [Step], site: [Account]) -> Map<Text, PlannedTask> {
+  claim every step in plan {
+    if step.arm == account.arm {
+      result.get(step.task)?.basis == basis_for(account, step.task, site)
+    }
+  }
+
   var tasks = Map<Text, PlannedTask>()
   for step in plan {
     if step.arm != account.arm { continue }

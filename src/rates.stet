@@ -3,6 +3,7 @@
 import ./accounts { Account }
 import ./fraction { Fraction }
 import ./pace { Pace }
+import ./ratio { Ratio, whole }
 import ./task_wear { joint_wear }
 
 // Less logged time than this gives no rate.
@@ -15,20 +16,46 @@ pub data Basis { pace: Pace, lender: Text? = none, is_beyond_table: Bool = false
 pub fn Basis.has_rate(self) -> Bool { @pace.time >= shortest_basis }
 
 // The damage in each microsecond. A task with no rate adds nothing.
+pub spec fn Basis.exact_rate(self) -> Ratio {
+  if @pace.time >= 10m {
+    Ratio { top: @pace.damage, bottom: @pace.time.micros() }
+  } else {
+    whole(0)
+  }
+}
+
 pub fn Basis.rate(self) -> Fraction {
+  claim result.value() == @exact_rate()
+
   if @has_rate() { Fraction(@pace.damage, @pace.time.micros()) } else { Fraction(0) }
 }
 
 // Whether the task may do more damage than its rate says.
 pub fn Basis.is_lower_bound(self) -> Bool { not @has_rate() or @is_beyond_table }
 
+pub spec fn can_lend(lender: Account, borrower: Account) -> Bool {
+  lender.arm != borrower.arm
+    and lender.joint == borrower.joint
+    and lender.listing.curve == borrower.listing.curve
+}
+
 // A joint with no rate of its own borrows the highest from among the site's like joints.
 pub fn basis_for(account: Account, task: Str, site: [Account]) -> Basis {
+  // There's a rate exactly if the joint, or a like one of another arm, has ten minutes to go by.
+  claim result.has_rate()
+    == (joint_wear(account, task).sound_pace.time >= 10m or any other in site {
+      can_lend(other, account) and joint_wear(other, task).sound_pace.time >= 10m
+    })
+
   own = own_basis(account, task)
   if own.has_rate() { return own }
 
+  lenders = lenders_to(account, site)
   var best = own
-  for at in lenders_to(account, site) {
+  for asked, at in lenders {
+    invariant best.has_rate()
+      == any earlier in lenders[..asked] { joint_wear(site[earlier], task).sound_pace.time >= 10m }
+
     offer = own_basis(site[at], task)
     if offer.has_rate() and (not best.has_rate() or best.rate().is_below(offer.rate())) {
       is_beyond_table = own.is_beyond_table or offer.is_beyond_table
@@ -46,6 +73,11 @@ fn own_basis(account: Account, task: Str) -> Basis {
 
 // Returns where the site has other arms' joints of this name and curve, the first listed first.
 fn lenders_to(account: Account, site: [Account]) -> List<Int> {
+  claim every at in result { 0 <= at < site.size and can_lend(site[at], account) }
+  claim every at, other in site {
+    if can_lend(other, account) { result.has(at) }
+  }
+
   var lenders = List<Int>()
   for at, other in site {
     is_alike = other.joint == account.joint and other.listing.curve == account.listing.curve
