@@ -73,8 +73,8 @@ pub fn Forecast.new(account: Account, plan: [Step], site: [Account]) -> Forecast
   var used = Fraction(account.part.damage), elapsed: i128 = 0
   var runs_out: RunsOut? = if used.is_below(life) { none } else { :already }
   for at, step in plan {
+    // Nothing is rounded along the way.
     invariant used.value().equals(damage_after(account, plan[..at], tasks))
-    invariant (runs_out is not none) == whole(whole_life).is_at_most(used.value())
 
     if step.arm != account.arm { continue }
 

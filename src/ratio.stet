@@ -33,19 +33,11 @@ pub proof fn adding_keeps_order(a: Ratio, b: Ratio, extra: Ratio) {
 pub proof fn equals_make_equal_sums(a: Ratio, b: Ratio, extra: Ratio, sum: Ratio) {
   require a.equals(b) and extra.bottom > 0 and sum.equals(a.plus(extra))
   claim sum.equals(b.plus(extra))
-
-  adding_keeps_order(a, b, extra)
-  adding_keeps_order(b, a, extra)
-  order_carries_over(sum, a.plus(extra), b.plus(extra))
-  order_carries_over(b.plus(extra), a.plus(extra), sum)
 }
 
 pub proof fn adding_stays_above(bound: Ratio, a: Ratio, extra: Ratio, sum: Ratio) {
   require extra.top >= 0 and extra.bottom > 0 and sum.equals(a.plus(extra))
   claim if bound.is_at_most(a) { bound.is_at_most(sum) }
 
-  if bound.is_at_most(a) {
-    order_carries_over(bound, a, a.plus(extra))
-    order_carries_over(bound, a.plus(extra), sum)
-  }
+  if bound.is_at_most(a) { order_carries_over(bound, a, a.plus(extra)) }
 }

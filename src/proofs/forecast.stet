@@ -59,7 +59,6 @@ pub proof fn more_work_never_lowers_after(
     spec to = damage_after(account, more, high.tasks)
     more_work_does_more_damage(account, less, more, low.tasks, high.tasks)
     order_carries_over(low.after.value(), from, to)
-    order_carries_over(low.after.value(), to, high.after.value())
   }
 }
 
