@@ -1,9 +1,10 @@
 # Notes
 
 ## Open questions for the owner
-- Should a rate count rows of tasks.csv that are too short to be stuck? Today it does. So a dead
-  sensor in two five-minute rows gives a rate of 0, which can be lent, and can leave a joint
-  comfortable in a forecast.
+- May an arm be parked during one of its own tasks? Today that stops the run, by rule 6, since
+  tasks.csv says that it worked and parked.csv that it didn't. If parked.csv won, one mistyped end
+  could hide unlogged tasks and leave a joint comfortable, against rule 3. So a break in a task needs
+  the task's row split around it.
 
 ## Rules that must always hold
 1. Splitting a continuous log into several files never changes the cycle counts.
@@ -23,6 +24,9 @@
 11. A joint that's a lower bound in the report, or has a planned task with no rate, is never
     comfortable in a forecast.
 12. How a log is split into files never changes a forecast.
+13. Saying that an arm was parked never changes a joint's cycle counts or its damage.
+14. A site with no parked time gets the same answers as one with no parked.csv.
+15. The same parked time gives the same answers, however it's divided into rows.
 
 ## Other rules
 - A joint is "comfortably within its life" only while it has used less than half of it.
@@ -40,6 +44,9 @@
   logging, even for a single sample. A gap in a log is work too, all of it, if the load changes across
   it and the sample at either end is lone, with no other within `--max-gap`. So one stray sample can
   mark days as unlogged.
+- Parked time is taken out of those hours, whatever the logs show in it. Samples taken while parked
+  still decide whether the rest of a gap is work. One at the very end of parked time adds no work of
+  its own if it ends a run, or a gap that would have been work.
 - Work outside any task doesn't make a lower bound by itself. A gap between two continuous runs,
   however short they are, is taken for a pause even if the load differs, or every night would count as
   work. Work in such a gap is only known from tasks.csv.
@@ -79,6 +86,8 @@
   two ways stops the run, even if a later row would have settled it. A way in which it has just one
   bad cell counts, since that may be damage.
 - Names are matched exactly, apart from spaces around them.
-- These are refused: a replacement in the future, two tasks at once on one arm, two different loads
-  for one joint at one time, an arm or a joint that joints.csv doesn't list, and a log whose last line
-  has no line ending.
+- A parked.csv that's empty, with no header, is bad input. One that's a broken link can't be read.
+- These are refused: a replacement in the future, two tasks at once on one arm, an arm that's parked
+  during its own task (even a future one, or one from before a replacement), two different loads for
+  one joint at one time, an arm or a joint that joints.csv doesn't list, and a log whose last line has
+  no line ending.
