@@ -102,6 +102,11 @@ stuck. A rate needs ten minutes of what's left, which Based on shows. A joint wi
 highest rate among other arms' joints with the same name and curve, and From names that arm. Failing
 that, the task has no rate and adds nothing.
 
+**Rows of tasks.csv that are too short to be stuck count toward a rate, even if the sensor was dead.**
+Their time counts and they add no damage, so the rate comes out too low, with no mark. A dead sensor
+in two five-minute rows gives a rate of 0, which can be lent to another arm, and can leave a joint
+comfortable however long the plan is.
+
 Plan adds is a lower bound if a planned task has no rate, or ever took the joint or its lender above
 its table. After is one if Now or Plan adds is, and the note says why. Such a joint may run out sooner
 than the forecast says, or where it gives no time at all.

@@ -850,6 +850,26 @@ test "a rate includes retired parts, but not the rows in which they were stuck" 
   })
 }
 
+test "a dead sensor in rows too short to be stuck gives a rate of 0, and lends it" with scenarios {
+  with_joints(["A,elbow", "B,elbow"], () => {
+    write_rows(:tasks, [task_row("A,cut", 0, 5), task_row("A,cut", 5, 10)])
+    write_file("site/logs/a", five_minute_lines("A,elbow", [7, 7, 7]))
+    write_file("site/logs/b", five_minute_lines("B,elbow", [0, 10, 0]))
+    tables = """
+      JOINTS, BY LIFE USED AFTER THE PLAN
+      Arm  Joint    Now  Plan adds  After  Status       Runs out  Note
+      B    elbow  2.00%      0.00%  2.00%  comfortable
+      A    elbow  0.00%      0.00%  0.00%  comfortable
+
+      WHAT THE PLAN WOULD USE
+      Arm  Joint  Task    Planned  Wear per hour   Adds  Based on  From
+      B    elbow  cut   100:00:00          0.00%  0.00%   0:10:00  A
+      A    elbow  cut   100:00:00          0.00%  0.00%   0:10:00
+      """
+    expect run_plan("{plan_header}A,cut,100\nB,cut,100\n") == forecast_of(tables)
+  })
+}
+
 test "a task that was ever above the table is a lower bound, for a borrower too" with scenarios {
   with_joints(["A,elbow", "B,elbow"], () => {
     tasks = [task_row("A,cut", 0, 10), task_row("A,lift", 120, 130), task_row("B,lift", 0, 10)]
