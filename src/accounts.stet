@@ -8,11 +8,13 @@ import ./history { History, Sample, is_in_order, loads_of, more_samples_keep_the
 import ./part { Part }
 import ./rainflow { thinning_adds_no_damage }
 import ./schedule { Schedule, Shift }
-import ./spans { Span, covers, union }
+import ./spans { Span, covers, union, without }
 import ./stuck { first_stuck_task, was_stuck }
 import ./units { whole_life }
 
-pub data Arm { name: Text, schedule: Schedule, joints: List<Joint> } where joints.size > 0
+// The spans in `parked` may be in any order, and may overlap one another.
+pub data Arm { name: Text, schedule: Schedule, parked: List<Span> = [], joints: List<Joint> }
+  where joints.size > 0
 
 // How joints.csv lists a joint: the position of its row, from 0, and its curve's name.
 pub data Listing { position: Int, curve: Text }
@@ -101,8 +103,9 @@ pub spec fn Arm.has_no_sample_after(self, time: Moment) -> Bool {
 }
 
 // An arm is at work during its tasks, and also whenever a joint's log shows it to be, since someone
-// may have forgotten to label the task.
+// may have forgotten to label the task. But it's never at work while it's parked.
 pub spec fn Arm.is_at_work(self, time: Moment, max_gap: MaxGap) -> Bool {
+  if covers(@parked, time) { return false }
   (any shift in @schedule.shifts { shift.span.has(time) }) or any joint in @joints {
     any at in 0..joint.history.samples.size { shows_work(joint.history, at, time, max_gap) }
   }
@@ -151,7 +154,8 @@ fn Arm.task_spans(self) -> List<Span> { @schedule.shifts.map(shift => shift.span
 fn Arm.working_time(self, max_gap: MaxGap) -> List<Span> {
   claim every time: Moment { covers(result, time) == @is_at_work(time, max_gap) }
 
-  union(@task_spans() + @joints.flat_map(joint => work_shown(joint.history, max_gap)))
+  shown = @joints.flat_map(joint => work_shown(joint.history, max_gap))
+  without(union(@task_spans() + shown), @parked)
 }
 
 fn Arm.account_of(self, joint: Joint, work: [Span], max_gap: MaxGap) -> Account {

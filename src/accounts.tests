@@ -1,4 +1,4 @@
-import ./fixtures { arm, at_seconds, each_second, joint, percent, shift }
+import ./fixtures { arm, at_seconds, each_second, joint, percent, shift, span }
 import ./history { Sample }
 import ./schedule { Shift }
 
@@ -54,6 +54,29 @@ test "joints that report a steady load now and then, at about the same time, are
     joint("wrist", at_seconds([(1, 7), (61, 7), (121, 7)])),
   ]
   expect arm("A", [], joints).accounts(4s).all(each => each.status() == :comfortable)
+}
+
+test "noise isn't work while an arm is parked, but the rest of its gap is" {
+  noise = at_seconds([(100, 1), (160, 2), (220, 1)])
+  joints = [
+    joint("elbow", swings(0, 4) + noise + swings(300, 4)),
+    joint("wrist", swings(0, 4) + swings(300, 4)),
+  ]
+  for (parked, elbow, wrist) in [(span(4, 300), 0s, 0s), (span(100, 220), 172s, 174s)] {
+    accounts = arm("A", [], joints, [parked]).accounts(max_gap)
+    expect accounts.map(each => each.unlogged) == [elbow, wrist]
+  }
+}
+
+test "parked time includes a lone sample at its start, but not one at its end" {
+  joints = [joint("elbow", swings(0, 4)), joint("wrist", swings(0, 4) + each_second(60, [0]))]
+  expect arm("A", [], joints, [span(60, 70)]).accounts(max_gap)[0].unlogged == 0s
+  expect arm("A", [], joints, [span(50, 60)]).accounts(max_gap)[0].unlogged == 1us
+}
+
+test "a sample that ends a run as parked time ends adds no work of its own" {
+  joints = [joint("elbow", swings(0, 4)), joint("wrist", swings(0, 4) + swings(56, 4))]
+  expect arm("A", [], joints, [span(50, 60)]).accounts(max_gap)[0].unlogged == 0s
 }
 
 test "a joint with no samples, or a swing beyond its table, isn't comfortable" {
@@ -121,9 +144,17 @@ test "as logs arrive, in whatever order, damage never falls" (
 
 // Works out a joint's unlogged time from NOTES.md, a second at a time, with samples that may be two
 // seconds apart. It leaves out the microsecond of a sample that has no work on either side.
-fn model_unlogged(logs: [List<(Int, Int)>], own: Size, task: (Int, Int), fitted: Int) -> Duration {
+fn model_unlogged(
+  logs: [List<(Int, Int)>],
+  own: Size,
+  task: (Int, Int),
+  fitted: Int,
+  parked: [(Int, Int)],
+) -> Duration {
   var total = 0s
   for second in fitted..30 {
+    if parked.any(((start, end)) => start <= second < end) { continue }
+
     is_work = task.0 <= second < task.1 or logs.any(log => model_shows_work(log, second))
     if is_work and not logs[own].any(((time, _)) => time == second or time == second + 1) {
       total += 1s
@@ -147,6 +178,7 @@ test "unlogged time agrees with a count of the seconds" (
   samples: List<(Bit, Second, Bit)>,
   task: (Second, Second),
   fitted: Second,
+  stops: List<(Second, Second)>,
 ) {
   var logs = List.filled(2, List<(Int, Int)>())
   for (own, second, load) in samples {
@@ -155,7 +187,14 @@ test "unlogged time agrees with a count of the seconds" (
 
   shifts: List<Shift> = if task.0 < task.1 { [shift("cut", task.0, task.1)] } else { [] }
   joints = logs.map(log => joint("any", at_seconds(log), replaced_at: [fitted]))
-  for own, found in arm("A", shifts, joints).accounts(max_gap) {
-    expect found.unlogged.round_down(1s) == model_unlogged(logs, own, (task.0, task.1), fitted)
+
+  // The arm is never parked at first, and then has one more stop each time.
+  for count in 0..=stops.size {
+    parked = stops[..count].map(((a, b)) => (Int(min(a, b)), Int(max(a, b))))
+    spans = parked.map(((start, end)) => span(start, end))
+    for own, found in arm("A", shifts, joints, spans).accounts(max_gap) {
+      expect found.unlogged.round_down(1s)
+        == model_unlogged(logs, own, (task.0, task.1), fitted, parked)
+    }
   }
 }

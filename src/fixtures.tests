@@ -41,6 +41,6 @@ pub fn joint(name: Str, samples: [Sample], replaced_at: [Int] = []) -> Joint {
   Joint { name, listing, curve: short_lived(), replacements, history: History(copy samples) }
 }
 
-pub fn arm(name: Str, shifts: [Shift], joints: [Joint]) -> Arm {
-  Arm { name, schedule: Schedule(copy shifts), joints: copy joints }
+pub fn arm(name: Str, shifts: [Shift], joints: [Joint], parked: [Span] = []) -> Arm {
+  Arm { name, schedule: Schedule(copy shifts), parked: copy parked, joints: copy joints }
 }

@@ -38,3 +38,22 @@ pub fn union(spans: [Span]) -> List<Span> {
 
   joined
 }
+
+// Returns what's left of the spans once the holes are cut out. Holes may overlap, in any order.
+pub fn without(spans: [Span], holes: [Span]) -> List<Span> {
+  joined = union(holes)
+  var left = List<Span>()
+  for span in spans {
+    first = joined.partition_point(hole => hole.end <= span.start)
+    var start = span.start
+    for hole in joined[first..] {
+      if hole.start >= span.end { break }
+      if start < hole.start { left.push(Span { start, end: hole.start }) }
+      start = hole.end
+    }
+
+    if start < span.end { left.push(Span { start, end: span.end }) }
+  }
+
+  left
+}
