@@ -39,7 +39,8 @@ Life used is Miner's sum over the rainflow cycles of the part that's fitted now.
 `comfortable` below 50%, on `watch` from there, and `LIFE USED UP` from 100%. Its figure is a lower
 bound if it has unlogged working hours, no samples at all, a cycle above its table, or a stuck load.
 A lower bound below 50% is `unknown`. Working hours are an arm's tasks, and the times when any of its
-logs shows work. A task's wear is the life that it used, added up over all joints and parts.
+logs shows work, unless it's parked. A task's wear is the life that it used, added up over all joints
+and parts.
 
 A load is stuck if the samples of the part that's fitted now, within one row of tasks.csv and with
 both ends included, all have one load, and the first and last are ten minutes or more apart. The note
@@ -122,15 +123,28 @@ Each run reads the whole folder and saves nothing. [example/](example) is a smal
 | curves.csv | curve, range, cycles | a row of an engineers' table: the cycles to failure at a peak-to-valley range (not an amplitude). `inf` cycles mark an endurance limit |
 | joints.csv | arm, joint, curve | a joint, and the table that applies to it |
 | tasks.csv | arm, task, start, end | a stretch of work. List work that has no log too, such as work from before logging began |
+| parked.csv | arm, start, end | a time when the arm was parked, from start up to, but not including, end. The file may be missing, or have only its header |
 | replacements.csv | arm, joint, date | a new part, as a timestamp or a date, which means 00:00 UTC. East of UTC, it has to be a timestamp. The file may have only its header |
 | logs/… | time, arm, joint, load | a sample, in the same unit as the joint's table |
 
 Timestamps need a time zone, as in `2026-03-02T08:00:00.25Z` or `2026-03-02T09:00:00+01:00`. Columns
 may be in any order, and others are ignored.
 
-If any time in tasks.csv or in a log has an offset above +00:00, a replacement that has only a date
-stops the run, since the files can't tell when that day began. An eastern site that writes all its
-times in UTC isn't caught, and there a new part's first hours of work can go to the old part.
+A parked arm's logger may take a noisy sample now and then, which looks like work that was barely
+logged. Time that's listed in parked.csv isn't working time, so it adds nothing to the unlogged time
+of that arm's joints, in the report, `--cycles` or a forecast. Samples from it are still counted and
+charged. Of a gap that's partly parked, the rest still counts, so list the whole stop, and not just
+the time that has samples. Rows may be in any order, may touch or overlap one another, and may be in
+the future.
+
+```
+arm,start,end
+north,2026-03-02T17:00:00Z,2026-03-03T08:00:00Z
+```
+
+If any time in tasks.csv, parked.csv or a log has an offset above +00:00, a replacement that has only
+a date stops the run, since the files can't tell when that day began. An eastern site that writes all
+its times in UTC isn't caught, and there a new part's first hours of work can go to the old part.
 
 A sample that's dated more than 24 hours after the time of the run stops it too, and the message gives
 its file and line. A clock that's behind, or less far ahead, isn't caught, and its samples go to the

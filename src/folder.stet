@@ -18,10 +18,13 @@ pub fn read_arms(folder: Path, now: Moment) -> List<Arm> {
   }
 
   var site = Site(now)
-  for layout in [Layout.curves, :joints, :tasks, :replacements] {
+  for layout in [Layout.curves, :joints, :tasks, :parked, :replacements] {
     name = "{layout.name}.csv"
+    path: Path = "{folder}/{name}"
+    if layout is :parked and not io.exists(path) { continue }
+
     var rows = Table { layout }
-    read_rows("{folder}/{name}", name, layout, :all_rows, cells => {
+    read_rows(path, name, layout, :all_rows, cells => {
       rows.add(cells, row => site.add(layout, row))
     })
   }

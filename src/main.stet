@@ -12,6 +12,7 @@ import ./task_wear { rank_tasks }
 
 // Reports how much fatigue life each joint of a site's robot arms has used, and which tasks used
 // it. SITE is a folder that holds curves.csv, joints.csv, tasks.csv, replacements.csv and logs/.
+// It may also hold parked.csv, which says when an arm was parked.
 data Options {
   site: cli.File,
   cycles: Bool,          // print the cycle counts as CSV, in place of the report

@@ -6,6 +6,7 @@ pub table Layout | columns: Str {
   curves         | "curve,range,cycles"
   joints         | "arm,joint,curve"
   tasks          | "arm,task,start,end"
+  parked         | "arm,start,end"
   replacements   | "arm,joint,date"
   log            | "time,arm,joint,load"
   plan           | "arm,task,hours"

@@ -10,7 +10,7 @@ import ./spans { Span }
 import ./units { Load, Range, parse_load }
 
 // The rows so far. A row can only name what has been declared, so curves have to be added first,
-// and then joints. The logs come last.
+// and then joints. Replacements follow the tables that may be east of UTC, and the logs come last.
 pub type Site {
   now: Moment,
   curves: Map<Text, List<curve.Row>> = Map(),
@@ -27,7 +27,12 @@ const max_clock_lead = 24h
 // A replacement that has no time of day.
 type BareDate { arm: Text, joint: Text, date: Text }
 
-type ArmRows { shifts: List<Shift> = [], joints: Map<Text, JointRows> = Map() }
+type ArmRows {
+  shifts: List<Shift> = [],
+  parked: List<Span> = [],
+  joints: Map<Text, JointRows> = Map(),
+}
+
 type JointRows { listing: Listing, replacements: List<Moment> = [], samples: List<Sample> = [] }
 
 spec fn ArmRows.has_no_sample_after(self, time: Moment) -> Bool {
@@ -46,6 +51,7 @@ pub fn Site.add(edit self, layout: Layout, row: Row) {
     :curves => @add_curve_row(name_in(row.cell(0), "curve"), row.cell(1), row.cell(2))
     :joints => @add_joint(name_in(row.cell(0), "arm"), name_in(row.cell(1), "joint"), row.cell(2))
     :tasks => @add_shift(row.cell(0), name_in(row.cell(1), "task"), row.cell(2), row.cell(3))
+    :parked => @add_parked(row.cell(0), row.cell(1), row.cell(2))
     :replacements => @add_replacement(row.cell(0), row.cell(1), row.cell(2))
     :log => @add_reading(@reading_in(row))
     :plan => panic("a plan is no part of a site")
@@ -67,11 +73,22 @@ fn Site.add_joint(edit self, arm: Str, joint: Str, curve_name: Str) {
 }
 
 fn Site.add_shift(edit self, arm: Str, task: Str, start_cell: Str, end_cell: Str) {
+  span = @read_span("a task", start_cell, end_cell)
+  @arm(arm).shifts.push(Shift { task, span })
+}
+
+fn Site.add_parked(edit self, arm: Str, start_cell: Str, end_cell: Str) {
+  span = @read_span("parked time", start_cell, end_cell)
+  @arm(arm).parked.push(span)
+}
+
+// Also notes whether either end is east of UTC. `what` is what a message calls the span.
+fn Site.read_span(edit self, what: Str, start_cell: Str, end_cell: Str) -> Span {
   start = stamp_in(start_cell)
   end = stamp_in(end_cell)
-  if end.time <= start.time { fail BadRow { message: "a task has to end after it starts" } }
-  @arm(arm).shifts.push(Shift { task, span: Span { start: start.time, end: end.time } })
+  if end.time <= start.time { fail BadRow { message: "{what} has to end after it starts" } }
   if start.is_east or end.is_east { @is_east = true }
+  Span { start: start.time, end: end.time }
 }
 
 fn Site.add_replacement(edit self, arm: Str, joint: Str, date: Str) {
@@ -241,5 +258,5 @@ fn ArmRows.into_arm(take self, arm: Str, curves: Map<Text, Frozen<Curve>>) -> Ar
     })
   }
 
-  Arm { name: arm, schedule, joints }
+  Arm { name: arm, schedule, parked: @parked, joints }
 }

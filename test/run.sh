@@ -46,6 +46,15 @@ split -l 1 wider other/logs/a-
 expect_exit 0 other
 diff "$here/example-report.txt" out
 
+# A parked.csv that's there but can't be read isn't taken for a missing one.
+mkdir other/parked.csv
+expect_exit 2 other
+grep -q parked.csv err
+rmdir other/parked.csv
+ln -s gone.csv other/parked.csv
+expect_exit 2 other
+grep -q parked.csv err
+
 # The logs may be on another disk.
 mv site/logs elsewhere
 ln -s ../elsewhere site/logs
