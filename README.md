@@ -142,6 +142,10 @@ arm,start,end
 north,2026-03-02T17:00:00Z,2026-03-03T08:00:00Z
 ```
 
+An arm that's parked during one of its own tasks stops the run with exit code 1, since one of the two
+files is wrong. Parked time may begin just as a task ends, and end just as one begins. For a break in
+a task, split its row in tasks.csv. Outside tasks, parked.csv is believed whatever the logs show.
+
 If any time in tasks.csv, parked.csv or a log has an offset above +00:00, a replacement that has only
 a date stops the run, since the files can't tell when that day began. An eastern site that writes all
 its times in UTC isn't caught, and there a new part's first hours of work can go to the old part.

@@ -1137,3 +1137,15 @@ test "if parked time is written east of UTC, a replacement needs a timestamp" wi
     expect run_command("site") == needs_timestamp("A elbow", date)
   })
 }
+
+test "an arm can't be parked during its own task, so a wrong year hides no work" with scenarios {
+  with_noisy_night([("A", "elbow", 20)], () => {
+    write_rows(:tasks, ["A,lift,2026-04-01T08:00:00Z,2026-04-01T17:00:00Z"])
+    write_rows(:parked, ["A,2026-03-02T08:00:10Z,2062-03-03T08:00:00Z"])
+    write_file("plan.csv", "{plan_header}A,lift,1\n")
+    expect run_command(each("site", "site --cycles", "site --plan plan.csv")) == CommandResult {
+      exit_code: 1,
+      stderr: "fatigue: parked.csv: A is parked at 2026-04-01T08:00:00.000Z, during lift in tasks.csv\n",
+    }
+  })
+}

@@ -31,3 +31,9 @@ pub fn Schedule.shift_leading_to(self, time: Moment) -> read Shift? {
   shift = try @shifts.get(@shifts.partition_point(each => each.span.end < time))
   if shift.span.start < time { shift } else { none }
 }
+
+// Returns the earliest shift that overlaps this span. One that only touches it doesn't.
+pub fn Schedule.first_shift_during(self, span: Span) -> read Shift? {
+  shift = try @shifts.get(@shifts.partition_point(each => each.span.end <= span.start))
+  if shift.span.start < span.end { shift } else { none }
+}

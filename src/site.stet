@@ -6,7 +6,7 @@ import ./curve { Curve, Cycles }
 import ./history { History, Sample }
 import ./rows { BadRow, Layout, Row }
 import ./schedule { Schedule, Shift }
-import ./spans { Span }
+import ./spans { Span, union }
 import ./units { Load, Range, parse_load }
 
 // The rows so far. A row can only name what has been declared, so curves have to be added first,
@@ -242,6 +242,8 @@ fn ArmRows.into_arm(take self, arm: Str, curves: Map<Text, Frozen<Curve>>) -> Ar
     }
   }
 
+  refuse_parked_work(arm, schedule, @parked)
+
   var joints = List<Joint>()
   for name, joint in take @joints {
     history = History(take joint.samples) catch e {
@@ -259,4 +261,15 @@ fn ArmRows.into_arm(take self, arm: Str, curves: Map<Text, Frozen<Curve>>) -> Ar
   }
 
   Arm { name: arm, schedule, parked: @parked, joints }
+}
+
+// One of the two tables is wrong, and believing parked.csv could hide a task that has no log.
+fn refuse_parked_work(arm: Str, schedule: Schedule, parked: [Span]) {
+  for stop in union(parked) {
+    shift = schedule.first_shift_during(stop) else continue
+    time = max(stop.start, shift.span.start)
+    fail Contradiction {
+      message: "parked.csv: {arm} is parked at {time}, during {shift.task} in tasks.csv",
+    }
+  }
 }

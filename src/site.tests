@@ -106,3 +106,38 @@ test "bad samples are refused" {
   expect refusal(:log, "{today},A,elbow,1\n{today},A,elbow,2")
     == "the logs give A elbow two different loads at 2026-06-01T12:00:00.000Z"
 }
+
+type Hour = Int where 0 <= it < 12
+type Hours = Int where 1 <= it <= 3
+
+test "a site is refused at the first time that an arm is parked in its own task" (
+  stops: List<(Bool, Hour, Hours)>,
+) {
+  // The last task is in the future.
+  start = moment(today) - 8h
+  tasks = [("lift", 5, 6), ("pry", 10, 11), ("cut", 3, 5)]
+  var site = Site(moment(today))
+  site.add_lines(:curves, "steel,10,50\nsteel,20,10")
+  site.add_lines(:joints, "A,elbow,steel\nB,elbow,steel")
+  for (task, from, to) in tasks {
+    site.add_lines(:tasks, "A,{task},{start + from * 1h},{start + to * 1h}")
+  }
+
+  for (is_a, from, hours) in stops {
+    arm = if is_a { "A" } else { "B" }
+    site.add_lines(:parked, "{arm},{start + from * 1h},{start + (from + hours) * 1h}")
+  }
+
+  for hour in 0..12 {
+    (task, _, _) = tasks.first_where(((_, from, to)) => from <= hour < to) else continue
+    if stops.any(((is_a, from, hours)) => is_a and from <= hour < from + hours) {
+      expect site.into_arms() fails Contradiction {
+        message: "parked.csv: A is parked at {start + hour * 1h}, during {task} in tasks.csv",
+      }
+
+      return
+    }
+  }
+
+  expect site.into_arms().size == 2
+}
