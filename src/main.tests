@@ -1149,3 +1149,32 @@ test "an arm can't be parked during its own task, so a wrong year hides no work"
     }
   })
 }
+
+// The night between the two tasks, in eighths.
+type Eighth = Int where 0 <= it < 8
+type Stops = List<(Eighth, Eighth)> where it.size <= 5
+
+fn parked_row(first: Int, last: Int) -> Text {
+  (dusk, eighth) = (march_2 + 8h + 10s, (24h - 10s) / 8)
+  "A,{dusk + first * eighth},{dusk + (last + 1) * eighth}"
+}
+
+test "however parked time is divided into rows, the output is the same" (stops: Stops)
+    with scenarios {
+  with_noisy_night([("A", "elbow", 20), ("A", "wrist", 10), ("B", "elbow", 10)], () => {
+    write_file("plan.csv", "{plan_header}A,cut,1\nB,cut,1\n")
+    command = each("site", "site --cycles", "site --plan plan.csv")
+    write_rows(:parked, stops.map(((a, b)) => parked_row(min(a, b), max(a, b))))
+    drawn = run_command(command)
+    expect drawn.exit_code == 0
+
+    // The same time again, in order, with a row for each eighth.
+    var rows = List<Text>()
+    for at in 0..8 {
+      if stops.any(((a, b)) => min(a, b) <= at <= max(a, b)) { rows.push(parked_row(at, at)) }
+    }
+
+    write_rows(:parked, rows)
+    expect run_command(command) == drawn
+  })
+}

@@ -39,3 +39,22 @@ awk 'BEGIN { print "arm,task,hours"; for (n = 0; n < 300000; n++) print "A,task"
 "$PROGRAM" site --plan plan.csv > out
 grep -Eq '^A +steady +5\.00% +5400000000\.00% +5400000005\.00% +WILL NOT LAST +527:46:40 during task0$' out
 grep -Eq '^A +steady +task1 +15000000000:00:00 +0\.180% +2700000000\.00% +13:53:20$' out
+
+# An arm that's parked for two of every three seconds, in 300,000 rows with the latest first. Its
+# logger takes a lone sample every six seconds, in the middle of a stop. So a third of the time from
+# the first sample to the last, which is 299,998 seconds, is unlogged work.
+rm -r site/logs/*
+echo arm,task,start,end > site/tasks.csv
+awk '
+  function stamp(s) {
+    return sprintf("2026-01-%02dT%02d:%02d:%02dZ", 1 + s / 86400, s / 3600 % 24, s / 60 % 60, s % 60)
+  }
+  BEGIN {
+    print "arm,start,end" > "site/parked.csv"
+    for (n = 299999; n >= 0; n--) {
+      print "A," stamp(3 * n) "," stamp(3 * n + 2) > "site/parked.csv"
+      if (n % 2 == 0) print stamp(3 * n + 1) ",A,steady," n % 4 > "site/logs/noise"
+    }
+  }'
+"$PROGRAM" site --max-gap 1s > out
+grep -Eq '^A +steady .* lower bound: 83:19:58 of work unlogged$' out
