@@ -11,6 +11,12 @@ pub spec fn covers(spans: [Span], time: Moment) -> Bool {
   any span in spans { span.has(time) }
 }
 
+pub spec fn are_in_order(spans: [Span]) -> Bool {
+  every i in 0..spans.size {
+    every j in i + 1..spans.size { spans[i].end <= spans[j].start }
+  }
+}
+
 // Returns the part of this span from `time` on, which may be empty.
 pub fn Span.since(self, time: Moment) -> Span {
   Span { start: max(@start, time), end: max(@end, time) }
@@ -19,6 +25,7 @@ pub fn Span.since(self, time: Moment) -> Span {
 // Returns spans that cover the same time, in order and with no overlaps.
 pub fn union(spans: [Span]) -> List<Span> {
   claim every time: Moment { covers(result, time) == covers(spans, time) }
+  claim are_in_order(result)
 
   sorted = spans.sorted_by(span => span.start)
   var joined = List<Span>()
@@ -41,19 +48,34 @@ pub fn union(spans: [Span]) -> List<Span> {
 
 // Returns what's left of the spans once the holes are cut out. Holes may overlap, in any order.
 pub fn without(spans: [Span], holes: [Span]) -> List<Span> {
-  joined = union(holes)
-  var left = List<Span>()
-  for span in spans {
-    first = joined.partition_point(hole => hole.end <= span.start)
-    var start = span.start
-    for hole in joined[first..] {
-      if hole.start >= span.end { break }
-      if start < hole.start { left.push(Span { start, end: hole.start }) }
-      start = hole.end
-    }
-
-    if start < span.end { left.push(Span { start, end: span.end }) }
+  claim every time: Moment {
+    covers(result, time) == (covers(spans, time) and not covers(holes, time))
   }
 
+  joined = union(holes)
+  spans.flat_map(span => span.without(joined))
+}
+
+fn Span.without(self, holes: [Span]) -> List<Span> {
+  proved require are_in_order(holes)
+  claim every time: Moment {
+    covers(result, time) == (@has(time) and not covers(holes, time))
+  }
+
+  first = holes.partition_point(hole => hole.end <= @start)
+  var left = List<Span>(), start = @start
+  for at in first..holes.size {
+    invariant start == if at == first { @start } else { holes[at - 1].end }
+    invariant every time: Moment {
+      covers(left, time) == (@has(time) and time < start and not covers(holes, time))
+    }
+
+    hole = holes[at]
+    if hole.start >= @end { break }
+    if start < hole.start { left.push(Span { start, end: hole.start }) }
+    start = hole.end
+  }
+
+  if start < @end { left.push(Span { start, end: @end }) }
   left
 }

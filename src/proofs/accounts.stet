@@ -35,7 +35,8 @@ pub proof fn damage_never_falls(
   }
 }
 
-// A joint that was silent when another of its arm took a sample is never called comfortable.
+// A joint that was silent when another of its arm took a sample is never called comfortable, unless
+// the arm was parked then, or until then.
 pub proof fn silence_is_never_comfortable(
   arm: Arm,
   silent: Size,
@@ -49,6 +50,7 @@ pub proof fn silence_is_never_comfortable(
   spec time = arm.joints[other].history.samples[at].time
 
   require time < time + 1us  // This only leaves out the last Moment, in 18,000 years.
+  require not covers(arm.parked, time) and not covers(arm.parked, time - 1us)
   require every replaced in arm.joints[silent].replacements { replaced < time }
   require every sample in arm.joints[silent].history.samples {
     (sample.time.micros() - time.micros()).abs() > max_gap.micros().ceil_div(2)
@@ -61,7 +63,8 @@ pub proof fn silence_is_never_comfortable(
   prove arm.has_unlogged_work(arm.joints[silent], max_gap)
 }
 
-// Nor is a joint whose load changed between a lone sample and the one before or after it.
+// Nor is a joint whose load changed between a lone sample and the one before or after it, if its
+// arm wasn't parked between them.
 pub proof fn sparse_swings_are_never_comfortable(arm: Arm, own: Size, at: Size, max_gap: MaxGap) {
   require own < arm.joints.size and 0 < at < arm.joints[own].history.samples.size
 
@@ -70,6 +73,7 @@ pub proof fn sparse_swings_are_never_comfortable(arm: Arm, own: Size, at: Size, 
   spec later = history.samples[at]
 
   require every replaced in arm.joints[own].replacements { replaced <= earlier.time }
+  require every stop in arm.parked { stop.end <= earlier.time or later.time <= stop.start }
   require earlier.load != later.load
   require stands_alone(history, earlier, max_gap) or stands_alone(history, later, max_gap)
 
