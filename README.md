@@ -188,10 +188,12 @@ The proofs cover every input, in runs that produce a report or a forecast.
 **Lower bounds**
 - Proved: a joint has unlogged time exactly if, at some moment of work since its last replacement, it
   has no sample within half of `--max-gap`. Work is a task, or what any log of the arm shows
-  (see NOTES.md). Then it's a lower bound, its figure begins with "at least", and its status
-  isn't comfortable.
+  (see NOTES.md), at a time when the arm isn't parked. Then it's a lower bound, its figure begins with
+  "at least", and its status isn't comfortable.
 - Proved: so a joint is never comfortable if, after its last replacement, it was silent when another
   of its arm took a sample, or its load changed beside a sample with no other within `--max-gap`.
+  That leaves out a sample taken while the arm was parked or just as that ended, and a change across
+  a gap with parked time in it.
 - Proved: no time is unlogged between two of a joint's samples that are at most `--max-gap` apart.
 - Proved: a joint's account has a stuck load exactly if, within one of its arm's tasks, its present
   part's samples all have one load and span ten minutes or more. Then it's a lower bound, and its
@@ -201,6 +203,16 @@ The proofs cover every input, in runs that produce a report or a forecast.
 - Only tested: that the report and `--cycles` list the same joints, and mark the same ones.
 - Not known: work outside any task that left no sample, or that fell between two continuous runs. A
   joint can be called comfortable in spite of it, so list all work in tasks.csv.
+
+**Parked time**
+- Proved: the part that's fitted now has the same cycle counts and damage, whatever time is parked.
+- Proved: no arm that's read from a site is parked during its own task. So parked time never hides a
+  moment of a task that a joint's present part didn't log.
+- Proved: the same joints have unlogged work, however the same parked time is divided into rows.
+- Only tested: that the length of that work and the printed answers are the same too, that a site with
+  no parked time gets the answers it did, reading parked.csv, and accepting parked time that's clear
+  of the arm's tasks.
+- Not known: whether the arm really was parked. A wrong row hides any work in it that has no task.
 
 **Counts and shares**
 - Proved: for every size, a part has as many half cycles of at least that range as its loads have

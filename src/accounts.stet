@@ -6,11 +6,11 @@ import ./coverage { MaxGap, is_logged, shows_work, stands_alone, unlogged_time, 
 import ./curve { Curve }
 import ./history { History, Sample, is_in_order, loads_of, more_samples_keep_the_loads }
 import ./part { Part }
-import ./rainflow { thinning_adds_no_damage }
+import ./rainflow { half_cycles_are_swings, thinning_adds_no_damage }
 import ./schedule { Schedule, Shift }
 import ./spans { Span, covers, union, without }
 import ./stuck { first_stuck_task, was_stuck }
-import ./units { whole_life }
+import ./units { Range, whole_life }
 
 // The spans in `parked` may be in any order, and may overlap one another.
 pub data Arm { name: Text, schedule: Schedule, parked: List<Span> = [], joints: List<Joint> }
@@ -99,6 +99,12 @@ pub spec fn Account.is_kept_for(self, joint: Joint) -> Bool {
 pub spec fn Arm.has_no_sample_after(self, time: Moment) -> Bool {
   every joint in @joints {
     every sample in joint.history.samples { sample.time <= time }
+  }
+}
+
+pub spec fn is_never_parked_in_a_task(schedule: Schedule, parked: [Span]) -> Bool {
+  every shift in schedule.shifts {
+    every time: Moment { not (shift.span.has(time) and covers(parked, time)) }
   }
 }
 

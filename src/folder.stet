@@ -3,7 +3,7 @@
 import io
 import streams
 import system
-import ./accounts { Arm }
+import ./accounts { Arm, is_never_parked_in_a_task }
 import ./log_file { LogFile, header_in }
 import ./plan { Step, step_in }
 import ./rows { BadRow, Header, Layout, Reader, Table }
@@ -15,6 +15,10 @@ pub fn read_arms(folder: Path, now: Moment) -> List<Arm> {
   // No part is charged for a sample from more than a day after the run.
   claim if succeeds {
     every arm in result { arm.has_no_sample_after(now + 24h) }
+  }
+
+  claim if succeeds {
+    every arm in result { is_never_parked_in_a_task(arm.schedule, arm.parked) }
   }
 
   var site = Site(now)

@@ -34,6 +34,9 @@ pub fn Schedule.shift_leading_to(self, time: Moment) -> read Shift? {
 
 // Returns the earliest shift that overlaps this span. One that only touches it doesn't.
 pub fn Schedule.first_shift_during(self, span: Span) -> read Shift? {
+  claim (result is not none)
+    == any each in @shifts { span.start < each.span.end and each.span.start < span.end }
+
   shift = try @shifts.get(@shifts.partition_point(each => each.span.end <= span.start))
   if shift.span.start < span.end { shift } else { none }
 }

@@ -1,7 +1,7 @@
 // Checks the rows of a site's files, and gathers them into arms and joints.
 
 import time
-import ./accounts { Arm, Joint, Listing }
+import ./accounts { Arm, Joint, Listing, is_never_parked_in_a_task }
 import ./curve { Curve, Cycles }
 import ./history { History, Sample }
 import ./rows { BadRow, Layout, Row }
@@ -209,6 +209,10 @@ pub fn Site.into_arms(take self) -> List<Arm> {
     every arm in result { arm.has_no_sample_after(old @now + max_clock_lead) }
   }
 
+  claim if succeeds {
+    every arm in result { is_never_parked_in_a_task(arm.schedule, arm.parked) }
+  }
+
   if @arms.is_empty() { fail Contradiction { message: "joints.csv lists no joints" } }
 
   // An eastern day begins before 00:00 UTC, so the old part would be given the new one's work.
@@ -235,6 +239,8 @@ fn ArmRows.into_arm(take self, arm: Str, curves: Map<Text, Frozen<Curve>>) -> Ar
   claim every time: Moment {
     if succeeds and (old self).has_no_sample_after(time) { result.has_no_sample_after(time) }
   }
+
+  claim if succeeds { is_never_parked_in_a_task(result.schedule, result.parked) }
 
   schedule = Schedule(take @shifts) catch e {
     fail Contradiction {
@@ -265,6 +271,8 @@ fn ArmRows.into_arm(take self, arm: Str, curves: Map<Text, Frozen<Curve>>) -> Ar
 
 // One of the two tables is wrong, and believing parked.csv could hide a task that has no log.
 fn refuse_parked_work(arm: Str, schedule: Schedule, parked: [Span]) {
+  claim if succeeds { is_never_parked_in_a_task(schedule, parked) }
+
   for stop in union(parked) {
     shift = schedule.first_shift_during(stop) else continue
     time = max(stop.start, shift.span.start)

@@ -111,3 +111,54 @@ pub proof fn stuck_load_is_never_comfortable(
     accounts[own].is_lower_bound() and accounts[own].status() is not :comfortable
   }
 }
+
+// Whatever parked time `read_arms` accepts, it never hides a moment of a task that has no log.
+pub proof fn parking_hides_no_unlogged_task(
+  arm: Arm,
+  own: Size,
+  shift: Shift,
+  time: Moment,
+  max_gap: MaxGap,
+) {
+  require is_never_parked_in_a_task(arm.schedule, arm.parked)
+  require own < arm.joints.size and arm.schedule.shifts.has(shift) and shift.span.has(time)
+  require arm.joints[own].is_present_part_at(time)
+  require not is_logged(arm.joints[own].history, time, max_gap)
+
+  claim if arm.accounts(max_gap) returns accounts {
+    accounts[own].is_lower_bound() and accounts[own].status() is not :comfortable
+  }
+}
+
+// Saying that an arm was parked never changes a joint's cycles, of any size, or its damage.
+pub proof fn parking_changes_no_wear(a: Arm, b: Arm, own: Size, size: Range, max_gap: MaxGap) {
+  require identical(a.joints, b.joints) and own < a.joints.size and size > 0
+
+  claim if a.accounts(max_gap) returns one and b.accounts(max_gap) returns other {
+    one[own].part.counter.half_cycles_from(size) == other[own].part.counter.half_cycles_from(size)
+      and one[own].part.damage == other[own].part.damage
+  }
+
+  damage_never_falls(a, b, own, own, max_gap, max_gap)
+  damage_never_falls(b, a, own, own, max_gap, max_gap)
+  if a.accounts(max_gap) returns one and b.accounts(max_gap) returns other {
+    half_cycles_are_swings(one[own].part.counter, size)
+    half_cycles_are_swings(other[own].part.counter, size)
+  }
+}
+
+// However the same parked time is divided into rows, the same joints have unlogged work.
+pub proof fn dividing_parked_time_marks_the_same_joints(
+  a: Arm,
+  b: Arm,
+  own: Size,
+  max_gap: MaxGap,
+) {
+  require identical(a.joints, b.joints) and identical(a.schedule, b.schedule)
+  require own < a.joints.size
+  require every time: Moment { covers(a.parked, time) == covers(b.parked, time) }
+
+  claim if a.accounts(max_gap) returns one and b.accounts(max_gap) returns other {
+    (one[own].unlogged > 0s) == (other[own].unlogged > 0s)
+  }
+}
