@@ -59,6 +59,8 @@ pub proof fn silence_is_never_comfortable(
   claim if arm.accounts(max_gap) returns accounts { accounts[silent].status() is not :comfortable }
 
   history = arm.joints[other].history
+
+  // A sample shows work in its own microsecond or in the one before, so neither may be parked.
   prove shows_work(history, at, time, max_gap) or shows_work(history, at, time - 1us, max_gap)
   prove arm.has_unlogged_work(arm.joints[silent], max_gap)
 }
