@@ -165,68 +165,75 @@ Samples are held in memory. 24 million of them, in 830 MB of logs, took 9 second
 [NOTES.md](NOTES.md) has the finer rules.
 
 ## What's proved, and what's tested
-The proofs cover every input, in runs that produce a report or a forecast.
+The proofs hold in every run that produces a report or a forecast. They begin with the samples, tasks
+and tables as they were read, and end with exact figures and statuses. So for all the rules below:
+- Only tested: finding the files, reading their rows, times and numbers, filing each row under its arm
+  or joint, and refusing bad input. A log that's rotated during a run can be missed with no warning
+  (see [REVIEWS.md](REVIEWS.md)).
+- Only tested: rounding the figures, and putting them and the statuses into the text or the CSV.
 
 **Splitting a log**
 - Proved: a valid row of a piece with no header gives the sample that its own header would give, or
   the run stops. That needs its header to be among those found in the site's logs.
-- Proved: the same samples make the same load history, however they're ordered, split or repeated.
-- Only tested: finding the files and their headers, reading CSV, times and numbers, filing each
-  sample under its joint, and that a piece is accepted when only one header fits it.
+- Proved: the same samples give a joint the same loads to count, however they're ordered, split or
+  repeated.
+- Only tested: telling a header from a sample, and that a piece is accepted when only one header fits.
 
 **Damage never falls**
-- Proved: the part in a joint's account has borne each sample of its history since the last
-  replacement, once and in order, and no other.
+- Proved: the part that's fitted now is charged for each of its joint's samples since the last
+  replacement, once and in order, and for no other.
 - Proved: from one run to the next, that part's damage doesn't fall if the joint keeps its table and
   its samples, and has no newer replacement. New samples may be from any time, such as a late log
   that fills a gap. Deleting a log or editing a table can lower it, since nothing is saved.
-- Proved: no history that's read from a site has a sample from more than 24 hours after the run.
-- Only tested: that such a sample stops the run and an earlier one doesn't, reading replacements.csv,
-  refusing a bare date east of UTC, the damage of parts that were taken out, and rounding the damage
-  to a percentage.
+- Proved: no sample that's dated more than 24 hours after the run is counted.
+- Only tested: that such a sample stops the run and an earlier one doesn't, refusing a replacement with
+  only a date east of UTC, and the damage of parts that were taken out.
 
 **Lower bounds**
 - Proved: a joint has unlogged time exactly if, at some moment of work since its last replacement, it
   has no sample within half of `--max-gap`. Work is a task, or what any log of the arm shows
   (see NOTES.md), at a time when the arm isn't parked. Then it's a lower bound, its figure begins with
   "at least", and its status isn't comfortable.
-- Proved: so a joint is never comfortable if, after its last replacement, it was silent when another
-  of its arm took a sample, or its load changed beside a sample with no other within `--max-gap`.
-  That leaves out a sample taken while the arm was parked or just as that ended, and a change across
-  a gap with parked time in it.
+- Proved: a joint is never comfortable if, after its last replacement, another joint of its arm took a
+  sample and it took none within half of `--max-gap`. That leaves out a sample taken while the arm was
+  parked, or just as that ended.
+- Proved: nor is it comfortable if its present part's load changed from one sample to the next, and
+  either has no other within `--max-gap`. That leaves out a change with parked time between the two.
 - Proved: no time is unlogged between two of a joint's samples that are at most `--max-gap` apart.
-- Proved: a joint's account has a stuck load exactly if, within one of its arm's tasks, its present
-  part's samples all have one load and span ten minutes or more. Then it's a lower bound, and its
-  status isn't comfortable.
+- Proved: a joint's load is called stuck exactly if, within one of its arm's rows in tasks.csv, its
+  present part's samples all have one load and span ten minutes or more. Then it's a lower bound, and
+  its status isn't comfortable.
 - Only tested: the length of the unlogged time, marking a joint that has no samples or a cycle above
-  its table, the reasons in a note, and marking a task.
+  its table, the reasons in a note, and marking a task. A gentle task that follows an overload can be
+  wrongly marked as above the table, in a forecast too (see REVIEWS.md).
 - Only tested: that the report and `--cycles` list the same joints, and mark the same ones.
 - Not known: work outside any task that left no sample, or that fell between two continuous runs. A
   joint can be called comfortable in spite of it, so list all work in tasks.csv.
+- Not known: a sensor that's dead outside any task, for only part of a row, or in a row of under ten
+  minutes. That joint can be called comfortable too.
 
 **Parked time**
 - Proved: the part that's fitted now has the same cycle counts and damage, whatever time is parked.
-- Proved: no arm that's read from a site is parked during its own task. So parked time never hides a
-  moment of a task that a joint's present part didn't log.
+- Proved: parked time is never accepted during one of the arm's own tasks, which is checked on every
+  run. So it never hides a moment of a task that a joint's present part didn't log.
 - Proved: the same joints have unlogged work, however the same parked time is divided into rows.
 - Only tested: that the length of that work and the printed answers are the same too, that a site with
-  no parked time gets the answers it did, reading parked.csv, and accepting parked time that's clear
-  of the arm's tasks.
+  no parked time gets the same answers as one with no parked.csv, and that parked time is accepted if
+  it's clear of the arm's tasks.
 - Not known: whether the arm really was parked. A wrong row hides any work in it that has no task.
 
 **Counts and shares**
-- Proved: for every size, a part has as many half cycles of at least that range as its loads have
-  swings of at least that size, up and down in turn. The counts by range behind `--cycles` list each
-  range once, with its number of half cycles.
+- Proved: no swing is missed or counted twice. If a part's load made seven swings of 10 or more, up
+  and down in turn, it has seven half cycles with a range of 10 or more, and likewise for every size.
+  The counts behind `--cycles` list each range once, with its number of half cycles.
 - Proved: a part's damage is the sum of what its half cycles cost, and a larger range never costs
-  less. The tasks' shares and the "(no task)" share add up to that damage exactly.
+  less. The tasks' shares and the "(no task)" share add up to that damage exactly, before rounding.
 - Proved: ranking the joints puts them in order of life used, and leaves none out.
 - Only tested: that the counts are those of ASTM E1049. They're compared with the standard's own
   procedure on its worked example, on every short history and on generated ones.
 - Only tested: that costs follow the engineers' table, exactly at its rows and by a power law between
   and below them.
-- Only tested: which task is charged, the tasks' wear per hour and their ranking, putting the
-  accounts into the report's text and the CSV, and the refusal of bad input.
+- Only tested: which task is charged, the tasks' wear per hour and their ranking.
 
 **Forecasts**
 - Proved: every joint of an arm in the plan has a forecast. Before it's rounded for printing, its After
@@ -234,14 +241,14 @@ The proofs cover every input, in runs that produce a report or a forecast.
 - Proved: After is never below Now. Putting rows anywhere in a plan, or making them longer, never
   lowers it.
 - Proved: a joint that's a lower bound in the report, or has a planned task with no rate, is never
-  comfortable. A task has a rate exactly if ten minutes were found for the joint, or for another arm's
-  with its name and curve.
-- Proved: a joint won't last, and has a Runs out, exactly if its After is 100% or more.
+  comfortable. A task has a rate exactly if ten usable minutes of it were found in the joint's log, or
+  in that of another arm's joint with the same name and curve.
+- Proved: a joint's status is `WILL NOT LAST`, and it has a Runs out, exactly if its After is 100% or
+  more.
 - Only tested, against a slow model: finding the time and damage behind a rate, leaving out stuck
   rows, which joint lends, marking a task above the table, the time and task in Runs out, the order of
-  the joints, and putting the figures and statuses into the text.
-- Only tested: reading a plan, and that splitting a log leaves the printed forecast the same. It's
-  made from the load histories, for which that's proved above.
+  the joints, and the figures in Plan adds and the second table.
+- Only tested: that splitting a log leaves the printed forecast the same.
 
 Indexes and arithmetic that aren't proved safe are checked at run time, and stop the program rather
 than give a wrong figure.
