@@ -75,3 +75,78 @@ These stop the run, and so mislead nobody:
   logs/, links that loop or lead out, and a plan from a pipe.
 - 50,000 log files, 600 joints with 200,000 tasks, four million samples, and a plan of 5,000 different
   tasks. Each took under two seconds.
+
+## 2027-01-07, a second review, at 732eef6
+Four more bugs were found. The first can call a joint comfortable that won't last, and the rest are
+small. The site is as above unless a case says otherwise, and all was seen in the built program.
+
+### Bugs
+**1. Idle time before a task counts as time spent on it, so a joint that won't last is comfortable.**
+- Input: the arm is parked from 07:00 to 08:00, and `cut` is from 08:00 to 08:10. The loads are 0 at
+  07:45:01, 0 at 08:00:01, 10 at 08:05 and 0 at 08:10. Run with `--max-gap 15m` and the plan `A,cut,9`.
+- Right answer: 12.00% an hour, an After of `110.00%`, and `WILL NOT LAST`. `cut` used 2% in ten minutes,
+  and README.md lets a rate differ from Wear over Logged only where a log has holes. The program does
+  say that if the second sample is at 08:00:00.
+- What it did: `4.80%` an hour, `45.22%` and `comfortable`, with no mark. Based on is `0:24:59`, for a
+  task that lasted ten minutes. The report gives `4.80%` too, beside Wear `2.00%` and Logged `0:10:00`.
+- Each row can gain up to `--max-gap`, so it matters most for short rows or a long gap. At the default
+  5s, sixty ten-second rows, five seconds apart and each first sampled 1ms after its start, turned
+  101.40% into 68.17%. With `--max-gap 10m`, a task of two seconds passed for the ten minutes that a rate
+  needs, and 100,000 hours of it were comfortable.
+
+**2. Runs out is a second early, and ties go the wrong way, if a table gives 30 cycles.**
+- Input: the table gives 300 cycles at 10 and 30 at 20. `cut` is from 08:00 to 08:10, with loads 0, 20, 0
+  five minutes apart. Run with `--max-gap 5m` and the plan `A,cut,10`.
+- Right answer: `4:50:00 during cut`, since 29 cycles are left, at ten minutes each. NOTES.md says that
+  a forecast is exact until it's printed.
+- What it did: `4:49:59 during cut`.
+- Likewise, with 30 cycles at 10 and 10 at 20, one swing of 20 ties with three of 10. The joint with
+  three ranks first, and is the one that lends, though it's listed second. NOTES.md gives both to the
+  first listed.
+
+**3. Wear per hour can be one too low in its last digit.**
+- Input: `cut` is from 08:00 to 08:07. The elbow logs 0 and 10 at its ends. A wrist with the same table
+  logs 0, 10, 0, 10, 0, 10, 0, at 70-second steps from 08:00. Run with `--max-gap 7m`.
+- Right answer: `60.00%`, which is exactly 7% in seven minutes.
+- What it did: `59.99%`. Of the 1,000 random sites below, which had round figures, 256 showed this.
+
+**4. A task's Unlogged hours stop growing at about 36,000 years.**
+- Input: five arms, each with an elbow, do `cut` from 08:00 to the open end `9999-12-31T23:59:59Z`. One
+  elbow logs 0 at 08:00:00 and 10 at 08:00:01.
+- Right answer: `349485919:59:52`, or a stop. README.md's last sentence says that arithmetic stops the
+  program rather than give a wrong figure.
+- What it did: `320255973:30:06`, with exit code 0. The joints' own figures and statuses are right.
+
+### For the owner to decide
+Each of these can call a joint comfortable that isn't. README.md and NOTES.md don't warn of the first four.
+1. **A second `--plan` replaces the first with no message.** Plans of 12 hours and of one hour, at 12% an
+   hour, gave 14.00% and comfortable. The first alone is 146%.
+2. **An overload on an arm that doesn't lend is ignored.** In ten minutes of `cut`, B swung 0, 200, 0, ten
+   times the table's top, and C swung 0, 20, 0, 20. B's cycle costs only what the top row does, so C has
+   the highest rate. A borrowed it, and half an hour gave 45.00% and comfortable, with no "at least".
+3. **A replacement in the middle of a task is believed, though the log never paused.** One between two
+   samples a second apart turned 100% into 0.00% and comfortable. So a mistyped time, or the wrong arm,
+   clears a worn part. Being parked during a task, a like contradiction, stops the run.
+4. **Wear just after a row's end is in no forecast.** A load of 200 that was sampled 1ms after `cut`
+   ended, and a second after its last sample, wasn't charged to it and didn't mark it. With a new part,
+   1,000 hours of `cut` added 0.00185% and were comfortable.
+5. **A sensor that's dead outside any task isn't caught, even beside a joint that works.** The elbow read
+   7 for eight hours, and was comfortable, while the wrist used 137.23% of its life.
+6. **Work with no task can vanish.** A joint at 100% read 0.00% and comfortable when its log was deleted
+   or had a name that began with a dot, and when a slow clock dated its samples before a replacement.
+7. **Two close rows at the foot of a table make smaller ranges nearly free.** With 1,000 cycles at 10 and
+   100 at 10.1, a thousand cycles of 9 used 0.00000000258%.
+
+Two things that change no status: `--cycles` writes the names `=A1` and `-Z` as `'=A1` and `'-Z`, so they
+don't match joints.csv, and a link in logs/ to `../logs/a` is denied, though it leads to a file inside.
+
+### What else was tried, with no fault found
+- 1,000 random sites against a separate model of the report's second and third tables, with gaps,
+  replacements, and samples at the ends of each row. Shares, Wear, rates and the tasks' order agreed,
+  apart from bug 3.
+- 300 random tables against the power law, over ten orders of magnitude, with and without an endurance
+  limit.
+- Options in other orders, odd site paths, a huge `--max-gap`, odd replacement dates, and control
+  characters in names. Under logs/: a pipe, a link to a folder, a Latin-1 name and 300 nested folders.
+- A million swings that only shrink, or only grow, took under two seconds. A plan of 50,000 rows, with
+  rates whose times all differ, took four. 1,200 tables in pascals took three seconds and 1.2 GB.
