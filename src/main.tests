@@ -1,5 +1,6 @@
 // These tests run the real main on a simulated machine.
-import server/scenarios { CommandResult, run_command, write_file }
+import sim
+import server/scenarios { CommandResult, remove_file, run_command, write_file }
 import ./rows { Layout }
 
 // Runs a test's commands beside a site with one arm, which has no logs yet.
@@ -1176,5 +1177,37 @@ test "however parked time is divided into rows, the output is the same" (stops: 
 
     write_rows(:parked, rows)
     expect run_command(command) == drawn
+  })
+}
+
+// Runs `site --cycles`, and changes the logs just before one of its file operations. A test that
+// calls this is run for each of them.
+fn run_during(change: concurrent fn()) -> CommandResult {
+  operation = each(1..=last_operation)
+  (run, changed) =
+    sim.pause_at_file_operation(operation, 1m, () => run_command("site --cycles"), _ => change())
+  if operation == last_operation { expect changed is none }  // So none was left out.
+  run
+}
+
+const last_operation = 90
+
+// Whether the run stopped as it should if one of these logs changed.
+fn is_stopped_by(run: CommandResult, logs: [Str]) -> Bool {
+  run.exit_code == 2 and run.stdout == "" and logs.any(name => run.stderr.contains("logs/{name}:"))
+}
+
+test "a log that's rotated during a run is counted, or else the run stops" with scenarios {
+  with_site(() => {
+    lines = log_lines("elbow", standard_loads).join("")
+    write_file("site/logs/z", lines)
+    is_renamed = each(true, false)
+    run = run_during(() => {
+      write_file("site/logs/z.1", lines)
+      if is_renamed { remove_file("site/logs/z") }
+      write_file("site/logs/z", "")
+    })
+
+    expect run == CommandResult { stdout: standard_cycles } or is_stopped_by(run, ["z"])
   })
 }
