@@ -1,6 +1,8 @@
 // These tests run the real main on a simulated machine.
 import sim
-import server/scenarios { CommandResult, remove_file, run_command, write_file }
+import server/scenarios {
+  CommandResult, read_file, remove_file, run_command, start_command, wait, write_file,
+}
 import ./rows { Layout }
 
 // Runs a test's commands beside a site with one arm, which has no logs yet.
@@ -1209,5 +1211,65 @@ test "a log that's rotated during a run is counted, or else the run stops" with 
     })
 
     expect run == CommandResult { stdout: standard_cycles } or is_stopped_by(run, ["z"])
+  })
+}
+
+test "wherever a log's lines go during a run, they're counted, or the run stops" with scenarios {
+  set_time_limit(120s)
+  with_site(() => {
+    // The piece in logs/b can only be read with the header that moves.
+    header = "load,joint,arm,time\n"
+    lines = lines_with(header.trim(), "A", "elbow")
+    moved = header + lines[..6].join("")
+    write_file("site/logs/a", "")
+    write_file("site/logs/b", lines[6..].join(""))
+    write_file("site/logs/m", moved)
+
+    // They may go to a new log, to a new folder, or to the end of a log that has been read.
+    target = each("m.1", "old/m", "a")
+
+    // The old log may be gone, or be emptied or replaced, and then grow back to its size or more.
+    refill = header + [0, 1, 0, 1, 0, 1].map(at => copy lines[at]).join("")
+    (is_removed, next) = each<(Bool, Text?)>(
+      (true, none),
+      (true, ""),
+      (false, ""),
+      (false, refill),
+      (true, refill + lines[0]),
+    )
+    expect refill.size == moved.size
+
+    run = run_during(() => {
+      write_file("site/logs/{target}", moved)
+      if is_removed { remove_file("site/logs/m") }
+      if next is some(text) { write_file("site/logs/m", text) }
+    })
+
+    expect run == CommandResult { stdout: standard_cycles } or is_stopped_by(run, ["m"])
+  })
+}
+
+test "a log that's added to or begun during a run doesn't stop it" with scenarios {
+  with_site(() => {
+    lines = log_lines("elbow", standard_loads)
+    write_file("site/logs/a", "")
+    write_file("site/logs/m", lines.join(""))
+    path = "site/logs/{each("a", "m", "new")}"
+    longer = "{read_file(path) else log_header}{lines[8]}"
+    run = run_during(() => write_file(path, longer))
+    expect run == CommandResult { stdout: standard_cycles }
+  })
+}
+
+// A reader can see part of a write that's under way, even if it's of whole lines.
+test "a run waits for the rest of a row that's being written" with scenarios {
+  with_site(() => {
+    rows = log_lines("elbow", standard_loads).map(line => line.replace("\n", ",\"a\nnote\"\n"))
+    log = "time,arm,joint,load,note\n{rows.join("")}"
+    write_file("site/logs/a", log[..each(3, log.size - 12, log.size - 6, log.size - 1)])
+    run = start_command("site --cycles")
+    wait(200ms)
+    write_file("site/logs/a", log)
+    expect run.wait_for_exit(1m) == 0 and run.stdout() == standard_cycles
   })
 }
