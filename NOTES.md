@@ -27,6 +27,8 @@
 13. Saying that an arm was parked never changes a joint's cycle counts or its damage.
 14. A site with no parked time gets the same answers as one with no parked.csv.
 15. The same parked time gives the same answers, however it's divided into rows.
+16. A run that gives an answer has read every sample that was in the logs throughout it.
+17. Whole lines added to a log's end never stop a run.
 
 ## Other rules
 - A joint is "comfortably within its life" only while it has used less than half of it.
@@ -79,6 +81,10 @@
 - Percentages are rounded down, and hours up to a whole second.
 - Every file under logs/ is read as a log, unless its name or its folder's begins with a dot. logs/
   may be a link, but a link inside it has to lead to a file inside it.
+- A log has changed if it no longer begins with the bytes that the run first found in it. That's
+  reported ahead of any bad line in a log. A log that's begun during a run is read or left for the
+  next, but new names at ten listings in a row stop the run, with exit code 2.
+- A log's last row gets a second to be finished, before it's refused as cut short.
 - A piece of a log needn't have a header. If it could be read in two ways, the run stops and asks for
   one, since a guess could charge the wrong joint. At a site with a bare date, two ways differ even if
   they give the same time, when only one has it east of UTC.

@@ -58,7 +58,8 @@ cycles and lower_bound. The last is `yes` on every row of a joint whose life use
 
 `out/fatigue example --max-gap 200ms` sets how far apart the samples of a continuous log may be. The
 default is 5s, so set it to suit your loggers. The exit code is 0 for a report, whatever it says, 1
-for bad input, 2 for a bad option or a file that can't be read, and 3 if the output was lost.
+for bad input, 2 for a bad option, a file that can't be read or a log that changed during the run, and
+3 if the output was lost.
 
 ## Forecasting a job
 `--plan FILE` prints a forecast in place of the report. The plan is CSV, read like the site's tables,
@@ -161,6 +162,10 @@ with the wrong columns. If a row fits in two ways that disagree, as it can where
 both named 1 and 2, the run stops and names the file. Copy the header to the top of it. A cut inside
 a quoted cell stops the run too.
 
+Loggers needn't be stopped for a run. Whole lines that are added to a log's end don't stop it, though
+they may be left for the next run. If a log is renamed, emptied or rewritten meanwhile, either its
+samples are counted, or the run stops with exit code 2 and names a log that changed. Then run it again.
+
 Samples are held in memory. 24 million of them, in 830 MB of logs, took 9 seconds and 430 MB.
 [NOTES.md](NOTES.md) has the finer rules.
 
@@ -168,8 +173,9 @@ Samples are held in memory. 24 million of them, in 830 MB of logs, took 9 second
 The proofs hold in every run that produces a report or a forecast. They begin with the samples, tasks
 and tables as they were read, and end with exact figures and statuses. So for all the rules below:
 - Only tested: finding the files, reading their rows, times and numbers, filing each row under its arm
-  or joint, and refusing bad input. A log that's rotated during a run can be missed with no warning
-  (see [REVIEWS.md](REVIEWS.md)).
+  or joint, and refusing bad input.
+- Only tested: that a log which is rotated during a run is counted or stops it, and that adding lines
+  doesn't. Lines that move twice in one run, each time just out of its sight, could still be missed.
 - Only tested: rounding the figures, and putting them and the statuses into the text or the CSV.
 
 **Splitting a log**

@@ -31,6 +31,9 @@ pub fn Reader.new(layout: Layout) -> Reader { Reader { layout, lines: csv.line_r
 // The line on which the latest row began. An empty file is missing its line 1.
 pub fn Reader.line_number(self) -> Int { max(@lines.line, 1) }
 
+// Whether the latest line ended inside a quoted cell.
+pub fn Reader.is_mid_row(self) -> Bool { @lines.is_mid_row() }
+
 // Takes a line with its ending, and calls `handle` with a row's cells if that completes one.
 pub fn Reader.add_line(edit self, line: [u8], handle: fn([Text]) fails BadRow) {
   outcome = @lines.add_line(line)

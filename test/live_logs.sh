@@ -31,6 +31,7 @@ for delay in 0 0.01 0.1; do
     'mv z z.1; touch z' \
     'cp z z.1; : > z' \
     'cp z z.1; cat ../../idle > z' \
+    'for n in $(seq 5000); do : > z.$n; done' \
     'for n in $(seq 50); do mv z z.1; mv z.1 z; done'
   do
     run_during "$rotation"

@@ -1,0 +1,119 @@
+// Reads logs that a logger may be adding to, or rotating, during the run.
+//
+// Each log's checksum is taken before any is read, and the listing is then checked for new names.
+// If a sample left its log before the checksum was taken, it's in another by the time that's read.
+// If it left afterward, its log no longer begins with the same bytes, and the run stops.
+
+part of folder
+
+// `checksum` is of the `size` bytes that the log had when the run found it.
+type Log { name: Text, path: Path, size: Size, checksum: u64 }
+
+// This only keeps a run from chasing new names for ever.
+const most_listings = 10
+
+// Every file is a log, whatever its extension, since the pieces of a split one often have none.
+fn find_logs(top: Path) -> List<Log> {
+  var logs = List<Log>(), found = Set<Text>(), listings = 0
+  loop {
+    var folders: List<(Text, Path)> = [("", top)]
+    for entry in io.walk(top, below => not is_hidden(below)) {
+      if is_hidden(entry.name) { continue }
+
+      is_new = found.add(entry.name)
+      if entry.stat.kind is :folder {
+        folders.push(("{entry.name}/", entry.path))
+      } else if is_new {
+        logs.push(Log("logs/{entry.name}", entry.path))
+      }
+    }
+
+    missed = first_missed(folders, found) else return logs
+    listings += 1
+    if listings == most_listings { fail io.error(missed, :changed) }
+  }
+}
+
+// This goes by names alone, since a walk leaves out a file that's renamed as it's looked up.
+fn first_missed(folders: [(Text, Path)], found: Set<Text>) -> Path? {
+  for (prefix, folder) in folders {
+    for name in io.list_names(folder) {
+      if not is_hidden(name) and not found.has("{prefix}{name}") { return "{folder}/{name}" }
+    }
+  }
+
+  none
+}
+
+fn is_hidden(path: Str) -> Bool { path.split('/').any(name => name.starts_with(".")) }
+
+fn Log.new(name: Str, path: Path) -> Log {
+  file = io.open(path)
+  size = file.size()
+  Log { name, path, size, checksum: checksum_of(file, size) }
+}
+
+fn checksum_of(file: io.File, size: Size) -> u64 {
+  var hash = Xxh64()
+  file.read_with(max_bytes: size, chunk => hash.add(chunk))
+  hash.digest()
+}
+
+// Fails unless the log still begins with the bytes that it was found with.
+fn Log.refuse_change(self) {
+  if checksum_of(io.open(@path), @size) != @checksum { fail io.error(@path, :changed) }
+}
+
+fn Log.read_first_row(self, handle: fn([Text]) fails BadRow) {
+  var source = LogSource(self)
+  read_rows(@name, :log, handle, (edit lines, rows) => {
+    not rows.has_rows and source.next_line(edit lines, rows)
+  })
+}
+
+// Fails as `refuse_change` does, going by the very bytes that were read.
+fn Log.read_all_rows(self, handle: fn([Text]) fails BadRow) {
+  var source = LogSource(self)
+  read_rows(@name, :log, handle, (edit lines, rows) => source.next_line(edit lines, rows))
+  if source.hash.digest() != @checksum { fail io.error(@path, :changed) }
+}
+
+// An open log. It's read as far as `end`, its size on opening, and then to the end of that row, so
+// that a run never chases a logger. `hash` is of its first `hashed_size` bytes.
+type LogSource {
+  file: io.File,
+  end: Size,
+  hashed_size: Size,
+  hash: Xxh64 = Xxh64(),
+  at: Size = 0,
+  waited: Duration = 0s,
+}
+
+// A reader can see the start of a write before its end, so an unfinished row gets this long.
+const longest_wait = 1s
+const wait_step = 10ms
+
+fn LogSource.new(log: Log) -> LogSource {
+  file = io.open(log.path)
+  LogSource { end: max(file.size(), log.size), file, hashed_size: log.size }
+}
+
+fn LogSource.next_line(edit self, edit lines: streams.LineReader, rows: Reader) -> Bool {
+  if lines.at >= @end and not rows.is_mid_row() { return false }
+  lines.next(() => @next_chunk()) catch streams.LineTooLong(_) { panic("lines have no limit") }
+}
+
+// This is only called when more is needed, so the file shouldn't end.
+fn LogSource.next_chunk(edit self) -> List<u8>? {
+  left_to_hash = max(@hashed_size - @at, 0)
+  loop {
+    if @file.next_at(edit @at) is some(chunk) {
+      @hash.add(chunk.first_items(left_to_hash))
+      return chunk
+    }
+
+    if @at < @end { fail @file.error(:changed) }
+    if @waited >= longest_wait or tasks.sleep(wait_step) is not :woke { return none }
+    @waited += wait_step
+  }
+}
