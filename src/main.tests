@@ -1273,3 +1273,63 @@ test "a run waits for the rest of a row that's being written" with scenarios {
     expect run.wait_for_exit(1m) == 0 and run.stdout() == standard_cycles
   })
 }
+
+// Returns a log of A's elbow, from pairs of a time on 2026-03-02 and a load.
+fn elbow_lines(samples: [(Str, Int)]) -> Text {
+  samples.map(((time, load)) => "2026-03-02T{time}Z,A,elbow,{load}\n").join("")
+}
+
+test "idle time before a task doesn't lower its rate in a forecast" with scenarios {
+  with_joints(["A,elbow"], () => {
+    write_rows(:tasks, [task_row("A,cut", 0, 10)])
+    write_rows(:parked, ["A,2026-03-02T07:00:00Z,2026-03-02T08:00:00Z"])
+    samples = [("07:45:01", 0), ("08:00:01", 0), ("08:05:00", 10), ("08:10:00", 0)]
+    write_file("site/logs/a.csv", log_header + elbow_lines(samples))
+    write_file("plan.csv", "{plan_header}A,cut,9\n")
+    expect run_command("site --plan plan.csv --max-gap 15m") == CommandResult {
+      stdout: """
+        JOINTS, BY LIFE USED AFTER THE PLAN
+        Arm  Joint    Now  Plan adds    After  Status         Runs out            Note
+        A    elbow  2.00%    108.00%  110.00%  WILL NOT LAST  8:10:00 during cut
+
+        WHAT THE PLAN WOULD USE
+        Arm  Joint  Task  Planned  Wear per hour     Adds  Based on  From
+        A    elbow  cut   9:00:00         12.00%  108.00%   0:10:00
+
+        A joint is watched once it has used 50% of its life.
+        A log counts as continuous if its samples are at most 900s apart.
+
+        """,
+    }
+  })
+}
+
+test "a step across a changeover gives the new task its damage and only its own time"
+    with scenarios {
+  with_joints(["A,elbow"], () => {
+    write_rows(:tasks, [task_row("A,cut", 0, 10), task_row("A,swab", 10, 20)])
+    samples = [("08:00:00", 0), ("08:08:00", 10), ("08:12:00", 0), ("08:20:00", 10)]
+    write_file("site/logs/a.csv", log_header + elbow_lines(samples))
+    expect run_command("site --max-gap 10m") == CommandResult {
+      stdout: """
+        JOINTS, BY LIFE USED
+        Arm  Joint  Life used  Status       Cycles  Fitted    Note
+        A    elbow      3.00%  comfortable     1.5  original
+
+        TASKS, BY WEAR PER HOUR
+        Task  Wear per hour   Wear   Logged  Unlogged  Hardest on  Note
+        swab         12.00%  2.00%  0:10:00   0:00:00  A elbow
+        cut           7.50%  1.00%  0:10:00   0:00:00  A elbow
+
+        WHAT USED EACH JOINT'S LIFE
+        Arm  Joint  Task  Life used
+        A    elbow  swab      2.00%
+        A    elbow  cut       1.00%
+
+        A joint is watched once it has used 50% of its life.
+        A log counts as continuous if its samples are at most 600s apart.
+
+        """,
+    }
+  })
+}
