@@ -1,5 +1,7 @@
 // The damage that one physical part has taken, from when it was fitted to a joint.
 
+part proofs/part
+
 import ./coverage { MaxGap }
 import ./curve { Curve }
 import ./history { Sample, is_in_order, loads_of }
@@ -43,15 +45,24 @@ pub fn Part.after(
   proved require is_in_order(samples)
   claim result.counter.loads == loads_of(samples) and result.curve == curve
 
+  // A task's pace never has more time than its rows do, from the first sample to the last.
+  claim every task: Text {
+    result.paced_micros(task) <= task_micros(schedule.shifts, task, samples)
+  }
+
   var part = Part { curve }
   var judged: Span? = none, is_shift_stuck = false  // Each shift is judged just once.
   for at, sample in samples {
     // No sample is skipped, even one that follows a gap or belongs to no task.
     invariant part.counter.loads == loads_of(samples[..at]) and part.curve == curve
+    invariant every task: Text {
+      part.paced_micros(task) <= task_micros(schedule.shifts, task, samples[..at])
+    }
 
     previous = samples[max(at - 1, 0)]
     step = Span { start: previous.time, end: sample.time }
     payer = shift_behind(step, schedule, max_gap)
+    proof each_step_adds_its_overlap(schedule.shifts, samples[..at + 1])
     damage = part.bear(sample.load, payer?.task)
     shift = payer else continue
     if judged != shift.span {

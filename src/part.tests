@@ -64,3 +64,34 @@ test "only a task that moves a swing above the table is marked for it" {
   expect worn_by(each_second(0, [0, 0, 30, 30, 25])).tasks_beyond_table == Set.of(["cut"])
   expect worn_by(each_second(0, [0, 0, 30, 31])).tasks_beyond_table == Set.of(["cut", "grind"])
 }
+
+type Boundaries = Map<Second, Bool?>
+
+test "a task's pace has each second of its rows that led up to a continuous sample, and no other" (
+  logged: Set<Second>,
+  boundaries: Boundaries,
+) {
+  // Each boundary begins a row of one of two tasks, or else idle time.
+  starts = boundaries.keys().sorted()
+  var shifts = List<Shift>()
+  for at in 1..starts.size {
+    is_cut = (boundaries.get(starts[at - 1]) else none) else continue
+    shifts.push(shift(if is_cut { "cut" } else { "lift" }, starts[at - 1], starts[at]))
+  }
+
+  times = logged.keys().sorted()
+  samples = at_seconds(times.map(second => (Int(second), second % 3 * 10)))
+  part = Part.after(samples, short_lived(), Schedule(shifts), 4s)
+  var expected = Map<Text, Int>()
+  for row in shifts {
+    for second in row.span.start.seconds()..row.span.end.seconds() {
+      before = times.last_where(time => time <= second) else continue
+      after = times.first_where(time => time > second) else continue
+      if after - before <= 4 and after <= row.span.end.seconds() { expected.increment(row.task) }
+    }
+  }
+
+  for task in ["cut", "lift"] {
+    expect (part.sound_pace_by_task.get(task)?.time else 0s) == (expected.get(task) else 0) * 1s
+  }
+}

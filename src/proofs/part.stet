@@ -1,0 +1,40 @@
+// What a part's figures for a task are held to.
+
+part of part
+
+// The time in a task's pace, stuck or not.
+spec fn Part.paced_micros(self, task: Text) -> Int {
+  (@sound_pace_by_task.get(task)?.time else 0s).micros()
+    + (@stuck_pace_by_task.get(task)?.time else 0s).micros()
+}
+
+// The time in a task's rows, from the first of these samples to the last.
+spec fn task_micros(shifts: [Shift], task: Text, samples: [Sample]) -> Int {
+  if samples.is_empty() { return 0 }
+  shifts.sum(shift => overlap(shift, task, samples[0].time, samples[samples.size - 1].time))
+}
+
+spec fn overlap(shift: Shift, task: Text, from: Moment, to: Moment) -> Int {
+  if shift.task != task { return 0 }
+  max(min(shift.span.end, to).micros() - max(shift.span.start, from).micros(), 0)
+}
+
+proof fn each_step_adds_its_overlap(shifts: [Shift], samples: [Sample]) {
+  require samples.size > 0 and is_in_order(samples)
+
+  spec earlier = samples[..samples.size - 1]
+  spec from = samples[max(samples.size - 2, 0)].time
+  spec to = samples[samples.size - 1].time
+  claim every task: Text {
+    task_micros(shifts, task, earlier) <= task_micros(shifts, task, samples)
+  }
+
+  claim every shift in shifts {
+    task_micros(shifts, shift.task, earlier) + overlap(shift, shift.task, from, to)
+      <= task_micros(shifts, shift.task, samples)
+  }
+
+  if shifts.size > 0 {
+    each_step_adds_its_overlap(shifts[..shifts.size - 1], samples)
+  }
+}
