@@ -29,6 +29,7 @@
 15. The same parked time gives the same answers, however it's divided into rows.
 16. A run that gives an answer has read every sample that was in the logs throughout it.
 17. Whole lines added to a log's end never stop a run.
+18. Time outside a task's rows never counts toward its rate.
 
 ## Other rules
 - A joint is "comfortably within its life" only while it has used less than half of it.
@@ -69,6 +70,8 @@
 - Damage is charged to the task that was under way when it rose, so a task that widens an earlier
   swing pays the difference. A rise outside any task goes to "(no task)", and so does one across a
   gap in the log, unless the whole gap is within one row of tasks.csv.
+- A continuous stretch that crosses from one row of tasks.csv into the next gives neither its time in
+  the first, even if both rows have the same task.
 - A task's Logged and Unlogged hours are averaged over an arm's joints. In its wear per hour, each arm
   counts for as long as its best-logged joint showed the task, rounded up to a second. A task that no
   continuous log shows has an unknown rate, and is ranked last.

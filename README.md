@@ -48,9 +48,11 @@ names the task of the earliest such row. So a joint whose load really was consta
 a sensor that sticks for only part of a row isn't.
 
 Wear per hour adds up the rates of an arm's joints, each taken from the stretches in which that
-joint's log is continuous. So it differs from Wear over Logged where a log has holes, and it's a lower
-bound if one of the joints has no such stretch. A task's wear and its rate are both lower bounds if
-it took a joint above its table.
+joint's log is continuous. A stretch that crosses the start of a row of tasks.csv brings all its
+damage, but only its time from that start, and time after a row's last sample doesn't count. So the
+rate differs from Wear over Logged where a log has holes or a row ends between samples, and it's a
+lower bound if one of the joints has no such stretch. A task's wear and its rate are both lower bounds
+if it took a joint above its table.
 
 `out/fatigue example --cycles` prints the cycle counts as CSV, with the columns arm, joint, range,
 cycles and lower_bound. The last is `yes` on every row of a joint whose life used the report gives as
@@ -98,11 +100,11 @@ Now is the report's life used, Plan adds is the sum of rate times hours, and Aft
 Status follows the report's rules for After, but says `WILL NOT LAST` from 100%. Runs out is the
 arm's planned time at which the joint reaches 100%, rounded down to a second, or `already`.
 
-A joint's rate for a task is its damage over its time, in the stretches where its log is continuous.
-Retired parts count too, but nothing that a part logged in a row of tasks.csv in which its load was
-stuck. A rate needs ten minutes of what's left, which Based on shows. A joint with less borrows the
-highest rate among other arms' joints with the same name and curve, and From names that arm. Failing
-that, the task has no rate and adds nothing.
+A joint's rate for a task is its damage over its time, in the stretches where its log is continuous,
+as in the report. Retired parts count too, but nothing that a part logged in a row of tasks.csv in
+which its load was stuck. A rate needs ten minutes of what's left, which Based on shows. A joint with
+less borrows the highest rate among other arms' joints with the same name and curve, and From names
+that arm. Failing that, the task has no rate and adds nothing.
 
 **Rows of tasks.csv that are too short to be stuck count toward a rate, even if the sensor was dead.**
 Their time counts and they add no damage, so the rate comes out too low, with no mark. A dead sensor
@@ -239,7 +241,10 @@ and tables as they were read, and end with exact figures and statuses. So for al
   procedure on its worked example, on every short history and on generated ones.
 - Only tested: that costs follow the engineers' table, exactly at its rows and by a power law between
   and below them.
-- Only tested: which task is charged, the tasks' wear per hour and their ranking.
+- Proved: the time that one part adds to a task's rate is never more than the task's rows have between
+  that part's first and last samples.
+- Only tested: just which moments of those rows count, which task is charged, the tasks' wear per hour
+  and their ranking.
 
 **Forecasts**
 - Proved: every joint of an arm in the plan has a forecast. Before it's rounded for printing, its After

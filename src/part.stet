@@ -72,7 +72,8 @@ pub fn Part.after(
 
     if step.length() <= max_gap {
       edit paces = if is_shift_stuck { part.stuck_pace_by_task } else { part.sound_pace_by_task }
-      paces.get_or_insert(shift.task, Pace {}).add(Pace { damage, time: step.length() })
+      time = step.since(shift.span.start).length()
+      paces.get_or_insert(shift.task, Pace {}).add(Pace { damage, time })
     }
 
     // Any cycle that this step closed lies within the last swing.

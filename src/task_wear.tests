@@ -144,7 +144,7 @@ test "a shift in which a part's load was stuck is in its pace, but not in its so
   samples = every_five_minutes([0, 10, 0, 20, 20, 20, 0])
   elbow = joint("elbow", samples, replaced_at: [each(0, 9000)])
   wear = joint_wear(arm("A", shifts, [elbow]).accounts(5m)[0], "cut")
-  expect wear.pace == Pace { damage: 12 * percent, time: 30m }
+  expect wear.pace == Pace { damage: 12 * percent, time: 28m + 20s }
   expect wear.sound_pace == Pace { damage: 7 * percent, time: 15m }
 }
 
