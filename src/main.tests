@@ -1333,3 +1333,52 @@ test "a step across a changeover gives the new task its damage and only its own 
     }
   })
 }
+
+// A's elbow cuts for a second less than a rate needs, with a swing of this range. B's uses 2% in
+// ten minutes.
+fn write_short_cut(range: Int) {
+  write_rows(:tasks, ["A,cut,2026-03-02T08:00:00Z,2026-03-02T08:09:59Z", task_row("B,cut", 0, 10)])
+  write_file("site/logs/a", elbow_lines([("08:00:00", 0), ("08:05:00", range), ("08:09:59", 0)]))
+  write_file("site/logs/b", five_minute_lines("B,elbow", [0, 10, 0]))
+}
+
+test "a borrowed rate is a lower bound if the joint's own work was harder" with scenarios {
+  with_joints(["A,elbow", "B,elbow"], () => {
+    write_short_cut(20)
+    tables = """
+      JOINTS, BY LIFE USED AFTER THE PLAN
+      Arm  Joint     Now        Plan adds            After  Status   Runs out  Note
+      A    elbow  10.00%  at least 24.00%  at least 34.00%  unknown            lower bound: cut harder than on B
+
+      WHAT THE PLAN WOULD USE
+      Arm  Joint  Task  Planned    Wear per hour             Adds  Based on  From
+      A    elbow  cut   2:00:00  at least 12.00%  at least 24.00%   0:10:00  B
+      """
+    expect run_plan("{plan_header}A,cut,2\n") == forecast_of(tables)
+  })
+}
+
+test "a borrower may have done just as much damage as ten minutes of its rate" with scenarios {
+  with_joints(["A,elbow", "B,elbow"], () => {
+    write_short_cut(10)
+    tables = """
+      JOINTS, BY LIFE USED AFTER THE PLAN
+      Arm  Joint    Now  Plan adds   After  Status       Runs out  Note
+      A    elbow  2.00%     24.00%  26.00%  comfortable
+
+      WHAT THE PLAN WOULD USE
+      Arm  Joint  Task  Planned  Wear per hour    Adds  Based on  From
+      A    elbow  cut   2:00:00         12.00%  24.00%   0:10:00  B
+      """
+    expect run_plan("{plan_header}A,cut,2\n") == forecast_of(tables)
+  })
+}
+
+test "a task that's above the table isn't also said to be harder than on its lender"
+    with scenarios {
+  with_joints(["A,elbow", "B,elbow"], () => {
+    write_short_cut(30)
+    row = run_plan("{plan_header}A,cut,2\n").stdout.lines()[2]
+    expect row.ends_with("lower bound: a range above the table's 20, cut above the table")
+  })
+}
