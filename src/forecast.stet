@@ -7,6 +7,7 @@ import ./fraction { Fraction }
 import ./plan { Step }
 import ./rates { Basis, basis_for }
 import ./ratio { Ratio, whole, order_carries_over, adding_keeps_order }
+import ./task_wear { joint_wear }
 import ./units { whole_life }
 
 // `tasks` is in order of first appearance, and `after` is the damage once they're all done.

@@ -28,7 +28,14 @@ table Reading | load: Int? {
 }
 
 data Log { readings: [Reading; 8], replaced: Tick }
-data Seen { damage: i128 = 0, seconds: Int = 0, is_above: Bool = false, lender: Text = "" }
+
+data Seen {
+  damage: i128 = 0,
+  seconds: Int = 0,
+  is_above: Bool = false,
+  is_harder: Bool = false,
+  lender: Text = "",
+}
 
 fn Log.samples(self, from: Int, through: Int) -> List<(Int, Int)> {
   var pairs = List<(Int, Int)>()
@@ -80,7 +87,8 @@ fn model_basis(logs: [Log], own: Size, task: Str) -> Seen {
   offers = List.filled_by(logs.size, at => Seen { ..logs[at].seen(task), lender: "{at}" })
   ranked = offers.filter(offer => offer.seconds >= 600).sorted_by(offer => -offer.per_second())
   best = ranked.first() else return mine
-  Seen { ..best, is_above: best.is_above or mine.is_above }
+  is_harder = mine.damage * scale > best.per_second() * 600
+  Seen { ..best, is_above: best.is_above or mine.is_above, is_harder }
 }
 
 fn shown(scaled: i128, at_least: Bool) -> Text {
@@ -111,13 +119,15 @@ fn model(logs: [Log], own: Size, account: Account, steps: [Step]) -> Modeled {
   var reasons = List<Text>(), rows = List<Text>()
   for task, seen in bases {
     planned = steps.filter(step => step.task == task).sum(step => step.length)
-    var figures =
-      [3600, planned.seconds()].map(time => shown(seen.per_second() * time, seen.is_above))
+    at_least = seen.is_above or seen.is_harder
+    var figures = [3600, planned.seconds()].map(time => shown(seen.per_second() * time, at_least))
     if seen.seconds < 600 {
       figures = ["unknown", "unknown"]
       reasons.push("no rate for {task}")
     } else if seen.is_above {
       reasons.push("{task} above the table")
+    } else if seen.is_harder {
+      reasons.push("{task} harder than on {seen.lender}")
     }
 
     source = "{format_hours(seen.seconds * 1s)} {seen.lender}"

@@ -47,6 +47,15 @@ pub fn basis_for(account: Account, task: Str, site: [Account]) -> Basis {
       can_lend(other, account) and joint_wear(other, task).sound_pace.time >= 10m
     })
 
+  // A rate that isn't a lower bound accounts for all the damage in the joint's own usable time, if
+  // that time is made up to ten minutes.
+  spec seen = joint_wear(account, task).sound_pace
+  spec expected = result.exact_rate().times(max(seen.time, 10m).micros())
+  claim result.is_lower_bound()
+    == (not result.has_rate()
+      or result.is_beyond_table
+      or not whole(seen.damage).is_at_most(expected))
+
   own = own_basis(account, task)
   if own.has_rate() { return own }
 

@@ -125,6 +125,24 @@ pub proof fn no_rate_is_never_comfortable(
   }
 }
 
+// Nor is one that's planned to do a task which, in ten minutes or less, has already cost it more
+// than the forecast allows for ten.
+pub proof fn harder_work_is_never_comfortable(
+  account: Account,
+  plan: [Step],
+  step: Step,
+  site: [Account],
+) {
+  require plan.has(step) and step.arm == account.arm
+  claim if Forecast(account, plan, site) returns joint
+      and joint_wear(account, step.task) returns wear
+      and basis_for(account, step.task, site) returns basis
+      and wear.sound_pace.time <= 10m
+      and not whole(wear.sound_pace.damage).is_at_most(basis.exact_rate().times(10m.micros())) {
+    joint.is_lower_bound() and joint.status() is not :comfortable
+  }
+}
+
 // A joint is said not to last, and to run out, exactly if the plan takes it to the end of its life.
 // It's only comfortable if it stays under half.
 pub proof fn status_goes_by_exact_damage(account: Account, plan: [Step], site: [Account]) {
