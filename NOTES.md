@@ -21,8 +21,8 @@
 9. How a log is split into files never changes whether a bare date is refused, `--cycles` marks a
    lower bound, a load is stuck, or a sample is refused as too far ahead.
 10. In a forecast, a joint's After is never below its Now, and adding work to a plan never lowers it.
-11. A joint that's a lower bound in the report, or has a planned task with no rate, is never
-    comfortable in a forecast.
+11. A joint that's a lower bound in the report, or has a planned task with no rate or one that was
+    harder on it than on its lender, is never comfortable in a forecast.
 12. How a log is split into files never changes a forecast.
 13. Saying that an arm was parked never changes a joint's cycle counts or its damage.
 14. A site with no parked time gets the same answers as one with no parked.csv.

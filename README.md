@@ -112,8 +112,10 @@ in two five-minute rows gives a rate of 0, which can be lent to another arm, and
 comfortable however long the plan is.
 
 Plan adds is a lower bound if a planned task has no rate, or ever took the joint or its lender above
-its table. After is one if Now or Plan adds is, and the note says why. Such a joint may run out sooner
-than the forecast says, or where it gives no time at all.
+its table. It's also one if a borrower's own damage, in its usable time for the task, is more than ten
+minutes at the borrowed rate would do. The figures then stay, and the note says `cut harder than on B`,
+unless it says that `cut` is above the table. After is a lower bound if Now or Plan adds is, and the
+note says why. Such a joint may run out sooner than the forecast says, or where it gives no time at all.
 
 The exit code is 0 for any forecast, 1 for a plan with a bad row or no rows, and 2 for a plan that
 can't be read, or for `--plan` with `--cycles`.
@@ -254,11 +256,13 @@ and tables as they were read, and end with exact figures and statuses. So for al
 - Proved: a joint that's a lower bound in the report, or has a planned task with no rate, is never
   comfortable. A task has a rate exactly if ten usable minutes of it were found in the joint's log, or
   in that of another arm's joint with the same name and curve.
+- Proved: nor is a joint comfortable if, in ten usable minutes or less of a planned task, it was found
+  to take more damage than ten minutes at its forecast's rate would do.
 - Proved: a joint's status is `WILL NOT LAST`, and it has a Runs out, exactly if its After is 100% or
   more.
 - Only tested, against a slow model: finding the time and damage behind a rate, leaving out stuck
-  rows, which joint lends, marking a task above the table, the time and task in Runs out, the order of
-  the joints, and the figures in Plan adds and the second table.
+  rows, which joint lends, marking a task above the table, the reasons in a note, the time and task in
+  Runs out, the order of the joints, and the figures in Plan adds and the second table.
 - Only tested: that splitting a log leaves the printed forecast the same.
 
 Indexes and arithmetic that aren't proved safe are checked at run time, and stop the program rather

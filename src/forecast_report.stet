@@ -52,6 +52,9 @@ fn note(joint: Forecast) -> Text {
       reasons.push("no rate for {name}")
     } else if task.basis.is_beyond_table {
       reasons.push("{name} above the table")
+    } else if task.basis.is_harder_than_lender {
+      lender = task.basis.lender else panic("only a borrowed rate is compared with a lender's")
+      reasons.push("{name} harder than on {lender}")
     }
   }
 
@@ -82,5 +85,5 @@ fn basis_table(joints: [Forecast]) -> Text {
 
 fn estimate(damage: Fraction, basis: Basis) -> Text {
   if not basis.has_rate() { return "unknown" }
-  figure(damage.floor(), is_lower_bound: basis.is_beyond_table)
+  figure(damage.floor(), is_lower_bound: basis.is_lower_bound())
 }

@@ -10,8 +10,15 @@ import ./task_wear { joint_wear }
 const shortest_basis = 10m
 
 // What one joint's forecast for one task rests on. `pace` is the joint's own, unless `lender` names
-// the arm that it's from. `is_beyond_table` is set if the task ever took either above its table.
-pub data Basis { pace: Pace, lender: Text? = none, is_beyond_table: Bool = false }
+// the arm that it's from. `is_beyond_table` is set if the task ever took either above its table,
+// and `is_harder_than_lender` if the joint's own short log has more damage than ten minutes of
+// `pace`.
+pub data Basis {
+  pace: Pace,
+  lender: Text? = none,
+  is_beyond_table: Bool = false,
+  is_harder_than_lender: Bool = false,
+}
 
 pub fn Basis.has_rate(self) -> Bool { @pace.time >= shortest_basis }
 
@@ -31,7 +38,9 @@ pub fn Basis.rate(self) -> Fraction {
 }
 
 // Whether the task may do more damage than its rate says.
-pub fn Basis.is_lower_bound(self) -> Bool { not @has_rate() or @is_beyond_table }
+pub fn Basis.is_lower_bound(self) -> Bool {
+  not @has_rate() or @is_beyond_table or @is_harder_than_lender
+}
 
 pub spec fn can_lend(lender: Account, borrower: Account) -> Bool {
   lender.arm != borrower.arm
@@ -67,8 +76,13 @@ pub fn basis_for(account: Account, task: Str, site: [Account]) -> Basis {
 
     offer = own_basis(site[at], task)
     if offer.has_rate() and (not best.has_rate() or best.rate().is_below(offer.rate())) {
-      is_beyond_table = own.is_beyond_table or offer.is_beyond_table
-      best = Basis { pace: offer.pace, lender: site[at].arm, is_beyond_table }
+      allowed = offer.rate().times(shortest_basis.micros())
+      best = Basis {
+        pace: offer.pace,
+        lender: site[at].arm,
+        is_beyond_table: own.is_beyond_table or offer.is_beyond_table,
+        is_harder_than_lender: allowed.is_below(Fraction(own.pace.damage)),
+      }
     }
   }
 
