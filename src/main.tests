@@ -1382,3 +1382,14 @@ test "a task that's above the table isn't also said to be harder than on its len
     expect row.ends_with("lower bound: a range above the table's 20, cut above the table")
   })
 }
+
+test "a second --plan is refused" with scenarios {
+  with_joints(["A,elbow"], () => {
+    write_rows(:tasks, [task_row("A,cut", 0, 10)])
+    write_file("site/logs/a.csv", log_header + five_minute_lines("A,elbow", [0, 10, 0]))
+    write_file("plan.csv", "{plan_header}A,cut,12\n")
+    write_file("more.csv", "{plan_header}A,cut,1\n")
+    run = run_command("site --plan plan.csv --plan more.csv --max-gap 5m")
+    expect run.exit_code == 2 and run.stdout == "" and run.stderr.contains("--plan")
+  })
+}
