@@ -1393,3 +1393,33 @@ test "a second --plan is refused" with scenarios {
     expect run.exit_code == 2 and run.stdout == "" and run.stderr.contains("--plan")
   })
 }
+
+table Argument | words: Str        | is_plan: Bool {
+  plan         | "--plan plan.csv" | true
+  joined_plan  | "--plan=plan.csv" | true
+  other_plan   | "--plan more.csv" | true
+  missing_plan | "--plan gone.csv" | true
+  max_gap      | "--max-gap 5m"    | false
+}
+
+type Arguments = List<Argument> where it.size <= 3
+
+test "however its options are written, a run never leaves out a plan that it was given" (
+  before: Arguments,
+  after: Arguments,
+) with scenarios {
+  with_site(() => {
+    write_file("plan.csv", "{plan_header}A,cut,12\n")
+    write_file("more.csv", "{plan_header}A,cut,1\n")
+    words = before.map(each => each.words) + ["site"] + after.map(each => each.words)
+    run = run_command(words.join(" "))
+    plans = (before + after).filter(each => each.is_plan)
+    if plans.size > 1 {
+      expect run.exit_code == 2 and run.stdout == "" and run.stderr.contains("--plan")
+    } else if plans == [:missing_plan] {
+      expect run.exit_code == 2 and run.stderr.contains("gone.csv")
+    } else {
+      expect run.exit_code == 0 and run.stdout.contains("THE PLAN") == (plans.size == 1)
+    }
+  })
+}
