@@ -66,6 +66,7 @@
   don't count. Of lenders that tie, the one whose own row is first in joints.csv lends.
 - A plan's hours are read to the nearest microsecond. From there a forecast is exact until it's
   printed, so a time just short of ten minutes shows as 0:10:00 and gives no rate.
+- A second `--plan` is refused even if it names the same file. A second `--max-gap` replaces the first.
 - The site is read before the plan, so if both are bad, the message and the exit code are the site's.
 - Damage is charged to the task that was under way when it rose, so a task that widens an earlier
   swing pays the difference. A rise outside any task goes to "(no task)", and so does one across a

@@ -118,7 +118,7 @@ unless it says that `cut` is above the table. After is a lower bound if Now or P
 note says why. Such a joint may run out sooner than the forecast says, or where it gives no time at all.
 
 The exit code is 0 for any forecast, 1 for a plan with a bad row or no rows, and 2 for a plan that
-can't be read, or for `--plan` with `--cycles`.
+can't be read, a second `--plan`, or `--plan` with `--cycles`.
 
 ## A site's folder
 Each run reads the whole folder and saves nothing. [example/](example) is a small one.

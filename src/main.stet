@@ -30,6 +30,10 @@ const lost_output: u8 = 3
 
 fn main() -> u8 {
   options = cli.read<Options>("fatigue") catch e { return cli.report(e) }
+  if plans_given() > 1 {
+    return cli.report(cli.invalid("fatigue", "--plan can only be given once"))
+  }
+
   output = output_for(options) catch e {
     return match e {
       BadLine(bad) => stop(bad_input, "{bad.file}: line {bad.line}: {bad.message}")
@@ -43,6 +47,18 @@ fn main() -> u8 {
   }
 
   0
+}
+
+// `cli.read` keeps an option's last value, and its `reject_repeats` would refuse a second --max-gap
+// too.
+fn plans_given() -> Int {
+  var count = 0
+  for word in Env.args() {
+    if word == "--" { break }
+    if word == "--plan" or word.starts_with("--plan=") { count += 1 }
+  }
+
+  count
 }
 
 fn output_for(options: Options) -> Text {
