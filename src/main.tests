@@ -1423,3 +1423,52 @@ test "however its options are written, a run never leaves out a plan that it was
     }
   })
 }
+
+test "after an overload, a task is only marked if it widens that swing" with scenarios {
+  with_joints(["A,elbow"], () => {
+    tasks = [task_row("A,cut", 0, 10), task_row("A,swab", 10, 20), task_row("A,lift", 20, 30)]
+    write_rows(:tasks, tasks)
+    write_file("site/logs/a", five_minute_lines("A,elbow", [0, 30, 0, 10, 0, 10, -5]))
+    expect run_command("site --max-gap 5m") == CommandResult {
+      stdout: """
+        JOINTS, BY LIFE USED
+        Arm  Joint        Life used  Status   Cycles  Fitted    Note
+        A    elbow  at least 14.00%  unknown     3.0  original  lower bound: a range above the table's 20
+
+        TASKS, BY WEAR PER HOUR
+        Task    Wear per hour             Wear   Logged  Unlogged  Hardest on  Note
+        cut   at least 60.00%  at least 10.00%  0:10:00   0:00:00  A elbow     lower bound: a range above the table of A elbow
+        lift  at least 12.00%   at least 2.00%  0:10:00   0:00:00  A elbow     lower bound: a range above the table of A elbow
+        swab           12.00%            2.00%  0:10:00   0:00:00  A elbow
+
+        WHAT USED EACH JOINT'S LIFE
+        Arm  Joint  Task  Life used
+        A    elbow  cut      10.00%
+        A    elbow  lift      2.00%
+        A    elbow  swab      2.00%
+
+        A joint is watched once it has used 50% of its life.
+        A log counts as continuous if its samples are at most 300s apart.
+
+        """,
+    }
+  })
+}
+
+test "a gentle task that followed an overload leaves a new part comfortable" with scenarios {
+  with_joints(["A,elbow"], () => {
+    write_rows(:tasks, [task_row("A,cut", 0, 10), task_row("A,swab", 10, 20)])
+    write_rows(:replacements, ["A,elbow,2026-04-01"])
+    write_file("site/logs/a", five_minute_lines("A,elbow", [0, 30, 0, 10, 0]))
+    tables = """
+      JOINTS, BY LIFE USED AFTER THE PLAN
+      Arm  Joint    Now  Plan adds   After  Status       Runs out  Note
+      A    elbow  0.00%     12.00%  12.00%  comfortable
+
+      WHAT THE PLAN WOULD USE
+      Arm  Joint  Task  Planned  Wear per hour    Adds  Based on  From
+      A    elbow  swab  1:00:00         12.00%  12.00%   0:10:00
+      """
+    expect run_plan("{plan_header}A,swab,1\n") == forecast_of(tables)
+  })
+}
