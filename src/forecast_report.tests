@@ -46,10 +46,14 @@ fn Log.samples(self, from: Int, through: Int) -> List<(Int, Int)> {
   pairs
 }
 
-// Returns a part that has been through these ticks, with the last step alone given to a task.
+// Returns a part that has been through these ticks.
 fn Log.worn(self, from: Int, through: Int) -> Part {
-  last = shift("last", (through - 1) * tick, through * tick)
-  Part.after(at_seconds(@samples(from, through)), short_lived(), Schedule([last]), 1h)
+  Part.after(at_seconds(@samples(from, through)), short_lived(), Schedule([]), 1h)
+}
+
+// How far the part's half cycles go above the table in all. Making or widening one raises this.
+fn excess(part: Part) -> Int {
+  (part.counter.closed + part.counter.closed + part.counter.open).sum(range => max(range - 20, 0))
 }
 
 fn Log.seen(self, task: Str) -> Seen {
@@ -63,10 +67,10 @@ fn Log.seen(self, task: Str) -> Seen {
         and within.all(sample => sample.1 == within[0].1)
       for at in 1..within.size {
         now = within[at].0 / tick
-        part = @worn(first, now)
-        if part.tasks_beyond_table.has("last") { seen.is_above = true }
+        (before, part) = (@worn(first, now - 1), @worn(first, now))
+        if excess(part) > excess(before) { seen.is_above = true }
         if not is_stuck and within[at].0 - within[at - 1].0 == tick {
-          seen.damage += part.damage - @worn(first, now - 1).damage
+          seen.damage += part.damage - before.damage
           seen.seconds += tick
         }
       }

@@ -10,6 +10,7 @@ import ./rainflow { Counter }
 import ./schedule { Schedule, Shift }
 import ./spans { Span }
 import ./stuck { is_stuck }
+import ./swings { makes_a_swing_above }
 import ./units { Load }
 
 // Damage is counted in units of which `units.whole_life` wear a part out. A task's pace is kept in
@@ -50,6 +51,11 @@ pub fn Part.after(
     result.paced_micros(task) <= task_micros(schedule.shifts, task, samples)
   }
 
+  // A task is marked exactly if it made a swing above the table, or widened one.
+  claim every task: Text {
+    result.tasks_beyond_table.has(task) == has_overloaded(task, samples, curve, schedule, max_gap)
+  }
+
   var part = Part { curve }
   var judged: Span? = none, is_shift_stuck = false  // Each shift is judged just once.
   for at, sample in samples {
@@ -57,6 +63,11 @@ pub fn Part.after(
     invariant part.counter.loads == loads_of(samples[..at]) and part.curve == curve
     invariant every task: Text {
       part.paced_micros(task) <= task_micros(schedule.shifts, task, samples[..at])
+    }
+
+    invariant every task: Text {
+      part.tasks_beyond_table.has(task)
+        == has_overloaded(task, samples[..at], curve, schedule, max_gap)
     }
 
     previous = samples[max(at - 1, 0)]

@@ -95,3 +95,19 @@ test "a task's pace has each second of its rows that led up to a continuous samp
     expect (part.sound_pace_by_task.get(task)?.time else 0s) == (expected.get(task) else 0) * 1s
   }
 }
+
+type Height = Int where 0 <= it <= 6
+
+test "a step is marked exactly if the half cycles above the table aren't as they were" (
+  heights: List<Height>,
+) {
+  // Each step is a task of its own.
+  samples = each_second(0, heights.map(height => height * 5))
+  schedule = Schedule(List.filled_by(samples.size, at => shift("{at + 1}", at, at + 1)))
+  marked = Part.after(samples, short_lived(), schedule, 2s).tasks_beyond_table
+  above = List.filled_by(samples.size, at => {
+    worn_by(samples[..at + 1]).counter.half_cycles_by_range().filter(((range, _)) => range > 20)
+  })
+
+  for at in 1..samples.size { expect marked.has("{at}") == (above[at] != above[at - 1]) }
+}

@@ -44,6 +44,14 @@ pub spec fn watch(loads: [Load], size: Int) -> Watcher {
 // How many times the load rose or fell by at least `size`, in turn.
 pub spec fn swing_count(loads: [Load], size: Int) -> Int { watch(loads, size).swings }
 
+// Whether one more load makes a swing of more than `top`, or widens one. Either way, there's a size
+// above `top` that one more swing now reaches.
+pub spec fn makes_a_swing_above(loads: [Load], next: Load, top: Int) -> Bool {
+  any size: Int {
+    size > top and swing_count(loads + [next], size) > swing_count(loads, size)
+  }
+}
+
 // Whether `few` is `many` with some loads left out.
 pub spec fn is_thinned(few: [Load], many: [Load]) -> Bool {
   last = few.last() else return true

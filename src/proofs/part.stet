@@ -38,3 +38,21 @@ proof fn each_step_adds_its_overlap(shifts: [Shift], samples: [Sample]) {
     each_step_adds_its_overlap(shifts[..shifts.size - 1], samples)
   }
 }
+
+// Whether a step that this task pays for made a swing above the table, or widened one.
+spec fn has_overloaded(
+  task: Text,
+  samples: [Sample],
+  curve: Curve,
+  schedule: Schedule,
+  max_gap: MaxGap,
+) -> Bool {
+  last = samples.last() else return false
+  earlier = samples[..samples.size - 1]
+  previous = earlier.last() else return false
+  has_overloaded(task, earlier, curve, schedule, max_gap)
+    or (previous.time <= last.time
+      and shift_behind(Span { start: previous.time, end: last.time }, schedule, max_gap)?.task
+        == task
+      and makes_a_swing_above(loads_of(earlier), last.load, curve.top_range()))
+}
