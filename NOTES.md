@@ -30,6 +30,7 @@
 16. A run that gives an answer has read every sample that was in the logs throughout it.
 17. Whole lines added to a log's end never stop a run.
 18. Time outside a task's rows never counts toward its rate.
+19. A task that neither made nor widened a swing above the table is never marked for one.
 
 ## Other rules
 - A joint is "comfortably within its life" only while it has used less than half of it.
@@ -37,7 +38,7 @@
   tables have to allow for the mean load that a joint works at.
 - Below a table, its lowest slope goes on, unless the table gives an endurance limit. Above it, nothing
   is guessed: the cycle costs what the top row does. The joint is marked as a lower bound until its
-  part is replaced, and the task for good.
+  part is replaced, and a task that made or widened the swing for good.
 - A swing that nothing has paired yet counts as half a cycle.
 - Between a table's rows, life follows a straight line on log-log axes. A table needs two rows with a
   number of cycles, and may not give a larger range a longer life. A fraction of a cycle is dropped.

@@ -52,7 +52,8 @@ joint's log is continuous. A stretch that crosses the start of a row of tasks.cs
 damage, but only its time from that start, and time after a row's last sample doesn't count. So the
 rate differs from Wear over Logged where a log has holes or a row ends between samples, and it's a
 lower bound if one of the joints has no such stretch. A task's wear and its rate are both lower bounds
-if it took a joint above its table.
+if it took a joint above its table. That means that it made a swing above the table, or widened one.
+Returning to a load that the swing had already reached does neither.
 
 `out/fatigue example --cycles` prints the cycle counts as CSV, with the columns arm, joint, range,
 cycles and lower_bound. The last is `yes` on every row of a joint whose life used the report gives as
@@ -213,9 +214,10 @@ and tables as they were read, and end with exact figures and statuses. So for al
 - Proved: a joint's load is called stuck exactly if, within one of its arm's rows in tasks.csv, its
   present part's samples all have one load and span ten minutes or more. Then it's a lower bound, and
   its status isn't comfortable.
+- Proved: a task is found to have taken a part above its table exactly if a movement that's charged to
+  it made a swing above the table, or widened one.
 - Only tested: the length of the unlogged time, marking a joint that has no samples or a cycle above
-  its table, the reasons in a note, and marking a task. A gentle task that follows an overload can be
-  wrongly marked as above the table, in a forecast too (see REVIEWS.md).
+  its table, the reasons in a note, and marking a task's figures from what was found for each part.
 - Only tested: that the report and `--cycles` list the same joints, and mark the same ones.
 - Not known: work outside any task that left no sample, or that fell between two continuous runs. A
   joint can be called comfortable in spite of it, so list all work in tasks.csv.

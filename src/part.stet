@@ -6,12 +6,12 @@ import ./coverage { MaxGap }
 import ./curve { Curve }
 import ./history { Sample, is_in_order, loads_of }
 import ./pace { Pace }
-import ./rainflow { Counter }
+import ./rainflow { Counter, Growth, half_cycles_are_swings }
 import ./schedule { Schedule, Shift }
 import ./spans { Span }
 import ./stuck { is_stuck }
-import ./swings { makes_a_swing_above }
-import ./units { Load }
+import ./swings { makes_a_swing_above, swing_count }
+import ./units { Load, Range }
 
 // Damage is counted in units of which `units.whole_life` wear a part out. A task's pace is kept in
 // two halves: `stuck` from the shifts in which this part's load was stuck, and `sound` from the
@@ -74,7 +74,7 @@ pub fn Part.after(
     step = Span { start: previous.time, end: sample.time }
     payer = shift_behind(step, schedule, max_gap)
     proof each_step_adds_its_overlap(schedule.shifts, samples[..at + 1])
-    damage = part.bear(sample.load, payer?.task)
+    growth = part.bear(sample.load, payer?.task)
     shift = payer else continue
     if judged != shift.span {
       judged = shift.span
@@ -84,15 +84,10 @@ pub fn Part.after(
     if step.length() <= max_gap {
       edit paces = if is_shift_stuck { part.stuck_pace_by_task } else { part.sound_pace_by_task }
       time = step.since(shift.span.start).length()
-      paces.get_or_insert(shift.task, Pace {}).add(Pace { damage, time })
+      paces.get_or_insert(shift.task, Pace {}).add(Pace { damage: growth.damage, time })
     }
 
-    // Any cycle that this step closed lies within the last swing.
-    if sample.load != previous.load
-        and part.counter.open.last() is some(swing)
-        and swing > curve.top_range() {
-      part.tasks_beyond_table.add(shift.task)
-    }
+    if growth.widest > curve.top_range() { part.tasks_beyond_table.add(shift.task) }
   }
 
   part
@@ -105,12 +100,18 @@ fn shift_behind(step: Span, schedule: Schedule, max_gap: MaxGap) -> read Shift? 
   if step.length() <= max_gap or shift.span.start <= step.start { shift } else { none }
 }
 
-// Returns the damage that this load adds.
-fn Part.bear(edit self, load: Load, task: Str?) -> i128 {
+// Returns what this load adds.
+fn Part.bear(edit self, load: Load, task: Str?) -> Growth {
   claim @counter.loads == old @counter.loads + [load] and @curve == old @curve
+  claim every top: Range {
+    (result.widest > top) == makes_a_swing_above(old @counter.loads, load, top)
+  }
 
-  added = @counter.add(load, @curve)
-  if added == 0 { return 0 }
+  spec before = @counter
+  growth = @counter.add(load, @curve)
+  proof growth_is_a_swing(before, @counter, load, growth.widest)
+  added = growth.damage
+  if added == 0 { return growth }
 
   @damage += added
   if task is some(name) {
@@ -119,7 +120,7 @@ fn Part.bear(edit self, load: Load, task: Str?) -> i128 {
     @unassigned_damage += added
   }
 
-  added
+  growth
 }
 
 // Whether a cycle was larger than any in the engineers' table, and so may have cost more than it

@@ -36,11 +36,22 @@ pub spec fn Counter.half_cycles_from(self, size: Int) -> Int {
   2 * count_from(@closed, size) + count_from(@open, size)
 }
 
+// Whether `widest` is the largest size that more half cycles reach than before, or 0 for none.
+pub spec fn Counter.has_grown_to(self, widest: Int, before: Counter) -> Bool {
+  (widest == 0 or @half_cycles_from(widest) > before.half_cycles_from(widest)) and every size: Int {
+    if size > widest {
+      @half_cycles_from(size) == before.half_cycles_from(size)
+    } else {
+      size <= 0 or @half_cycles_from(size) >= before.half_cycles_from(size)
+    }
+  }
+}
+
 spec fn count_from(ranges: [Int], size: Int) -> Int { ranges.count(range => range >= size) }
 
 // For every size, there's a half cycle of at least that range for each swing of at least that size
 // in the loads. That settles how many half cycles there are of each range.
-pub proof fn half_cycles_are_swings(counter: Counter, size: Range) {
+pub proof fn half_cycles_are_swings(counter: Counter, size: Int) {
   require size > 0
   claim counter.half_cycles_from(size) == swing_count(counter.loads, size)
 
@@ -63,20 +74,32 @@ pub proof fn thinning_adds_no_damage(few: Counter, many: Counter, curve: Curve) 
   thinning_adds_no_capped_damage(few, many, curve, 2 * max_load)
 }
 
-// Counts the next load, and returns the damage that it adds.
-pub fn Counter.add(edit self, load: Load, curve: Curve) -> i128 {
-  claim @damage(curve) == (old self).damage(curve) + result
-  claim result >= 0
+// What one load adds: its damage, and the range of the widest swing that it made or widened, which
+// is 0 if there's none.
+pub data Growth { damage: i128 = 0, widest: Range = 0 }
+
+fn Growth.widen(edit self, before: Range, after: Range, curve: Curve) {
+  proved require before <= after
+
+  @damage += added_cost(before, after, curve)
+  if after > before { @widest = max(@widest, after) }
+}
+
+// Counts the next load.
+pub fn Counter.add(edit self, load: Load, curve: Curve) -> Growth {
+  claim @damage(curve) == (old self).damage(curve) + result.damage
+  claim result.damage >= 0
   claim @loads == old @loads + [load]
+  claim @has_grown_to(result.widest, old self)
 
   spec was = self
   @loads = proof_only(@loads + [load])
   previous = replace(edit @latest, load) else {
     proof first_load_agrees(@loads, @is_rising)
-    return 0
+    return Growth {}
   }
 
-  if load == previous { return 0 }
+  if load == previous { return Growth {} }
 
   is_rising = load > previous
   if @open.is_empty() or is_rising != @is_rising {
@@ -95,10 +118,14 @@ pub fn Counter.add(edit self, load: Load, curve: Curve) -> i128 {
   @is_rising = is_rising
 
   // The last swing grows by `left`, and is paid for as it grows. So closing a cycle costs no more.
-  var left = (load - previous).abs(), added: i128 = 0
+  var left = (load - previous).abs(), growth = Growth {}
   while closable_range(@open) is some(range) and @open[@open.size - 1] + left >= range {
-    invariant @open.size > 0 and added >= 0 and left >= 0 and @open[@open.size - 1] + left > 0
-    invariant @damage(curve) == (old self).damage(curve) + added
+    invariant @open.size > 0
+      and growth.damage >= 0
+      and left >= 0
+      and @open[@open.size - 1] + left > 0
+    invariant @damage(curve) == (old self).damage(curve) + growth.damage
+    invariant @has_grown_to(growth.widest, old self)
     invariant agrees(@loads, @closed, grown(@open, left), is_rising)
 
     // The swing gets back to where the one before it began, so the two make a cycle. What's left of
@@ -113,7 +140,7 @@ pub fn Counter.add(edit self, load: Load, curve: Curve) -> i128 {
       swing + left,
       is_rising,
     )
-    added += added_cost(swing, range, curve)
+    growth.widen(swing, range, curve)
     left -= range - swing
     @open.truncate(@open.size - 2)
     @closed.push(range)
@@ -121,7 +148,8 @@ pub fn Counter.add(edit self, load: Load, curve: Curve) -> i128 {
 
   swing = @open[@open.size - 1]
   @open[@open.size - 1] = swing + left
-  added + added_cost(swing, swing + left, curve)
+  growth.widen(swing, swing + left, curve)
+  growth
 }
 
 // The swing before the last can become a cycle if it lies within the one before that.

@@ -21,7 +21,7 @@ fn count(loads: [Int]) -> Counter {
 fn damage(loads: [Int]) -> i128 {
   curve = test_curve()
   var counter = Counter(), total: i128 = 0
-  for load in loads { total += counter.add(load, curve) }
+  for load in loads { total += counter.add(load, curve).damage }
   total
 }
 

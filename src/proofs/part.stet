@@ -56,3 +56,20 @@ spec fn has_overloaded(
         == task
       and makes_a_swing_above(loads_of(earlier), last.load, curve.top_range()))
 }
+
+proof fn growth_is_a_swing(before: Counter, after: Counter, load: Load, widest: Range) {
+  require after.loads == before.loads + [load] and after.has_grown_to(widest, before)
+  claim every top: Range {
+    (widest > top) == makes_a_swing_above(before.loads, load, top)
+  }
+
+  prove every size: Int {
+    if size > 0 {
+      before.half_cycles_from(size) == swing_count(before.loads, size)
+        and after.half_cycles_from(size) == swing_count(after.loads, size)
+    }
+  } by {
+    half_cycles_are_swings(before, size)
+    half_cycles_are_swings(after, size)
+  }
+}
