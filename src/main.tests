@@ -1472,3 +1472,15 @@ test "a gentle task that followed an overload leaves a new part comfortable" wit
     expect run_plan("{plan_header}A,swab,1\n") == forecast_of(tables)
   })
 }
+
+test "a task can't have the name that the report gives to no task" with scenarios {
+  with_joints(["A,elbow"], () => {
+    name = each("(no task)", " (no task) ", `"(no task)"`)
+    write_rows(:tasks, ["A,{name},2026-03-02T08:00:00Z,2026-03-02T08:00:02Z"])
+    write_file("site/logs/a.csv", log_header + morning_lines("A,elbow", "Z", [0, 10, 0, 10]))
+    expect run_command(each("site", "site --cycles")) == CommandResult {
+      exit_code: 1,
+      stderr: "fatigue: tasks.csv: line 2: a task can't be named (no task)\n",
+    }
+  })
+}
