@@ -4,6 +4,7 @@ import time
 import unicode
 import ./accounts { Account, watch_percent }
 import ./coverage { MaxGap }
+import ./schedule { no_task }
 import ./task_wear { TaskWear }
 import ./units { format_half_cycles, format_percent, format_range }
 
@@ -127,9 +128,7 @@ fn share_table(joints: [Account]) -> Text {
   var rows: List<List<Text>> = [["Arm", "Joint", "Task", "Life used"]]
   for account in joints {
     var shares = account.part.damage_by_task.map((task, damage) => (copy task, damage))
-    if account.part.unassigned_damage > 0 {
-      shares.push(("(no task)", account.part.unassigned_damage))
-    }
+    if account.part.unassigned_damage > 0 { shares.push((no_task, account.part.unassigned_damage)) }
 
     shares.sort_by(share => (-share.1, share.0[..]))
     for (task, damage) in shares {

@@ -2,8 +2,11 @@
 
 import ./spans { Span }
 
+// What the report calls wear that no task pays for.
+pub const no_task = "(no task)"
+
 // One stretch of work on a task. Many shifts may have the same task.
-pub data Shift { task: Text, span: Span }
+pub data Shift { task: Text, span: Span } where task != no_task
 
 pub type Schedule { pub readonly shifts: List<Shift> }
   claim every at in 1..@shifts.size { @shifts[at - 1].span.end <= @shifts[at].span.start }
