@@ -128,7 +128,7 @@ Each run reads the whole folder and saves nothing. [example/](example) is a smal
 |-|-|-|
 | curves.csv | curve, range, cycles | a row of an engineers' table: the cycles to failure at a peak-to-valley range (not an amplitude). `inf` cycles mark an endurance limit |
 | joints.csv | arm, joint, curve | a joint, and the table that applies to it |
-| tasks.csv | arm, task, start, end | a stretch of work. List work that has no log too, such as work from before logging began |
+| tasks.csv | arm, task, start, end | a stretch of work. List work that has no log too, such as work from before logging began. No task may be named `(no task)` |
 | parked.csv | arm, start, end | a time when the arm was parked, from start up to, but not including, end. The file may be missing, or have only its header |
 | replacements.csv | arm, joint, date | a new part, as a timestamp or a date, which means 00:00 UTC. East of UTC, it has to be a timestamp. The file may have only its header |
 | logs/… | time, arm, joint, load | a sample, in the same unit as the joint's table |

@@ -5,7 +5,7 @@ import ./accounts { Arm, Joint, Listing, is_never_parked_in_a_task }
 import ./curve { Curve, Cycles }
 import ./history { History, Sample }
 import ./rows { BadRow, Layout, Row }
-import ./schedule { Schedule, Shift }
+import ./schedule { Schedule, Shift, no_task }
 import ./spans { Span, union }
 import ./units { Load, Range, parse_load }
 
@@ -73,6 +73,8 @@ fn Site.add_joint(edit self, arm: Str, joint: Str, curve_name: Str) {
 }
 
 fn Site.add_shift(edit self, arm: Str, task: Str, start_cell: Str, end_cell: Str) {
+  if task == no_task { fail BadRow { message: "a task can't be named {no_task}" } }
+
   span = @read_span("a task", start_cell, end_cell)
   @arm(arm).shifts.push(Shift { task, span })
 }
