@@ -1,11 +1,5 @@
 # Notes
 
-## Open questions for the owner
-- May an arm be parked during one of its own tasks? Today that stops the run, by rule 6, since
-  tasks.csv says that it worked and parked.csv that it didn't. If parked.csv won, one mistyped end
-  could hide unlogged tasks and leave a joint comfortable, against rule 3. So a break in a task needs
-  the task's row split around it.
-
 ## Rules that must always hold
 1. Splitting a continuous log into several files never changes the cycle counts.
 2. A joint's accumulated damage never falls until the part is replaced.
@@ -65,8 +59,9 @@
   to a stuck row's first sample is left out with the row, but can still put the task above the table.
 - A lender has the same curve if joints.csv gives it the same curve name. Equal tables under two names
   don't count. Of lenders that tie, the one whose own row is first in joints.csv lends.
-- A plan's hours are read to the nearest microsecond. From there a forecast is exact until it's
-  printed, so a time just short of ten minutes shows as 0:10:00 and gives no rate.
+- A plan's hours are read to the nearest microsecond. From there and the rates' damage, which is in
+  whole units of 1e-18 of a life, a forecast is exact until it's printed. So a time just short of ten
+  minutes shows as 0:10:00 and gives no rate.
 - A second `--plan` is refused even if it names the same file. A second `--max-gap` replaces the first.
 - The site is read before the plan, so if both are bad, the message and the exit code are the site's.
 - Damage is charged to the task that was under way when it rose, so a task that widens an earlier

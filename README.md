@@ -174,6 +174,15 @@ samples are counted, or the run stops with exit code 2 and names a log that chan
 Samples are held in memory. 24 million of them, in 830 MB of logs, took 9 seconds and 430 MB.
 [NOTES.md](NOTES.md) has the finer rules.
 
+## Limits
+- Only a log needs its last line ending, so a table or plan that's cut short is believed.
+- Two ditto marks (`"`) are CSV quotes, and swallow what's between them, even whole rows.
+- A replacement is believed, even during a task.
+- A forecast's rate leaves out wear in a log's holes, and wear sampled after a row's end. A borrowed
+  rate ignores overloads on arms that don't lend.
+- Rounding can put a last digit one low, make Runs out a second early, or break a tie. A task's hours
+  stop growing at about 36,000 years.
+
 ## What's proved, and what's tested
 The proofs hold in every run that produces a report or a forecast. They begin with the samples, tasks
 and tables as they were read, and end with exact figures and statuses. So for all the rules below:
@@ -267,5 +276,5 @@ and tables as they were read, and end with exact figures and statuses. So for al
   Runs out, the order of the joints, and the figures in Plan adds and the second table.
 - Only tested: that splitting a log leaves the printed forecast the same.
 
-Indexes and arithmetic that aren't proved safe are checked at run time, and stop the program rather
-than give a wrong figure.
+Indexes and whole-number arithmetic that aren't proved safe are checked at run time, and stop the
+program rather than overflow. Lengths of time stop growing instead, as [Limits](#limits) says.

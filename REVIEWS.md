@@ -1,4 +1,6 @@
 # Reviews
+Each review describes the program at the commit that it names. README.md and NOTES.md say what holds
+today.
 
 ## 2027-01-07, at 4606a99
 Two bugs were found. All that follows was seen in the built program.
