@@ -94,10 +94,7 @@ pub fn Counter.add(edit self, load: Load, curve: Curve) -> Growth {
 
   spec was = self
   @loads = proof_only(@loads + [load])
-  previous = replace(edit @latest, load) else {
-    proof first_load_agrees(@loads, @is_rising)
-    return Growth {}
-  }
+  previous = replace(edit @latest, load) else return Growth {}
 
   if load == previous { return Growth {} }
 
@@ -126,6 +123,8 @@ pub fn Counter.add(edit self, load: Load, curve: Curve) -> Growth {
       and @open[@open.size - 1] + left > 0
     invariant @damage(curve) == (old self).damage(curve) + growth.damage
     invariant @has_grown_to(growth.widest, old self)
+
+    // With `left` added to the last swing, the counts are already those of the loads.
     invariant agrees(@loads, @closed, grown(@open, left), is_rising)
 
     // The swing gets back to where the one before it began, so the two make a cycle. What's left of

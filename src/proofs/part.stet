@@ -63,6 +63,7 @@ proof fn growth_is_a_swing(before: Counter, after: Counter, load: Load, widest: 
     (widest > top) == makes_a_swing_above(before.loads, load, top)
   }
 
+  // Both counters agree with the swings of their loads, so what grew in one grew in the other.
   prove every size: Int {
     if size > 0 {
       before.half_cycles_from(size) == swing_count(before.loads, size)

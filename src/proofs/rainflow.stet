@@ -33,11 +33,6 @@ spec fn agrees(loads: [Load], closed: [Int], open: [Int], is_rising: Bool) -> Bo
   every size: Int { size <= 0 or agrees_at(loads, closed, open, is_rising, size) }
 }
 
-proof fn first_load_agrees(loads: [Load], is_rising: Bool) {
-  require loads.size <= 1
-  claim agrees(loads, [], [], is_rising)
-}
-
 proof fn new_swing_agrees(loads: [Load], closed: [Int], open: [Int], was_rising: Bool, load: Load) {
   require agrees(loads, closed, open, was_rising) and loads.size > 0
 
