@@ -28,7 +28,7 @@ const bad_input: u8 = 1
 const unreadable_input: u8 = 2
 const lost_output: u8 = 3
 
-fn main() -> u8 {
+pub fn main() -> u8 {
   options = cli.read<Options>("fatigue") catch e { return cli.report(e) }
   if plans_given() > 1 {
     return cli.report(cli.invalid("fatigue", "--plan can only be given once"))

@@ -1,40 +1,19 @@
 // These tests run the real main on a simulated machine.
+
 import sim
 import server/scenarios {
   CommandResult, read_file, remove_file, run_command, start_command, wait, write_file,
 }
-import ./rows { Layout }
-
-// Runs a test's commands beside a site with one arm, which has no logs yet.
-fn with_site(scene: fn()) {
-  files: [(Str, [u8])] = [
-    ("site/curves.csv", "curve,range,cycles\nsteel,10,50\nsteel,20,10\n"),
-    ("site/joints.csv", "arm,joint,curve\nA,elbow,steel\nA,wrist,steel\n"),
-    ("site/tasks.csv", "arm,task,start,end\nA,cut,2020-01-06T08:00:00Z,2020-01-06T08:00:08Z\n"),
-    ("site/replacements.csv", "arm,joint,date\n"),
-    ("site/logs/.keep", "A hidden file isn't a log."),
-  ]
-  scenarios.run(main, autostart: false, files: files, scene)
+import ./scenes/helpers {
+  Zone, cycles_header, log_header, march_2, needs_timestamp, standard_cycles, standard_loads,
+  standard_rows, task_row, with_joints, with_site, write_rows,
 }
-
-const log_header = "time,arm,joint,load\n"
 
 // Returns a log's lines, with a sample for each second from the start of the site's task.
 fn log_lines(joint: Str, loads: [Int]) -> List<Text> {
   start = Moment.from_seconds(1_578_297_600)
   List.filled_by(loads.size, at => "{start + at * 1s},A,{joint},{loads[at]}\n")
 }
-
-const standard_loads = [-2, 1, -3, 5, -1, 3, -4, 4, -2]
-const cycles_header = "arm,joint,range,cycles,lower_bound\n"
-
-// Returns what --cycles lists for a joint, written as "arm,joint", that logged the standard's
-// loads.
-fn standard_rows(joint: Str) -> Text {
-  ["9,0.5", "8,1.0", "6,0.5", "4,1.5", "3,0.5"].map(count => "{joint},{count},no\n").join("")
-}
-
-const standard_cycles = cycles_header + standard_rows("A,elbow") + "A,wrist,0,0.0,yes\n"
 
 test "the example in ASTM E1049 has the same cycles wherever it's split" with scenarios {
   with_site(() => {
@@ -315,21 +294,6 @@ test "a log at 60 Hz is whole if --max-gap is its longest step" with scenarios {
   })
 }
 
-// Replaces one of the site's tables.
-fn write_rows(layout: Layout, rows: [Text]) {
-  write_file("site/{layout.name}.csv", "{layout.columns}\n{rows.map(row => "{row}\n").join("")}")
-}
-
-// Runs a test's commands beside a site that has these joints, each written as "arm,joint", and no
-// tasks or logs yet.
-fn with_joints(joints: [Str], scene: fn()) {
-  with_site(() => {
-    write_rows(:joints, joints.map(joint => "{joint},steel"))
-    write_rows(:tasks, [])
-    scene()
-  })
-}
-
 // Returns a log's lines, with a sample for each second from 08:00 on 2026-03-02 in this zone.
 fn morning_lines(joint: Str, zone: Str, loads: [Int]) -> Text {
   lines = List.filled_by(loads.size, at => {
@@ -340,13 +304,6 @@ fn morning_lines(joint: Str, zone: Str, loads: [Int]) -> Text {
 }
 
 const six_cycles = [0, 20, 0, 20, 0, 20, 0, 20, 0, 20, 0, 20, 0]
-
-fn needs_timestamp(joint: Str, date: Str) -> CommandResult {
-  CommandResult {
-    exit_code: 1,
-    stderr: "fatigue: replacements.csv: {joint} needs a timestamp in place of {date}, since the site has times east of UTC\n",
-  }
-}
 
 test "if a log is written east of UTC, a replacement needs a timestamp" with scenarios {
   with_joints(["north,elbow"], () => {
@@ -395,21 +352,6 @@ test "at UTC and west of it, a replacement may have only a date" with scenarios 
     }
   })
 }
-
-table Zone    | suffix: Str | minutes_east: Int {
-  utc         | "Z"         | 0
-  plus_zero   | "+00:00"    | 0
-  minus_zero  | "-00:00"    | 0
-  minute_west | "-00:01"    | -1
-  new_york    | "-05:00"    | -300
-  minute_east | "+00:01"    | 1
-  japan       | "+0900"     | 540
-}
-
-// Writes a time as it's shown by a clock in this zone.
-fn Zone.stamp(self, time: Moment) -> Text { "{time + @minutes_east * 1m}".replace("Z", @suffix) }
-
-const march_2 = Moment.from_seconds(1_772_409_600)  // This is 00:00 UTC on 2026-03-02.
 
 type MinuteOfDay = Int where 0 <= it < 1440
 
@@ -658,11 +600,6 @@ test "a sample is refused just if it's over a day ahead, in any zone and any pie
     run = run_command("site")
     expect run.stderr == expected and run.exit_code == if expected.is_empty() { 0 } else { 1 }
   })
-}
-
-// Returns a row of tasks.csv for an "arm,task", between these minutes after 08:00 on 2026-03-02.
-fn task_row(work: Str, from: Int, to: Int) -> Text {
-  "{work},{march_2 + 8h + from * 1m},{march_2 + 8h + to * 1m}"
 }
 
 const plan_header = "arm,task,hours\n"

@@ -1,0 +1,75 @@
+// What the scenes share. A scene is a test that runs the real main on a simulated machine.
+
+import server/scenarios { CommandResult, write_file }
+import ../main
+import ../rows { Layout }
+
+pub const march_2 = Moment.from_seconds(1_772_409_600)  // This is 00:00 UTC on 2026-03-02.
+
+// Runs a test's commands beside a site with one arm, which has no logs yet.
+pub fn with_site(scene: fn()) {
+  files: [(Str, [u8])] = [
+    ("site/curves.csv", "curve,range,cycles\nsteel,10,50\nsteel,20,10\n"),
+    ("site/joints.csv", "arm,joint,curve\nA,elbow,steel\nA,wrist,steel\n"),
+    ("site/tasks.csv", "arm,task,start,end\nA,cut,2020-01-06T08:00:00Z,2020-01-06T08:00:08Z\n"),
+    ("site/replacements.csv", "arm,joint,date\n"),
+    ("site/logs/.keep", "A hidden file isn't a log."),
+  ]
+  scenarios.run(main.main, autostart: false, files: files, scene)
+}
+
+// Runs a test's commands beside a site that has these joints, each written as "arm,joint", and no
+// tasks or logs yet.
+pub fn with_joints(joints: [Str], scene: fn()) {
+  with_site(() => {
+    write_rows(:joints, joints.map(joint => "{joint},steel"))
+    write_rows(:tasks, [])
+    scene()
+  })
+}
+
+// Replaces one of the site's tables.
+pub fn write_rows(layout: Layout, rows: [Text]) {
+  write_file("site/{layout.name}.csv", "{layout.columns}\n{rows.map(row => "{row}\n").join("")}")
+}
+
+// Returns a row of tasks.csv for an "arm,task", between these minutes after 08:00 on 2026-03-02.
+pub fn task_row(work: Str, from: Int, to: Int) -> Text {
+  "{work},{march_2 + 8h + from * 1m},{march_2 + 8h + to * 1m}"
+}
+
+pub table Zone | suffix: Str | minutes_east: Int {
+  utc          | "Z"         | 0
+  plus_zero    | "+00:00"    | 0
+  minus_zero   | "-00:00"    | 0
+  minute_west  | "-00:01"    | -1
+  new_york     | "-05:00"    | -300
+  minute_east  | "+00:01"    | 1
+  japan        | "+0900"     | 540
+}
+
+// Writes a time as it's shown by a clock in this zone.
+pub fn Zone.stamp(self, time: Moment) -> Text {
+  "{time + @minutes_east * 1m}".replace("Z", @suffix)
+}
+
+pub const log_header = "time,arm,joint,load\n"
+
+pub const standard_loads = [-2, 1, -3, 5, -1, 3, -4, 4, -2]
+
+pub const cycles_header = "arm,joint,range,cycles,lower_bound\n"
+
+// Returns what --cycles lists for a joint, written as "arm,joint", that logged the standard's
+// loads.
+pub fn standard_rows(joint: Str) -> Text {
+  ["9,0.5", "8,1.0", "6,0.5", "4,1.5", "3,0.5"].map(count => "{joint},{count},no\n").join("")
+}
+
+pub const standard_cycles = cycles_header + standard_rows("A,elbow") + "A,wrist,0,0.0,yes\n"
+
+pub fn needs_timestamp(joint: Str, date: Str) -> CommandResult {
+  CommandResult {
+    exit_code: 1,
+    stderr: "fatigue: replacements.csv: {joint} needs a timestamp in place of {date}, since the site has times east of UTC\n",
+  }
+}
