@@ -5,8 +5,9 @@ import server/scenarios {
   CommandResult, read_file, remove_file, run_command, start_command, wait, write_file,
 }
 import ./scenes/helpers {
-  Zone, cycles_header, log_header, march_2, needs_timestamp, standard_cycles, standard_loads,
-  standard_rows, task_row, with_joints, with_site, write_rows,
+  Zone, cycles_header, forecast_of, log_header, march_2, needs_timestamp, plan_header, printed,
+  refused, run_plan, standard_cycles, standard_loads, standard_rows, task_row, with_joints,
+  with_site, write_rows,
 }
 
 // Returns a log's lines, with a sample for each second from the start of the site's task.
@@ -90,10 +91,9 @@ test "where arms and joints share names, a piece never goes to another joint" wi
     for cut in 0..lines.size {
       write_file("site/logs/a", header + lines[..cut].join(""))
       write_file("site/logs/b", lines[cut..].join(""))
-      expect run_command("site --cycles") == CommandResult {
-        exit_code: 1,
-        stderr: "fatigue: logs/b: line 1: this log needs a header, since its columns fit more than one order\n",
-      }
+      expect run_command("site --cycles") == refused(
+        "logs/b: line 1: this log needs a header, since its columns fit more than one order"
+      )
 
       write_file("site/logs/b", header + lines[cut..].join(""))
       expect run_command("site --cycles") == CommandResult {
@@ -196,10 +196,7 @@ test "a log that's cut inside a quoted cell is refused" with scenarios {
   with_site(() => {
     write_file("site/logs/a", "time,arm,joint,load,note\n2020-01-06T08:00:00Z,A,elbow,1,\"two\n")
     write_file("site/logs/b", "lines\"\n2020-01-06T08:00:01Z,A,elbow,2,\n")
-    expect run_command("site") == CommandResult {
-      exit_code: 1,
-      stderr: "fatigue: logs/b: line 1: an unquoted cell contains a quote\n",
-    }
+    expect run_command("site") == refused("logs/b: line 1: an unquoted cell contains a quote")
   })
 }
 
@@ -242,29 +239,21 @@ test "swings once a minute outside any task leave neither joint comfortable" wit
 test "bad input stops the run, and the message says where it is" with scenarios {
   with_site(() => {
     write_file("site/logs/a.csv", log_header + "\n2020-01-06T08:00:00Z,A,elbow,?\n")
-    expect run_command("site") == CommandResult {
-      exit_code: 1,
-      stderr: "fatigue: logs/a.csv: line 3: expected a load from -1e12 to 1e12, but found \"?\"\n",
-    }
+    expect run_command("site")
+      == refused("logs/a.csv: line 3: expected a load from -1e12 to 1e12, but found \"?\"")
 
     write_file("site/logs/a.csv", log_header + "2020-01-06T08:00:00Z,A,elbow,1")
-    expect run_command("site") == CommandResult {
-      exit_code: 1,
-      stderr: "fatigue: logs/a.csv: line 2: the line has no ending, so the log may have been cut short\n",
-    }
+    expect run_command("site")
+      == refused("logs/a.csv: line 2: the line has no ending, so the log may have been cut short")
 
     write_file("site/logs/a.csv", log_lines("elbow", [1])[0])
     write_file("site/logs/b.csv", log_lines("elbow", [2])[0])
-    expect run_command("site") == CommandResult {
-      exit_code: 1,
-      stderr: "fatigue: the logs give A elbow two different loads at 2020-01-06T08:00:00.000Z\n",
-    }
+    expect run_command("site")
+      == refused("the logs give A elbow two different loads at 2020-01-06T08:00:00.000Z")
 
     write_file("site/tasks.csv", "")
-    expect run_command("site") == CommandResult {
-      exit_code: 1,
-      stderr: "fatigue: tasks.csv: line 1: expected a header with the columns arm,task,start,end\n",
-    }
+    expect run_command("site")
+      == refused("tasks.csv: line 1: expected a header with the columns arm,task,start,end")
   })
 }
 
@@ -331,25 +320,20 @@ test "at UTC and west of it, a replacement may have only a date" with scenarios 
     write_file("site/logs/a.csv", log_header + morning_lines("north,elbow", "+00:00", six_cycles))
     write_rows(:tasks, ["north,cut,2026-03-02T03:00:00-05:00,2026-03-02T03:00:12-05:00"])
     write_rows(:replacements, ["north,elbow,2026-03-02"])
-    expect run_command("site") == CommandResult {
-      stdout: """
-        JOINTS, BY LIFE USED
-        Arm    Joint  Life used  Status  Cycles  Fitted      Note
-        north  elbow     60.00%  watch      6.0  2026-03-02
+    tables = """
+      JOINTS, BY LIFE USED
+      Arm    Joint  Life used  Status  Cycles  Fitted      Note
+      north  elbow     60.00%  watch      6.0  2026-03-02
 
-        TASKS, BY WEAR PER HOUR
-        Task  Wear per hour    Wear   Logged  Unlogged  Hardest on   Note
-        cut       18000.00%  60.00%  0:00:12   0:00:00  north elbow
+      TASKS, BY WEAR PER HOUR
+      Task  Wear per hour    Wear   Logged  Unlogged  Hardest on   Note
+      cut       18000.00%  60.00%  0:00:12   0:00:00  north elbow
 
-        WHAT USED EACH JOINT'S LIFE
-        Arm    Joint  Task  Life used
-        north  elbow  cut      60.00%
-
-        A joint is watched once it has used 50% of its life.
-        A log counts as continuous if its samples are at most 5s apart.
-
-        """,
-    }
+      WHAT USED EACH JOINT'S LIFE
+      Arm    Joint  Task  Life used
+      north  elbow  cut      60.00%
+      """
+    expect run_command("site") == printed(tables)
   })
 }
 
@@ -453,26 +437,21 @@ test "a joint whose load was stuck for ten minutes of a task is a lower bound" w
     lines =
       five_minute_lines("north,elbow", [0, 10, 0]) + five_minute_lines("north,wrist", [7, 7, 7])
     write_file("site/logs/a.csv", log_header + lines)
-    expect run_command("site --max-gap 5m") == CommandResult {
-      stdout: """
-        JOINTS, BY LIFE USED
-        Arm    Joint       Life used  Status       Cycles  Fitted    Note
-        north  elbow           2.00%  comfortable     1.0  original
-        north  wrist  at least 0.00%  unknown         0.0  original  lower bound: load stuck during cut
+    tables = """
+      JOINTS, BY LIFE USED
+      Arm    Joint       Life used  Status       Cycles  Fitted    Note
+      north  elbow           2.00%  comfortable     1.0  original
+      north  wrist  at least 0.00%  unknown         0.0  original  lower bound: load stuck during cut
 
-        TASKS, BY WEAR PER HOUR
-        Task  Wear per hour   Wear   Logged  Unlogged  Hardest on   Note
-        cut          12.00%  2.00%  0:10:00   0:00:00  north elbow
+      TASKS, BY WEAR PER HOUR
+      Task  Wear per hour   Wear   Logged  Unlogged  Hardest on   Note
+      cut          12.00%  2.00%  0:10:00   0:00:00  north elbow
 
-        WHAT USED EACH JOINT'S LIFE
-        Arm    Joint  Task  Life used
-        north  elbow  cut       2.00%
-
-        A joint is watched once it has used 50% of its life.
-        A log counts as continuous if its samples are at most 300s apart.
-
-        """,
-    }
+      WHAT USED EACH JOINT'S LIFE
+      Arm    Joint  Task  Life used
+      north  elbow  cut       2.00%
+      """
+    expect run_command("site --max-gap 5m") == printed(tables, max_gap: "300s")
   })
 }
 
@@ -486,27 +465,22 @@ test "a load isn't stuck if it's brief, an old part's, or moves at the task's en
       five_minute_lines("north,grip", [7, 7, 17]),
     ]
     write_file("site/logs/a.csv", log_header + lines.join(""))
-    expect run_command("site --max-gap 5m") == CommandResult {
-      stdout: """
-        JOINTS, BY LIFE USED
-        Arm    Joint  Life used  Status       Cycles  Fitted      Note
-        north  grip       1.00%  comfortable     0.5  original
-        north  elbow      0.00%  comfortable     0.0  original
-        north  wrist      0.00%  comfortable     0.0  2026-03-03
+    tables = """
+      JOINTS, BY LIFE USED
+      Arm    Joint  Life used  Status       Cycles  Fitted      Note
+      north  grip       1.00%  comfortable     0.5  original
+      north  elbow      0.00%  comfortable     0.0  original
+      north  wrist      0.00%  comfortable     0.0  2026-03-03
 
-        TASKS, BY WEAR PER HOUR
-        Task  Wear per hour   Wear   Logged  Unlogged  Hardest on  Note
-        cut           6.00%  1.00%  0:10:00   0:00:00  north grip
+      TASKS, BY WEAR PER HOUR
+      Task  Wear per hour   Wear   Logged  Unlogged  Hardest on  Note
+      cut           6.00%  1.00%  0:10:00   0:00:00  north grip
 
-        WHAT USED EACH JOINT'S LIFE
-        Arm    Joint  Task  Life used
-        north  grip   cut       1.00%
-
-        A joint is watched once it has used 50% of its life.
-        A log counts as continuous if its samples are at most 300s apart.
-
-        """,
-    }
+      WHAT USED EACH JOINT'S LIFE
+      Arm    Joint  Task  Life used
+      north  grip   cut       1.00%
+      """
+    expect run_command("site --max-gap 5m") == printed(tables, max_gap: "300s")
   })
 }
 
@@ -521,27 +495,22 @@ test "a stuck load is the note's last reason, and names the earliest task" with 
       "site/logs/a.csv",
       log_header + five_minute_lines("north,elbow", [0, 10, 0, 0, 0, 0, 0]),
     )
-    expect run_command("site --max-gap 5m") == CommandResult {
-      stdout: """
-        JOINTS, BY LIFE USED
-        Arm    Joint       Life used  Status   Cycles  Fitted    Note
-        north  elbow  at least 2.00%  unknown     1.0  original  lower bound: 0:01:00 of work unlogged, load stuck during swab
+    tables = """
+      JOINTS, BY LIFE USED
+      Arm    Joint       Life used  Status   Cycles  Fitted    Note
+      north  elbow  at least 2.00%  unknown     1.0  original  lower bound: 0:01:00 of work unlogged, load stuck during swab
 
-        TASKS, BY WEAR PER HOUR
-        Task  Wear per hour   Wear   Logged  Unlogged  Hardest on   Note
-        lift         12.00%  2.00%  0:10:00   0:00:00  north elbow
-        cut           0.00%  0.00%  0:12:30   0:01:00
-        swab          0.00%  0.00%  0:10:00   0:00:00
+      TASKS, BY WEAR PER HOUR
+      Task  Wear per hour   Wear   Logged  Unlogged  Hardest on   Note
+      lift         12.00%  2.00%  0:10:00   0:00:00  north elbow
+      cut           0.00%  0.00%  0:12:30   0:01:00
+      swab          0.00%  0.00%  0:10:00   0:00:00
 
-        WHAT USED EACH JOINT'S LIFE
-        Arm    Joint  Task  Life used
-        north  elbow  lift      2.00%
-
-        A joint is watched once it has used 50% of its life.
-        A log counts as continuous if its samples are at most 300s apart.
-
-        """,
-    }
+      WHAT USED EACH JOINT'S LIFE
+      Arm    Joint  Task  Life used
+      north  elbow  lift      2.00%
+      """
+    expect run_command("site --max-gap 5m") == printed(tables, max_gap: "300s")
   })
 }
 
@@ -566,10 +535,9 @@ test "a sample from a clock that's years ahead stops the run" with scenarios {
     right = morning_lines("north,elbow", "Z", [0, 10, 0, 10, 0])
     wrong = morning_lines("north,elbow", "Z", [0, 20, 0]).replace("2026", "2062")
     write_file("site/logs/a.csv", log_header + right + wrong)
-    expect run_command("site") == CommandResult {
-      exit_code: 1,
-      stderr: "fatigue: logs/a.csv: line 7: the sample at 2062-03-02T08:00:00.000Z is more than 24 hours in the future\n",
-    }
+    expect run_command("site") == refused(
+      "logs/a.csv: line 7: the sample at 2062-03-02T08:00:00.000Z is more than 24 hours in the future"
+    )
   })
 }
 
@@ -600,24 +568,6 @@ test "a sample is refused just if it's over a day ahead, in any zone and any pie
     run = run_command("site")
     expect run.stderr == expected and run.exit_code == if expected.is_empty() { 0 } else { 1 }
   })
-}
-
-const plan_header = "arm,task,hours\n"
-
-fn run_plan(plan: Str) -> CommandResult {
-  write_file("plan.csv", plan)
-  run_command("site --plan plan.csv --max-gap 5m")
-}
-
-fn forecast_of(tables: Str) -> CommandResult {
-  stdout = """
-    {tables}
-
-    A joint is watched once it has used 50% of its life.
-    A log counts as continuous if its samples are at most 300s apart.
-
-    """
-  CommandResult { stdout }
 }
 
 // Has A's elbow and wrist cut for ten minutes, and then lift for twenty.
@@ -657,17 +607,14 @@ test "a bad plan exits with 1, and the message says where it is" with scenarios 
       ("A,cut,1,5\n", ": line 2: expected 3 cells, but found 4"),
       (",,\n", " lists no work"),
     )
-    expect run_plan(plan_header + rows)
-      == CommandResult { exit_code: 1, stderr: "fatigue: plan.csv{message}\n" }
+    expect run_plan(plan_header + rows) == refused("plan.csv{message}")
   })
 }
 
 test "a plan needs a header" with scenarios {
   with_site(() => {
-    expect run_plan(each("", "A,cut,1\n")) == CommandResult {
-      exit_code: 1,
-      stderr: "fatigue: plan.csv: line 1: expected a header with the columns arm,task,hours\n",
-    }
+    expect run_plan(each("", "A,cut,1\n"))
+      == refused("plan.csv: line 1: expected a header with the columns arm,task,hours")
   })
 }
 
@@ -929,54 +876,44 @@ const whole_night = "2026-03-02T08:00:10Z,2026-03-03T08:00:00Z"
 test "an arm that's parked between its tasks has no unlogged work" with scenarios {
   with_noisy_night([("A", "elbow", 20), ("A", "wrist", 10)], () => {
     write_rows(:parked, ["A,{whole_night}"])
-    expect run_command("site") == CommandResult {
-      stdout: """
-        JOINTS, BY LIFE USED
-        Arm  Joint  Life used  Status       Cycles  Fitted    Note
-        A    elbow     20.00%  comfortable     3.0  original
-        A    wrist      4.00%  comfortable     2.0  original
+    tables = """
+      JOINTS, BY LIFE USED
+      Arm  Joint  Life used  Status       Cycles  Fitted    Note
+      A    elbow     20.00%  comfortable     3.0  original
+      A    wrist      4.00%  comfortable     2.0  original
 
-        TASKS, BY WEAR PER HOUR
-        Task  Wear per hour    Wear   Logged  Unlogged  Hardest on  Note
-        cut        4320.00%  24.00%  0:00:20   0:00:00  A elbow
+      TASKS, BY WEAR PER HOUR
+      Task  Wear per hour    Wear   Logged  Unlogged  Hardest on  Note
+      cut        4320.00%  24.00%  0:00:20   0:00:00  A elbow
 
-        WHAT USED EACH JOINT'S LIFE
-        Arm  Joint  Task  Life used
-        A    elbow  cut      20.00%
-        A    wrist  cut       4.00%
-
-        A joint is watched once it has used 50% of its life.
-        A log counts as continuous if its samples are at most 5s apart.
-
-        """,
-    }
+      WHAT USED EACH JOINT'S LIFE
+      Arm  Joint  Task  Life used
+      A    elbow  cut      20.00%
+      A    wrist  cut       4.00%
+      """
+    expect run_command("site") == printed(tables)
   })
 }
 
 test "the rest of a partly parked gap still counts, and so does another arm's" with scenarios {
   with_noisy_night([("A", "elbow", 20), ("B", "elbow", 10)], () => {
     write_rows(:parked, ["A,2026-03-02T18:00:00Z,2026-03-03T06:00:00Z"])
-    expect run_command("site") == CommandResult {
-      stdout: """
-        JOINTS, BY LIFE USED
-        Arm  Joint        Life used  Status   Cycles  Fitted    Note
-        A    elbow  at least 20.00%  unknown     3.0  original  lower bound: 11:59:45 of work unlogged
-        B    elbow   at least 4.00%  unknown     3.0  original  lower bound: 23:59:30 of work unlogged
+    tables = """
+      JOINTS, BY LIFE USED
+      Arm  Joint        Life used  Status   Cycles  Fitted    Note
+      A    elbow  at least 20.00%  unknown     3.0  original  lower bound: 11:59:45 of work unlogged
+      B    elbow   at least 4.00%  unknown     3.0  original  lower bound: 23:59:30 of work unlogged
 
-        TASKS, BY WEAR PER HOUR
-        Task  Wear per hour    Wear   Logged  Unlogged  Hardest on  Note
-        cut        2160.00%  24.00%  0:00:40   0:00:00  A elbow
+      TASKS, BY WEAR PER HOUR
+      Task  Wear per hour    Wear   Logged  Unlogged  Hardest on  Note
+      cut        2160.00%  24.00%  0:00:40   0:00:00  A elbow
 
-        WHAT USED EACH JOINT'S LIFE
-        Arm  Joint  Task  Life used
-        A    elbow  cut      20.00%
-        B    elbow  cut       4.00%
-
-        A joint is watched once it has used 50% of its life.
-        A log counts as continuous if its samples are at most 5s apart.
-
-        """,
-    }
+      WHAT USED EACH JOINT'S LIFE
+      Arm  Joint  Task  Life used
+      A    elbow  cut      20.00%
+      B    elbow  cut       4.00%
+      """
+    expect run_command("site") == printed(tables)
   })
 }
 
@@ -1047,18 +984,15 @@ test "a bad row of parked.csv exits with 1, and the message says where it is" wi
       ),
     )
     write_rows(:parked, ["A,{whole_night}", row])
-    expect run_command("site")
-      == CommandResult { exit_code: 1, stderr: "fatigue: parked.csv: line 3: {message}\n" }
+    expect run_command("site") == refused("parked.csv: line 3: {message}")
   })
 }
 
 test "parked.csv needs a header" with scenarios {
   with_site(() => {
     write_file("site/parked.csv", each("", "A,{whole_night}\n"))
-    expect run_command("site") == CommandResult {
-      exit_code: 1,
-      stderr: "fatigue: parked.csv: line 1: expected a header with the columns arm,start,end\n",
-    }
+    expect run_command("site")
+      == refused("parked.csv: line 1: expected a header with the columns arm,start,end")
   })
 }
 
@@ -1083,10 +1017,8 @@ test "an arm can't be parked during its own task, so a wrong year hides no work"
     write_rows(:tasks, ["A,lift,2026-04-01T08:00:00Z,2026-04-01T17:00:00Z"])
     write_rows(:parked, ["A,2026-03-02T08:00:10Z,2062-03-03T08:00:00Z"])
     write_file("plan.csv", "{plan_header}A,lift,1\n")
-    expect run_command(each("site", "site --cycles", "site --plan plan.csv")) == CommandResult {
-      exit_code: 1,
-      stderr: "fatigue: parked.csv: A is parked at 2026-04-01T08:00:00.000Z, during lift in tasks.csv\n",
-    }
+    expect run_command(each("site", "site --cycles", "site --plan plan.csv"))
+      == refused("parked.csv: A is parked at 2026-04-01T08:00:00.000Z, during lift in tasks.csv")
   })
 }
 
@@ -1223,21 +1155,16 @@ test "idle time before a task doesn't lower its rate in a forecast" with scenari
     samples = [("07:45:01", 0), ("08:00:01", 0), ("08:05:00", 10), ("08:10:00", 0)]
     write_file("site/logs/a.csv", log_header + elbow_lines(samples))
     write_file("plan.csv", "{plan_header}A,cut,9\n")
-    expect run_command("site --plan plan.csv --max-gap 15m") == CommandResult {
-      stdout: """
-        JOINTS, BY LIFE USED AFTER THE PLAN
-        Arm  Joint    Now  Plan adds    After  Status         Runs out            Note
-        A    elbow  2.00%    108.00%  110.00%  WILL NOT LAST  8:10:00 during cut
+    tables = """
+      JOINTS, BY LIFE USED AFTER THE PLAN
+      Arm  Joint    Now  Plan adds    After  Status         Runs out            Note
+      A    elbow  2.00%    108.00%  110.00%  WILL NOT LAST  8:10:00 during cut
 
-        WHAT THE PLAN WOULD USE
-        Arm  Joint  Task  Planned  Wear per hour     Adds  Based on  From
-        A    elbow  cut   9:00:00         12.00%  108.00%   0:10:00
-
-        A joint is watched once it has used 50% of its life.
-        A log counts as continuous if its samples are at most 900s apart.
-
-        """,
-    }
+      WHAT THE PLAN WOULD USE
+      Arm  Joint  Task  Planned  Wear per hour     Adds  Based on  From
+      A    elbow  cut   9:00:00         12.00%  108.00%   0:10:00
+      """
+    expect run_command("site --plan plan.csv --max-gap 15m") == printed(tables, max_gap: "900s")
   })
 }
 
@@ -1247,27 +1174,22 @@ test "a step across a changeover gives the new task its damage and only its own 
     write_rows(:tasks, [task_row("A,cut", 0, 10), task_row("A,swab", 10, 20)])
     samples = [("08:00:00", 0), ("08:08:00", 10), ("08:12:00", 0), ("08:20:00", 10)]
     write_file("site/logs/a.csv", log_header + elbow_lines(samples))
-    expect run_command("site --max-gap 10m") == CommandResult {
-      stdout: """
-        JOINTS, BY LIFE USED
-        Arm  Joint  Life used  Status       Cycles  Fitted    Note
-        A    elbow      3.00%  comfortable     1.5  original
+    tables = """
+      JOINTS, BY LIFE USED
+      Arm  Joint  Life used  Status       Cycles  Fitted    Note
+      A    elbow      3.00%  comfortable     1.5  original
 
-        TASKS, BY WEAR PER HOUR
-        Task  Wear per hour   Wear   Logged  Unlogged  Hardest on  Note
-        swab         12.00%  2.00%  0:10:00   0:00:00  A elbow
-        cut           7.50%  1.00%  0:10:00   0:00:00  A elbow
+      TASKS, BY WEAR PER HOUR
+      Task  Wear per hour   Wear   Logged  Unlogged  Hardest on  Note
+      swab         12.00%  2.00%  0:10:00   0:00:00  A elbow
+      cut           7.50%  1.00%  0:10:00   0:00:00  A elbow
 
-        WHAT USED EACH JOINT'S LIFE
-        Arm  Joint  Task  Life used
-        A    elbow  swab      2.00%
-        A    elbow  cut       1.00%
-
-        A joint is watched once it has used 50% of its life.
-        A log counts as continuous if its samples are at most 600s apart.
-
-        """,
-    }
+      WHAT USED EACH JOINT'S LIFE
+      Arm  Joint  Task  Life used
+      A    elbow  swab      2.00%
+      A    elbow  cut       1.00%
+      """
+    expect run_command("site --max-gap 10m") == printed(tables, max_gap: "600s")
   })
 }
 
@@ -1366,29 +1288,24 @@ test "after an overload, a task is only marked if it widens that swing" with sce
     tasks = [task_row("A,cut", 0, 10), task_row("A,swab", 10, 20), task_row("A,lift", 20, 30)]
     write_rows(:tasks, tasks)
     write_file("site/logs/a", five_minute_lines("A,elbow", [0, 30, 0, 10, 0, 10, -5]))
-    expect run_command("site --max-gap 5m") == CommandResult {
-      stdout: """
-        JOINTS, BY LIFE USED
-        Arm  Joint        Life used  Status   Cycles  Fitted    Note
-        A    elbow  at least 14.00%  unknown     3.0  original  lower bound: a range above the table's 20
+    tables = """
+      JOINTS, BY LIFE USED
+      Arm  Joint        Life used  Status   Cycles  Fitted    Note
+      A    elbow  at least 14.00%  unknown     3.0  original  lower bound: a range above the table's 20
 
-        TASKS, BY WEAR PER HOUR
-        Task    Wear per hour             Wear   Logged  Unlogged  Hardest on  Note
-        cut   at least 60.00%  at least 10.00%  0:10:00   0:00:00  A elbow     lower bound: a range above the table of A elbow
-        lift  at least 12.00%   at least 2.00%  0:10:00   0:00:00  A elbow     lower bound: a range above the table of A elbow
-        swab           12.00%            2.00%  0:10:00   0:00:00  A elbow
+      TASKS, BY WEAR PER HOUR
+      Task    Wear per hour             Wear   Logged  Unlogged  Hardest on  Note
+      cut   at least 60.00%  at least 10.00%  0:10:00   0:00:00  A elbow     lower bound: a range above the table of A elbow
+      lift  at least 12.00%   at least 2.00%  0:10:00   0:00:00  A elbow     lower bound: a range above the table of A elbow
+      swab           12.00%            2.00%  0:10:00   0:00:00  A elbow
 
-        WHAT USED EACH JOINT'S LIFE
-        Arm  Joint  Task  Life used
-        A    elbow  cut      10.00%
-        A    elbow  lift      2.00%
-        A    elbow  swab      2.00%
-
-        A joint is watched once it has used 50% of its life.
-        A log counts as continuous if its samples are at most 300s apart.
-
-        """,
-    }
+      WHAT USED EACH JOINT'S LIFE
+      Arm  Joint  Task  Life used
+      A    elbow  cut      10.00%
+      A    elbow  lift      2.00%
+      A    elbow  swab      2.00%
+      """
+    expect run_command("site --max-gap 5m") == printed(tables, max_gap: "300s")
   })
 }
 
@@ -1415,9 +1332,7 @@ test "a task can't have the name that the report gives to no task" with scenario
     name = each("(no task)", " (no task) ", `"(no task)"`)
     write_rows(:tasks, ["A,{name},2026-03-02T08:00:00Z,2026-03-02T08:00:02Z"])
     write_file("site/logs/a.csv", log_header + morning_lines("A,elbow", "Z", [0, 10, 0, 10]))
-    expect run_command(each("site", "site --cycles")) == CommandResult {
-      exit_code: 1,
-      stderr: "fatigue: tasks.csv: line 2: a task can't be named (no task)\n",
-    }
+    expect run_command(each("site", "site --cycles"))
+      == refused("tasks.csv: line 2: a task can't be named (no task)")
   })
 }

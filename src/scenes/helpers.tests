@@ -1,6 +1,6 @@
 // What the scenes share. A scene is a test that runs the real main on a simulated machine.
 
-import server/scenarios { CommandResult, write_file }
+import server/scenarios { CommandResult, run_command, write_file }
 import ../main
 import ../rows { Layout }
 
@@ -67,9 +67,35 @@ pub fn standard_rows(joint: Str) -> Text {
 
 pub const standard_cycles = cycles_header + standard_rows("A,elbow") + "A,wrist,0,0.0,yes\n"
 
-pub fn needs_timestamp(joint: Str, date: Str) -> CommandResult {
-  CommandResult {
-    exit_code: 1,
-    stderr: "fatigue: replacements.csv: {joint} needs a timestamp in place of {date}, since the site has times east of UTC\n",
-  }
+// Returns a run that printed these tables, and then the legend.
+pub fn printed(tables: Str, max_gap: Str = "5s") -> CommandResult {
+  stdout = """
+    {tables}
+
+    A joint is watched once it has used 50% of its life.
+    A log counts as continuous if its samples are at most {max_gap} apart.
+
+    """
+  CommandResult { stdout }
 }
+
+// Returns a run that stopped for bad input.
+pub fn refused(message: Str) -> CommandResult {
+  CommandResult { exit_code: 1, stderr: "fatigue: {message}\n" }
+}
+
+pub fn needs_timestamp(joint: Str, date: Str) -> CommandResult {
+  refused(
+    "replacements.csv: {joint} needs a timestamp in place of {date}, since the site has times east of UTC"
+  )
+}
+
+pub const plan_header = "arm,task,hours\n"
+
+pub fn run_plan(plan: Str) -> CommandResult {
+  write_file("plan.csv", plan)
+  run_command("site --plan plan.csv --max-gap 5m")
+}
+
+// Returns what `run_plan` gives for a forecast with these tables.
+pub fn forecast_of(tables: Str) -> CommandResult { printed(tables, max_gap: "300s") }
