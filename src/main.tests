@@ -5,9 +5,9 @@ import server/scenarios {
   CommandResult, read_file, remove_file, run_command, start_command, wait, write_file,
 }
 import ./scenes/helpers {
-  Zone, cycles_header, forecast_of, log_header, march_2, needs_timestamp, plan_header, printed,
+  Zone, cycles_header, forecast_of, log_header, march_2, needs_timestamp, plan_command, printed,
   refused, run_plan, standard_cycles, standard_loads, standard_rows, task_row, with_joints,
-  with_site, write_rows,
+  with_site, write_plan, write_rows,
 }
 
 // Returns a log's lines, with a sample for each second from the start of the site's task.
@@ -64,7 +64,7 @@ test "a log has the same cycles wherever it's split, whatever its columns" with 
 
 test "several logs with their own columns may be split at once" with scenarios {
   with_site(() => {
-    write_file("site/joints.csv", "arm,joint,curve\nA,elbow,steel\nA,wrist,steel\nB,elbow,steel\n")
+    write_rows(:joints, ["A,elbow,steel", "A,wrist,steel", "B,elbow,steel"])
     logs = [
       ("joint,arm,time,load", "A", "elbow"),
       ("time,arm,joint,load,heat", "A", "wrist"),
@@ -84,8 +84,8 @@ test "several logs with their own columns may be split at once" with scenarios {
 
 test "where arms and joints share names, a piece never goes to another joint" with scenarios {
   with_site(() => {
-    write_file("site/joints.csv", "arm,joint,curve\n1,1,steel\n1,2,steel\n2,1,steel\n2,2,steel\n")
-    write_file("site/tasks.csv", "arm,task,start,end\n")
+    write_rows(:joints, ["1,1,steel", "1,2,steel", "2,1,steel", "2,2,steel"])
+    write_rows(:tasks, [])
     header = "time,joint,arm,load\n"
     lines = lines_with("time,joint,arm,load", arm: "1", joint: "2")
     for cut in 0..lines.size {
@@ -140,11 +140,8 @@ fn printed_life(arm: Str, joint: Str) -> Text {
 
 test "each joint is charged by its own table" with scenarios {
   with_site(() => {
-    write_file(
-      "site/curves.csv",
-      "curve,range,cycles\nsteel,10,50\ntin,10,5\nsteel,20,10\ntin,20,1\n",
-    )
-    write_file("site/joints.csv", "arm,joint,curve\nA,elbow,tin\nA,wrist,steel\n")
+    write_rows(:curves, ["steel,10,50", "tin,10,5", "steel,20,10", "tin,20,1"])
+    write_rows(:joints, ["A,elbow,tin", "A,wrist,steel"])
     write_file("site/logs/a", (log_lines("elbow", [0, 10]) + log_lines("wrist", [0, 10])).join(""))
     expect printed_life("A", "elbow") == "10.00%" and printed_life("A", "wrist") == "1.00%"
   })
@@ -152,19 +149,16 @@ test "each joint is charged by its own table" with scenarios {
 
 test "a replacement restarts its own joint's figure, and no other" with scenarios {
   with_site(() => {
-    write_file("site/joints.csv", "arm,joint,curve\n1,1,steel\n1,2,steel\n2,1,steel\n")
+    write_rows(:joints, ["1,1,steel", "1,2,steel", "2,1,steel"])
     joints = [("1", "1"), ("1", "2"), ("2", "1")]
-    write_file("site/tasks.csv", "arm,task,start,end\n")
+    write_rows(:tasks, [])
     for (arm, joint) in joints {
       lines = List.filled_by(9, at => "2020-01-06T08:00:0{at}Z,{arm},{joint},{at % 2 * 10}\n")
       write_file("site/logs/{arm}-{joint}", lines.join(""))
     }
 
     // The new part's first sample is the one at the time of its replacement.
-    write_file(
-      "site/replacements.csv",
-      "arm,joint,date\n1,2,2020-01-06T08:00:05Z\n1,2,2020-01-06\n",
-    )
+    write_rows(:replacements, ["1,2,2020-01-06T08:00:05Z", "1,2,2020-01-06"])
     expect joints.map(((arm, joint)) => printed_life(arm, joint)) == ["8.00%", "3.00%", "8.00%"]
   })
 }
@@ -593,27 +587,28 @@ test "--plan forecasts each joint of the arms in the plan" with scenarios {
       A    elbow  lift  2:00:00          6.00%  12.00%   0:20:00
       A    elbow  cut   0:30:00         12.00%   6.00%   0:10:00
       """
-    expect run_plan("{plan_header}A,lift,1.5\nA,cut,0.5\nA,lift,0.5\n") == forecast_of(tables)
+    expect run_plan(["A,lift,1.5", "A,cut,0.5", "A,lift,0.5"]) == forecast_of(tables)
   })
 }
 
 test "a bad plan exits with 1, and the message says where it is" with scenarios {
   with_joints(["A,elbow", "A,wrist", "B,elbow"], () => {
     write_cut_and_lift()
-    (rows, message) = each(
-      ("A,cut,1\nZ,cut,1\n", `: line 3: expected an arm in joints.csv, but found "Z"`),
-      ("A,cut,0\n", `: line 2: expected a number of hours from 0.01 to 100000, but found "0"`),
-      ("\nA,,1\n", ": line 3: the task has no name"),
-      ("A,cut,1,5\n", ": line 2: expected 3 cells, but found 4"),
-      (",,\n", " lists no work"),
+    (rows, message) = each<(List<Text>, Text)>(
+      (["A,cut,1", "Z,cut,1"], `: line 3: expected an arm in joints.csv, but found "Z"`),
+      (["A,cut,0"], `: line 2: expected a number of hours from 0.01 to 100000, but found "0"`),
+      (["", "A,,1"], ": line 3: the task has no name"),
+      (["A,cut,1,5"], ": line 2: expected 3 cells, but found 4"),
+      ([",,"], " lists no work"),
     )
-    expect run_plan(plan_header + rows) == refused("plan.csv{message}")
+    expect run_plan(rows) == refused("plan.csv{message}")
   })
 }
 
 test "a plan needs a header" with scenarios {
   with_site(() => {
-    expect run_plan(each("", "A,cut,1\n"))
+    write_file("plan.csv", each("", "A,cut,1\n"))
+    expect run_command(plan_command)
       == refused("plan.csv: line 1: expected a header with the columns arm,task,hours")
   })
 }
@@ -623,7 +618,7 @@ test "an unreadable plan, or one with --cycles, exits with 2" with scenarios {
     expect run_command("site --plan plan.csv")
       == CommandResult { exit_code: 2, stderr: "fatigue: plan.csv: no such file or folder\n" }
 
-    write_file("plan.csv", "{plan_header}A,cut,1\n")
+    write_plan(["A,cut,1"])
     both = run_command("site --plan plan.csv --cycles")
     expect both.exit_code == 2 and both.stdout == ""
     expect both.stderr.contains("--plan can't be used with --cycles")
@@ -654,8 +649,10 @@ test "a forecast says when a joint runs out, whatever the plan's columns" with s
       A    elbow  cut    3:00:00         12.00%    36.00%   0:10:00
       A    elbow  lift  10:00:00          6.00%    60.00%   0:20:00
       """
-    expect run_plan("hours,room,task,arm\n1,cell 3,cut,A\n10,cell 3,lift,A\n2,cell 4,cut,A\n")
-      == forecast_of(tables)
+    expect run_plan(
+      ["1,cell 3,cut,A", "10,cell 3,lift,A", "2,cell 4,cut,A"],
+      columns: "hours,room,task,arm",
+    ) == forecast_of(tables)
   })
 }
 
@@ -681,7 +678,7 @@ test "a forecast is a lower bound if the report is, or if a task has no rate" wi
       A    elbow  swab  1:00:00        unknown  unknown   0:05:00
       C    grip   cut   1:00:00        unknown  unknown   0:00:00
       """
-    expect run_plan("{plan_header}A,weld,2\nB,cut,1\nA,cut,1\nA,swab,1\nC,cut,1\n")
+    expect run_plan(["A,weld,2", "B,cut,1", "A,cut,1", "A,swab,1", "C,cut,1"])
       == forecast_of(tables)
   })
 }
@@ -712,7 +709,7 @@ test "a joint with no rate borrows the highest that has its name and curve" with
       D    elbow  cut   0:30:00         60.00%  30.00%   0:20:00  B
       A    elbow  cut   0:30:00         12.00%   6.00%   0:10:00
       """
-    expect run_plan("{plan_header}A,cut,0.5\nD,cut,0.5\n") == forecast_of(tables)
+    expect run_plan(["A,cut,0.5", "D,cut,0.5"]) == forecast_of(tables)
   })
 }
 
@@ -733,7 +730,7 @@ test "a rate includes retired parts, but not the rows in which they were stuck" 
       Arm  Joint  Task  Planned  Wear per hour    Adds  Based on  From
       A    elbow  cut   1:15:00         36.00%  45.00%   0:20:00
       """
-    expect run_plan("{plan_header}A,cut,1.25\n") == forecast_of(tables)
+    expect run_plan(["A,cut,1.25"]) == forecast_of(tables)
   })
 }
 
@@ -753,7 +750,7 @@ test "a dead sensor in rows too short to be stuck gives a rate of 0, and lends i
       B    elbow  cut   100:00:00          0.00%  0.00%   0:10:00  A
       A    elbow  cut   100:00:00          0.00%  0.00%   0:10:00
       """
-    expect run_plan("{plan_header}A,cut,100\nB,cut,100\n") == forecast_of(tables)
+    expect run_plan(["A,cut,100", "B,cut,100"]) == forecast_of(tables)
   })
 }
 
@@ -777,15 +774,16 @@ test "a task that was ever above the table is a lower bound, for a borrower too"
       A    elbow  cut   0:30:00  at least 60.00%   at least 30.00%   0:10:00
       A    elbow  lift  1:00:00           12.00%            12.00%   0:10:00
       """
-    expect run_plan("{plan_header}A,cut,0.5\nA,lift,1\nB,cut,2\n") == forecast_of(tables)
+    expect run_plan(["A,cut,0.5", "A,lift,1", "B,cut,2"]) == forecast_of(tables)
   })
 }
 
 test "joints tie arm by arm, lenders row by row, and a twin of a curve is another" with scenarios {
   with_site(() => {
     write_rows(:curves, ["steel,10,50", "steel,20,10", "twin,10,50", "twin,20,10"])
-    joints = ["D,elbow,twin", "B,grip,steel", "C,elbow,steel", "B,elbow,steel", "A,elbow,steel"]
-    write_rows(:joints, joints.map(joint => Text(joint)))
+    write_rows(:joints, [
+      "D,elbow,twin", "B,grip,steel", "C,elbow,steel", "B,elbow,steel", "A,elbow,steel",
+    ])
     write_rows(:tasks, ["B", "C", "D"].map(arm => task_row("{arm},cut", 0, 10)))
     for arm in ["B", "C", "D"] {
       write_file("site/logs/{arm}", five_minute_lines("{arm},elbow", [0, 10, 0]))
@@ -806,7 +804,7 @@ test "joints tie arm by arm, lenders row by row, and a twin of a curve is anothe
       A    elbow  cut   1:00:01         12.00%   12.00%   0:10:00  C
       B    grip   cut   1:00:00        unknown  unknown   0:00:00
       """
-    expect run_plan("{plan_header}A,cut,1.00001\nC,cut,1\nB,cut,1") == forecast_of(tables)
+    expect run_plan(["A,cut,1.00001", "C,cut,1", "B,cut,1"]) == forecast_of(tables)
   })
 }
 
@@ -828,7 +826,7 @@ test "however logs are dealt into files, a forecast is the same" (
       lines.push(five_minute_lines(if is_a { "A,elbow" } else { "B,elbow" }, [level * 11], after))
     }
 
-    plan = "{plan_header}A,cut,1\nB,lift,2\nA,lift,3\nB,cut,0.5\n"
+    plan: List<Text> = ["A,cut,1", "B,lift,2", "A,lift,3", "B,cut,0.5"]
     write_file("site/logs/0", log_header + lines.join(""))
     whole = run_plan(plan)
     expect whole.exit_code == 0
@@ -919,15 +917,13 @@ test "the rest of a partly parked gap still counts, and so does another arm's" w
 
 test "parked rows may be in any order or zone, may overlap, and may be ahead" with scenarios {
   with_noisy_night([("A", "elbow", 20), ("B", "elbow", 10)], () => {
-    rows = """
-      end,bay,arm,start
-      2026-03-03T08:00:00Z,2,A,2026-03-02T19:00:00-05:00
-      2099-01-02T00:00:00Z,2,B,2099-01-01T00:00:00Z
-      2026-03-02T21:00:00Z,1,A,2026-03-02T08:00:10Z
-      2026-03-03T01:00:00+01:00,1,A,2026-03-02T19:00:00Z
-
-      """
-    write_file("site/parked.csv", rows)
+    rows: List<Text> = [
+      "2026-03-03T08:00:00Z,2,A,2026-03-02T19:00:00-05:00",
+      "2099-01-02T00:00:00Z,2,B,2099-01-01T00:00:00Z",
+      "2026-03-02T21:00:00Z,1,A,2026-03-02T08:00:10Z",
+      "2026-03-03T01:00:00+01:00,1,A,2026-03-02T19:00:00Z",
+    ]
+    write_rows(:parked, rows, columns: "end,bay,arm,start")
     expect run_command("site --cycles") == CommandResult {
       stdout: "{cycles_header}A,elbow,20,2.0,no\nA,elbow,2,1.0,no\nB,elbow,10,2.0,yes\nB,elbow,2,1.0,yes\n",
     }
@@ -950,7 +946,7 @@ test "parked time doesn't make a forecast a lower bound" with scenarios {
       Arm  Joint  Task  Planned  Wear per hour    Adds  Based on  From
       A    elbow  cut   2:00:00         12.00%  24.00%   0:10:00
       """
-    expect run_plan("{plan_header}A,cut,2\n") == forecast_of(tables)
+    expect run_plan(["A,cut,2"]) == forecast_of(tables)
   })
 }
 
@@ -1016,7 +1012,7 @@ test "an arm can't be parked during its own task, so a wrong year hides no work"
   with_noisy_night([("A", "elbow", 20)], () => {
     write_rows(:tasks, ["A,lift,2026-04-01T08:00:00Z,2026-04-01T17:00:00Z"])
     write_rows(:parked, ["A,2026-03-02T08:00:10Z,2062-03-03T08:00:00Z"])
-    write_file("plan.csv", "{plan_header}A,lift,1\n")
+    write_plan(["A,lift,1"])
     expect run_command(each("site", "site --cycles", "site --plan plan.csv"))
       == refused("parked.csv: A is parked at 2026-04-01T08:00:00.000Z, during lift in tasks.csv")
   })
@@ -1034,7 +1030,7 @@ fn parked_row(first: Int, last: Int) -> Text {
 test "however parked time is divided into rows, the output is the same" (stops: Stops)
     with scenarios {
   with_noisy_night([("A", "elbow", 20), ("A", "wrist", 10), ("B", "elbow", 10)], () => {
-    write_file("plan.csv", "{plan_header}A,cut,1\nB,cut,1\n")
+    write_plan(["A,cut,1", "B,cut,1"])
     command = each("site", "site --cycles", "site --plan plan.csv")
     write_rows(:parked, stops.map(((a, b)) => parked_row(min(a, b), max(a, b))))
     drawn = run_command(command)
@@ -1154,7 +1150,7 @@ test "idle time before a task doesn't lower its rate in a forecast" with scenari
     write_rows(:parked, ["A,2026-03-02T07:00:00Z,2026-03-02T08:00:00Z"])
     samples = [("07:45:01", 0), ("08:00:01", 0), ("08:05:00", 10), ("08:10:00", 0)]
     write_file("site/logs/a.csv", log_header + elbow_lines(samples))
-    write_file("plan.csv", "{plan_header}A,cut,9\n")
+    write_plan(["A,cut,9"])
     tables = """
       JOINTS, BY LIFE USED AFTER THE PLAN
       Arm  Joint    Now  Plan adds    After  Status         Runs out            Note
@@ -1213,7 +1209,7 @@ test "a borrowed rate is a lower bound if the joint's own work was harder" with 
       Arm  Joint  Task  Planned    Wear per hour             Adds  Based on  From
       A    elbow  cut   2:00:00  at least 12.00%  at least 24.00%   0:10:00  B
       """
-    expect run_plan("{plan_header}A,cut,2\n") == forecast_of(tables)
+    expect run_plan(["A,cut,2"]) == forecast_of(tables)
   })
 }
 
@@ -1229,7 +1225,7 @@ test "a borrower may have done just as much damage as ten minutes of its rate" w
       Arm  Joint  Task  Planned  Wear per hour    Adds  Based on  From
       A    elbow  cut   2:00:00         12.00%  24.00%   0:10:00  B
       """
-    expect run_plan("{plan_header}A,cut,2\n") == forecast_of(tables)
+    expect run_plan(["A,cut,2"]) == forecast_of(tables)
   })
 }
 
@@ -1237,8 +1233,26 @@ test "a task that's above the table isn't also said to be harder than on its len
     with scenarios {
   with_joints(["A,elbow", "B,elbow"], () => {
     write_short_cut(30)
-    row = run_plan("{plan_header}A,cut,2\n").stdout.lines()[2]
+    row = run_plan(["A,cut,2"]).stdout.lines()[2]
     expect row.ends_with("lower bound: a range above the table's 20, cut above the table")
+  })
+}
+
+test "a second --max-gap replaces the first, and a plan needs no last line ending" with scenarios {
+  with_joints(["A,elbow"], () => {
+    write_rows(:tasks, [task_row("A,cut", 0, 20)])
+    write_file("site/logs/a.csv", log_header + five_minute_lines("A,elbow", [0, 20, 10, 20, 20]))
+    write_file("plan.csv", "arm,task,hours\nA,cut,5.00001")
+    tables = """
+      JOINTS, BY LIFE USED AFTER THE PLAN
+      Arm  Joint    Now  Plan adds    After  Status         Runs out            Note
+      A    elbow  7.00%    105.00%  112.00%  WILL NOT LAST  4:25:42 during cut
+
+      WHAT THE PLAN WOULD USE
+      Arm  Joint  Task  Planned  Wear per hour     Adds  Based on  From
+      A    elbow  cut   5:00:01         21.00%  105.00%   0:20:00
+      """
+    expect run_command("site --max-gap 1s --plan=plan.csv --max-gap 5m") == forecast_of(tables)
   })
 }
 
@@ -1246,8 +1260,8 @@ test "a second --plan is refused" with scenarios {
   with_joints(["A,elbow"], () => {
     write_rows(:tasks, [task_row("A,cut", 0, 10)])
     write_file("site/logs/a.csv", log_header + five_minute_lines("A,elbow", [0, 10, 0]))
-    write_file("plan.csv", "{plan_header}A,cut,12\n")
-    write_file("more.csv", "{plan_header}A,cut,1\n")
+    write_plan(["A,cut,12"])
+    write_plan(["A,cut,1"], name: "more.csv")
     run = run_command("site --plan plan.csv --plan more.csv --max-gap 5m")
     expect run.exit_code == 2 and run.stdout == "" and run.stderr.contains("--plan")
   })
@@ -1268,8 +1282,8 @@ test "however its options are written, a run never leaves out a plan that it was
   after: Arguments,
 ) with scenarios {
   with_site(() => {
-    write_file("plan.csv", "{plan_header}A,cut,12\n")
-    write_file("more.csv", "{plan_header}A,cut,1\n")
+    write_plan(["A,cut,12"])
+    write_plan(["A,cut,1"], name: "more.csv")
     words = before.map(each => each.words) + ["site"] + after.map(each => each.words)
     run = run_command(words.join(" "))
     plans = (before + after).filter(each => each.is_plan)
@@ -1323,7 +1337,7 @@ test "a gentle task that followed an overload leaves a new part comfortable" wit
       Arm  Joint  Task  Planned  Wear per hour    Adds  Based on  From
       A    elbow  swab  1:00:00         12.00%  12.00%   0:10:00
       """
-    expect run_plan("{plan_header}A,swab,1\n") == forecast_of(tables)
+    expect run_plan(["A,swab,1"]) == forecast_of(tables)
   })
 }
 

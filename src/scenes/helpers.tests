@@ -6,13 +6,17 @@ import ../rows { Layout }
 
 pub const march_2 = Moment.from_seconds(1_772_409_600)  // This is 00:00 UTC on 2026-03-02.
 
-// Runs a test's commands beside a site with one arm, which has no logs yet.
+// Runs a test's commands beside a site whose one arm cut for eight seconds, and has no logs yet.
 pub fn with_site(scene: fn()) {
+  curves = table_text(Layout.curves.columns, ["steel,10,50", "steel,20,10"])
+  joints = table_text(Layout.joints.columns, ["A,elbow,steel", "A,wrist,steel"])
+  tasks = table_text(Layout.tasks.columns, ["A,cut,2020-01-06T08:00:00Z,2020-01-06T08:00:08Z"])
+  replacements = table_text(Layout.replacements.columns, [])
   files: [(Str, [u8])] = [
-    ("site/curves.csv", "curve,range,cycles\nsteel,10,50\nsteel,20,10\n"),
-    ("site/joints.csv", "arm,joint,curve\nA,elbow,steel\nA,wrist,steel\n"),
-    ("site/tasks.csv", "arm,task,start,end\nA,cut,2020-01-06T08:00:00Z,2020-01-06T08:00:08Z\n"),
-    ("site/replacements.csv", "arm,joint,date\n"),
+    ("site/curves.csv", curves),
+    ("site/joints.csv", joints),
+    ("site/tasks.csv", tasks),
+    ("site/replacements.csv", replacements),
     ("site/logs/.keep", "A hidden file isn't a log."),
   ]
   scenarios.run(main.main, autostart: false, files: files, scene)
@@ -28,9 +32,17 @@ pub fn with_joints(joints: [Str], scene: fn()) {
   })
 }
 
+fn table_text(columns: Str, rows: [Text]) -> Text {
+  "{columns}\n{rows.map(row => "{row}\n").join("")}"
+}
+
 // Replaces one of the site's tables.
-pub fn write_rows(layout: Layout, rows: [Text]) {
-  write_file("site/{layout.name}.csv", "{layout.columns}\n{rows.map(row => "{row}\n").join("")}")
+pub fn write_rows(layout: Layout, rows: [Text], columns: Str? = none) {
+  write_file("site/{layout.name}.csv", table_text(columns else layout.columns, rows))
+}
+
+pub fn write_plan(rows: [Text], columns: Str? = none, name: Str = "plan.csv") {
+  write_file(name, table_text(columns else Layout.plan.columns, rows))
 }
 
 // Returns a row of tasks.csv for an "arm,task", between these minutes after 08:00 on 2026-03-02.
@@ -90,11 +102,11 @@ pub fn needs_timestamp(joint: Str, date: Str) -> CommandResult {
   )
 }
 
-pub const plan_header = "arm,task,hours\n"
+pub const plan_command = "site --plan plan.csv --max-gap 5m"
 
-pub fn run_plan(plan: Str) -> CommandResult {
-  write_file("plan.csv", plan)
-  run_command("site --plan plan.csv --max-gap 5m")
+pub fn run_plan(rows: [Text], columns: Str? = none) -> CommandResult {
+  write_plan(rows, columns)
+  run_command(plan_command)
 }
 
 // Returns what `run_plan` gives for a forecast with these tables.
