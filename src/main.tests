@@ -5,42 +5,19 @@ import server/scenarios {
   CommandResult, read_file, remove_file, run_command, start_command, wait, write_file,
 }
 import ./scenes/helpers {
-  Zone, cycles_header, forecast_of, log_header, march_2, needs_timestamp, plan_command, printed,
-  refused, run_plan, standard_cycles, standard_loads, standard_rows, task_row, with_joints,
-  with_site, write_plan, write_rows,
-}
-
-// Returns a log's lines, with a sample for each second from the start of the site's task.
-fn log_lines(joint: Str, loads: [Int]) -> List<Text> {
-  start = Moment.from_seconds(1_578_297_600)
-  List.filled_by(loads.size, at => "{start + at * 1s},A,{joint},{loads[at]}\n")
+  Zone, cycles_header, forecast_of, log_header, log_line, log_lines, march_2_at, morning,
+  needs_timestamp, plan_command, printed, refused, run_plan, standard_cycles, standard_loads,
+  standard_rows, task_row, with_joints, with_site, write_log, write_piece, write_plan, write_rows,
 }
 
 test "the example in ASTM E1049 has the same cycles wherever it's split" with scenarios {
   with_site(() => {
-    lines = log_lines("elbow", standard_loads)
+    lines = log_lines("A,elbow", standard_loads)
     for cut in 0..=lines.size {
-      write_file("site/logs/z.csv", log_header + lines[..cut].join(""))
-      write_file("site/logs/a", lines[cut..].join(""))
+      write_log("z.csv", lines[..cut])
+      write_piece("a", lines[cut..])
       expect run_command("site --cycles") == CommandResult { stdout: standard_cycles }
     }
-  })
-}
-
-// Returns the lines of a log of the standard's loads, with these columns and no header. A column
-// that the program doesn't know holds a number, which could pass for a load.
-fn lines_with(columns: Str, arm: Str, joint: Str) -> List<Text> {
-  start = Moment.from_seconds(1_578_297_600)
-  List.filled_by(standard_loads.size, at => {
-    cells = columns.split(',').map(column => match column {
-      "time" => "{start + at * 1s}"
-      "arm" => Text(arm)
-      "joint" => Text(joint)
-      "load" => "{standard_loads[at]}"
-      else => "{20 + at}"
-    })
-
-    "{cells.join(",")}\n"
   })
 }
 
@@ -53,10 +30,10 @@ test "a log has the same cycles wherever it's split, whatever its columns" with 
       "heat,time,arm,joint,load",
       "time,arm,joint,heat,load",
     )
-    lines = ["{columns}\n"] + lines_with(columns, "A", "elbow")
+    lines = ["{columns}\n"] + log_lines("A,elbow", standard_loads, columns: columns)
     for cut in 0..=lines.size {
-      write_file("site/logs/z/z.csv", lines[..cut].join(""))
-      write_file("site/logs/a", lines[cut..].join(""))
+      write_piece("z/z.csv", lines[..cut])
+      write_piece("a", lines[cut..])
       expect run_command("site --cycles") == CommandResult { stdout: standard_cycles }
     }
   })
@@ -66,16 +43,16 @@ test "several logs with their own columns may be split at once" with scenarios {
   with_site(() => {
     write_rows(:joints, ["A,elbow,steel", "A,wrist,steel", "B,elbow,steel"])
     logs = [
-      ("joint,arm,time,load", "A", "elbow"),
-      ("time,arm,joint,load,heat", "A", "wrist"),
-      ("load,heat,time,arm,joint", "B", "elbow"),
+      ("joint,arm,time,load", "A,elbow"),
+      ("time,arm,joint,load,heat", "A,wrist"),
+      ("load,heat,time,arm,joint", "B,elbow"),
     ]
     var expected = Text(cycles_header)
-    for at, (columns, arm, joint) in logs {
-      lines = lines_with(columns, arm, joint)
+    for at, (columns, joint) in logs {
+      lines = log_lines(joint, standard_loads, columns: columns)
       write_file("site/logs/{at}-start", "\n,,,\n{columns}\n{lines[..4].join("")}")
-      write_file("site/logs/{at}-end", lines[4..].join(""))
-      expected.add(standard_rows("{arm},{joint}"))
+      write_piece("{at}-end", lines[4..])
+      expected.add(standard_rows(joint))
     }
 
     expect run_command("site --cycles") == CommandResult { stdout: expected }
@@ -86,16 +63,16 @@ test "where arms and joints share names, a piece never goes to another joint" wi
   with_site(() => {
     write_rows(:joints, ["1,1,steel", "1,2,steel", "2,1,steel", "2,2,steel"])
     write_rows(:tasks, [])
-    header = "time,joint,arm,load\n"
-    lines = lines_with("time,joint,arm,load", arm: "1", joint: "2")
+    columns = "time,joint,arm,load"
+    lines = log_lines("1,2", standard_loads, columns: columns)
     for cut in 0..lines.size {
-      write_file("site/logs/a", header + lines[..cut].join(""))
-      write_file("site/logs/b", lines[cut..].join(""))
+      write_log("a", lines[..cut], columns)
+      write_piece("b", lines[cut..])
       expect run_command("site --cycles") == refused(
         "logs/b: line 1: this log needs a header, since its columns fit more than one order"
       )
 
-      write_file("site/logs/b", header + lines[cut..].join(""))
+      write_log("b", lines[cut..], columns)
       expect run_command("site --cycles") == CommandResult {
         stdout: "{cycles_header}1,1,0,0.0,yes\n{standard_rows("1,2")}2,1,0,0.0,yes\n2,2,0,0.0,yes\n",
       }
@@ -110,8 +87,8 @@ test "however a log's lines are dealt into files, the output is the same" (
   samples: List<(Level, Piece, Piece)>,
 ) with scenarios {
   with_site(() => {
-    lines = log_lines("elbow", samples.map(sample => Int(sample.0)))
-    write_file("site/logs/0.csv", log_header + lines.join(""))
+    lines = log_lines("A,elbow", samples.map(sample => Int(sample.0)))
+    write_log("0.csv", lines)
     command = each("site", "site --cycles")
     whole = run_command(command)
     expect whole.exit_code == 0
@@ -142,7 +119,7 @@ test "each joint is charged by its own table" with scenarios {
   with_site(() => {
     write_rows(:curves, ["steel,10,50", "tin,10,5", "steel,20,10", "tin,20,1"])
     write_rows(:joints, ["A,elbow,tin", "A,wrist,steel"])
-    write_file("site/logs/a", (log_lines("elbow", [0, 10]) + log_lines("wrist", [0, 10])).join(""))
+    write_piece("a", log_lines("A,elbow", [0, 10]) + log_lines("A,wrist", [0, 10]))
     expect printed_life("A", "elbow") == "10.00%" and printed_life("A", "wrist") == "1.00%"
   })
 }
@@ -153,12 +130,11 @@ test "a replacement restarts its own joint's figure, and no other" with scenario
     joints = [("1", "1"), ("1", "2"), ("2", "1")]
     write_rows(:tasks, [])
     for (arm, joint) in joints {
-      lines = List.filled_by(9, at => "2020-01-06T08:00:0{at}Z,{arm},{joint},{at % 2 * 10}\n")
-      write_file("site/logs/{arm}-{joint}", lines.join(""))
+      write_piece("{arm}-{joint}", log_lines("{arm},{joint}", [0, 10, 0, 10, 0, 10, 0, 10, 0]))
     }
 
     // The new part's first sample is the one at the time of its replacement.
-    write_rows(:replacements, ["1,2,2020-01-06T08:00:05Z", "1,2,2020-01-06"])
+    write_rows(:replacements, ["1,2,2026-03-02T08:00:05Z", "1,2,2026-03-02"])
     expect joints.map(((arm, joint)) => printed_life(arm, joint)) == ["8.00%", "3.00%", "8.00%"]
   })
 }
@@ -167,10 +143,10 @@ test "as a log's lines arrive in any order, the printed figure never falls" (
   samples: List<(Level, u8)>,
 ) with scenarios {
   with_site(() => {
-    lines = log_lines("elbow", samples.first_items(8).map(sample => Int(sample.0)))
+    lines = log_lines("A,elbow", samples.first_items(8).map(sample => Int(sample.0)))
     var before = 0.0
     for at in List.filled_by(lines.size, at => at).sorted_by(at => samples[at].1) {
-      write_file("site/logs/{at}", lines[at])
+      write_piece("{at}", [lines[at]])
       now = printed_life("A", "elbow").trim_suffix("%").to_float() else panic("that's a number")
       expect now >= before
       before = now
@@ -181,15 +157,15 @@ test "as a log's lines arrive in any order, the printed figure never falls" (
 test "a hidden folder holds no logs" with scenarios {
   with_site(() => {
     write_file("site/logs/.old/a.csv", "load,arm,joint,time\nnot a sample")
-    write_file("site/logs/a.csv", log_lines("elbow", standard_loads).join(""))
+    write_piece("a.csv", log_lines("A,elbow", standard_loads))
     expect run_command("site --cycles") == CommandResult { stdout: standard_cycles }
   })
 }
 
 test "a log that's cut inside a quoted cell is refused" with scenarios {
   with_site(() => {
-    write_file("site/logs/a", "time,arm,joint,load,note\n2020-01-06T08:00:00Z,A,elbow,1,\"two\n")
-    write_file("site/logs/b", "lines\"\n2020-01-06T08:00:01Z,A,elbow,2,\n")
+    write_file("site/logs/a", "time,arm,joint,load,note\n2026-03-02T08:00:00Z,A,elbow,1,\"two\n")
+    write_file("site/logs/b", "lines\"\n2026-03-02T08:00:01Z,A,elbow,2,\n")
     expect run_command("site") == refused("logs/b: line 1: an unquoted cell contains a quote")
   })
 }
@@ -197,8 +173,8 @@ test "a log that's cut inside a quoted cell is refused" with scenarios {
 test "--max-gap decides whether a sparse log is continuous" with scenarios {
   with_site(() => {
     for joint in ["elbow", "wrist"] {
-      lines = log_lines(joint, standard_loads)
-      write_file("site/logs/{joint}.csv", lines[0] + lines[8])
+      lines = log_lines("A,{joint}", standard_loads)
+      write_piece("{joint}.csv", [lines[0], lines[8]])
     }
 
     expect run_command("site").stdout.count("lower bound: 0:00:03 of work unlogged") == 2
@@ -209,14 +185,12 @@ test "--max-gap decides whether a sparse log is continuous" with scenarios {
 
 test "swings once a minute outside any task leave neither joint comfortable" with scenarios {
   with_site(() => {
-    for joint in ["elbow", "wrist"] {
-      write_file("site/logs/{joint}.csv", log_lines(joint, [0; 9]).join(""))
-    }
+    for joint in ["elbow", "wrist"] { write_piece("{joint}.csv", log_lines("A,{joint}", [0; 9])) }
 
     expect run_command("site").stdout.count("comfortable") == 2
 
-    swings = List.filled_by(9, minute => "2020-01-06T09:0{minute}:00Z,A,elbow,{minute % 2 * 10}\n")
-    write_file("site/logs/sparse.csv", swings.join(""))
+    swings = log_lines("A,elbow", [0, 10, 0, 10, 0, 10, 0, 10, 0], start: morning + 1h, step: 1m)
+    write_piece("sparse.csv", swings)
     expect run_command("site").stdout.lines()[2..4] == [
       "A    elbow  at least 8.00%  unknown     4.0  original  lower bound: 0:07:20 of work unlogged",
       "A    wrist  at least 0.00%  unknown     0.0  original  lower bound: 0:08:00 of work unlogged",
@@ -232,18 +206,18 @@ test "swings once a minute outside any task leave neither joint comfortable" wit
 
 test "bad input stops the run, and the message says where it is" with scenarios {
   with_site(() => {
-    write_file("site/logs/a.csv", log_header + "\n2020-01-06T08:00:00Z,A,elbow,?\n")
+    write_file("site/logs/a.csv", log_header + "\n2026-03-02T08:00:00Z,A,elbow,?\n")
     expect run_command("site")
       == refused("logs/a.csv: line 3: expected a load from -1e12 to 1e12, but found \"?\"")
 
-    write_file("site/logs/a.csv", log_header + "2020-01-06T08:00:00Z,A,elbow,1")
+    write_file("site/logs/a.csv", log_header + "2026-03-02T08:00:00Z,A,elbow,1")
     expect run_command("site")
       == refused("logs/a.csv: line 2: the line has no ending, so the log may have been cut short")
 
-    write_file("site/logs/a.csv", log_lines("elbow", [1])[0])
-    write_file("site/logs/b.csv", log_lines("elbow", [2])[0])
+    write_piece("a.csv", log_lines("A,elbow", [1]))
+    write_piece("b.csv", log_lines("A,elbow", [2]))
     expect run_command("site")
-      == refused("the logs give A elbow two different loads at 2020-01-06T08:00:00.000Z")
+      == refused("the logs give A elbow two different loads at 2026-03-02T08:00:00.000Z")
 
     write_file("site/tasks.csv", "")
     expect run_command("site")
@@ -266,10 +240,9 @@ test "a missing file or a bad option exits with 2" with scenarios {
 
 test "a log at 60 Hz is whole if --max-gap is its longest step" with scenarios {
   with_site(() => {
-    start = Moment.from_seconds(1_578_297_600)
     for joint in ["elbow", "wrist"] {
-      lines = List.filled_by(481, at => "{start + at * 1s / 60},A,{joint},0\n")
-      write_file("site/logs/{joint}.csv", lines.join(""))
+      lines = List.filled_by(481, at => log_line("A,{joint}", morning + at * 1s / 60, 0))
+      write_piece("{joint}.csv", lines)
     }
 
     expect run_command("site --max-gap 16.667ms").stdout.count("comfortable") == 2
@@ -337,12 +310,9 @@ test "in no zone does a report leave out work from the day that a part was fitte
   zone: Zone,
   minute: MinuteOfDay,
 ) with scenarios {
-  with_site(() => {
-    start = march_2 + (minute - zone.minutes_east) * 1m
-    write_file(
-      "site/logs/a",
-      "{zone.stamp(start)},A,elbow,0\n{zone.stamp(start + 1s)},A,elbow,20\n",
-    )
+  with_joints(["A,elbow", "A,wrist"], () => {
+    start = march_2_at("00:00:00") + (minute - zone.minutes_east) * 1m
+    write_piece("a", log_lines("A,elbow", [0, 20], start, zone: zone))
     write_rows(:replacements, ["A,elbow,2026-03-02"])
     if run_command("site") != needs_timestamp("A elbow", "2026-03-02") {
       expect printed_life("A", "elbow") == "5.00%"
@@ -356,13 +326,14 @@ type ZonedSamples = List<(Piece, Zone, Piece)> where it.size <= 4
 // Writes a task for arm A, and samples of its elbow, each given as its second, its zone and its
 // file. Only one of the files has a header.
 fn write_zoned_work(task: (Zone, Zone), samples: ZonedSamples) {
-  write_rows(:tasks, ["A,cut,{task.0.stamp(march_2)},{task.1.stamp(march_2 + 2s)}"])
+  (start, columns) = (march_2_at("00:00:00"), "joint,arm,time,load")
+  write_rows(:tasks, ["A,cut,{task.0.stamp(start)},{task.1.stamp(start + 2s)}"])
   for piece in 0..3 {
-    lines = samples
-      .filter(sample => sample.2 == piece)
-      .map(((second, zone, _)) => "elbow,A,{zone.stamp(march_2 + second * 1s)},{second * 5}\n")
-    header = if piece == 1 { "joint,arm,time,load\n" } else { "" }
-    write_file("site/logs/{piece}", header + lines.join(""))
+    lines = samples.filter(sample => sample.2 == piece).map(((second, zone, _)) => {
+      log_line("A,elbow", start + second * 1s, second * 5, columns, zone)
+    })
+
+    if piece == 1 { write_log("{piece}", lines, columns) } else { write_piece("{piece}", lines) }
   }
 }
 
@@ -419,7 +390,7 @@ test "--cycles marks each lower bound, and has a row for a joint with no cycles"
 // Returns a log's lines, with a sample for each five minutes, from `after` past 08:00 UTC on
 // 2026-03-02.
 fn five_minute_lines(joint: Str, loads: [Int], after: Duration = 0s) -> Text {
-  start = march_2 + 8h + after
+  start = morning + after
   List.filled_by(loads.size, at => "{start + at * 5m},{joint},{loads[at]}\n").join("")
 }
 
@@ -545,18 +516,19 @@ test "a sample is refused just if it's over a day ahead, in any zone and any pie
     start = Clock.now().round_down(1s) - 1m
     write_rows(:tasks, ["A,cut,{start + 1h},{start + 1000h}"])
     pieces = [samples.filter(sample => sample.2), samples.filter(sample => not sample.2)]
+    columns = "load,time,arm,joint"
     var expected = ""
     for number, piece in pieces {
-      var lines: List<Text> = if number == 1 { ["load,time,arm,joint\n"] } else { [] }
+      var lines: List<Text> = if number == 1 { ["{columns}\n"] } else { [] }
       for (hours, zone, _) in piece {
         time = start + hours * 1h
-        lines.push("0,{zone.stamp(time)},A,elbow\n")
+        lines.push(log_line("A,elbow", time, 0, columns, zone))
         if hours > 24 and expected.is_empty() {
           expected = "fatigue: logs/{number}: line {lines.size}: the sample at {time} is more than 24 hours in the future\n"
         }
       }
 
-      write_file("site/logs/{number}", lines.join(""))
+      write_piece("{number}", lines)
     }
 
     run = run_command("site")
@@ -851,20 +823,20 @@ fn with_noisy_night(joints: [(Str, Str, Int)], scene: fn()) {
   with_site(() => {
     write_rows(:curves, ["steel,5,inf", "steel,10,50", "steel,20,10"])
     write_rows(:joints, joints.map(((arm, joint, _)) => "{arm},{joint},steel"))
-    var tasks = List<Text>(), log = Text(log_header)
+    var tasks = List<Text>(), lines = List<Text>()
     for (arm, joint, range) in joints {
-      for start in [march_2 + 8h, march_2 + 32h] {
+      for start in [morning, morning + 24h] {
         tasks.push_unique("{arm},cut,{start},{start + 10s}")
-        for at, load in [0, range, 0] { log.add("{start + at * 5s},{arm},{joint},{load}\n") }
+        lines.append(log_lines("{arm},{joint}", [0, range, 0], start, step: 5s))
       }
 
       if joint == "elbow" {
-        for at, load in [1, 2, 1] { log.add("{march_2 + 20h + at * 1m},{arm},elbow,{load}\n") }
+        lines.append(log_lines("{arm},elbow", [1, 2, 1], start: morning + 12h, step: 1m))
       }
     }
 
     write_rows(:tasks, tasks)
-    write_file("site/logs/a.csv", log)
+    write_log("a.csv", lines)
     scene()
   })
 }
@@ -1023,7 +995,7 @@ type Eighth = Int where 0 <= it < 8
 type Stops = List<(Eighth, Eighth)> where it.size <= 5
 
 fn parked_row(first: Int, last: Int) -> Text {
-  (dusk, eighth) = (march_2 + 8h + 10s, (24h - 10s) / 8)
+  (dusk, eighth) = (morning + 10s, (24h - 10s) / 8)
   "A,{dusk + first * eighth},{dusk + (last + 1) * eighth}"
 }
 
@@ -1066,13 +1038,13 @@ fn is_stopped_by(run: CommandResult, logs: [Str]) -> Bool {
 
 test "a log that's rotated during a run is counted, or else the run stops" with scenarios {
   with_site(() => {
-    lines = log_lines("elbow", standard_loads).join("")
-    write_file("site/logs/z", lines)
+    lines = log_lines("A,elbow", standard_loads)
+    write_piece("z", lines)
     is_renamed = each(true, false)
     run = run_during(() => {
-      write_file("site/logs/z.1", lines)
+      write_piece("z.1", lines)
       if is_renamed { remove_file("site/logs/z") }
-      write_file("site/logs/z", "")
+      write_piece("z", [])
     })
 
     expect run == CommandResult { stdout: standard_cycles } or is_stopped_by(run, ["z"])
@@ -1083,31 +1055,31 @@ test "wherever a log's lines go during a run, they're counted, or the run stops"
   set_time_limit(120s)
   with_site(() => {
     // The piece in logs/b can only be read with the header that moves.
-    header = "load,joint,arm,time\n"
-    lines = lines_with(header.trim(), "A", "elbow")
-    moved = header + lines[..6].join("")
-    write_file("site/logs/a", "")
-    write_file("site/logs/b", lines[6..].join(""))
-    write_file("site/logs/m", moved)
+    columns = "load,joint,arm,time"
+    lines = log_lines("A,elbow", standard_loads, columns: columns)
+    moved = ["{columns}\n"] + lines[..6]
+    write_piece("a", [])
+    write_piece("b", lines[6..])
+    write_piece("m", moved)
 
     // They may go to a new log, to a new folder, or to the end of a log that has been read.
     target = each("m.1", "old/m", "a")
 
     // The old log may be gone, or be emptied or replaced, and then grow back to its size or more.
-    refill = header + [0, 1, 0, 1, 0, 1].map(at => copy lines[at]).join("")
-    (is_removed, next) = each<(Bool, Text?)>(
+    refill = ["{columns}\n"] + [0, 1, 0, 1, 0, 1].map(at => copy lines[at])
+    (is_removed, next) = each<(Bool, List<Text>?)>(
       (true, none),
-      (true, ""),
-      (false, ""),
+      (true, []),
+      (false, []),
       (false, refill),
-      (true, refill + lines[0]),
+      (true, refill + [lines[0]]),
     )
-    expect refill.size == moved.size
+    expect refill.join("").size == moved.join("").size
 
     run = run_during(() => {
-      write_file("site/logs/{target}", moved)
+      write_piece("{target}", moved)
       if is_removed { remove_file("site/logs/m") }
-      if next is some(text) { write_file("site/logs/m", text) }
+      if next is some(refilled) { write_piece("m", refilled) }
     })
 
     expect run == CommandResult { stdout: standard_cycles } or is_stopped_by(run, ["m"])
@@ -1116,9 +1088,9 @@ test "wherever a log's lines go during a run, they're counted, or the run stops"
 
 test "a log that's added to or begun during a run doesn't stop it" with scenarios {
   with_site(() => {
-    lines = log_lines("elbow", standard_loads)
-    write_file("site/logs/a", "")
-    write_file("site/logs/m", lines.join(""))
+    lines = log_lines("A,elbow", standard_loads)
+    write_piece("a", [])
+    write_piece("m", lines)
     path = "site/logs/{each("a", "m", "new")}"
     longer = "{read_file(path) else log_header}{lines[8]}"
     run = run_during(() => write_file(path, longer))
@@ -1129,8 +1101,9 @@ test "a log that's added to or begun during a run doesn't stop it" with scenario
 // A reader can see part of a write that's under way, even if it's of whole lines.
 test "a run waits for the rest of a row that's being written" with scenarios {
   with_site(() => {
-    rows = log_lines("elbow", standard_loads).map(line => line.replace("\n", ",\"a\nnote\"\n"))
-    log = "time,arm,joint,load,note\n{rows.join("")}"
+    columns = "time,arm,joint,load,note"
+    rows = log_lines("A,elbow", standard_loads, columns: columns)
+    log = "{columns}\n{rows.join("")}"
     write_file("site/logs/a", log[..each(3, log.size - 12, log.size - 6, log.size - 1)])
     run = start_command("site --cycles")
     wait(200ms)

@@ -1,16 +1,23 @@
 // What the scenes share. A scene is a test that runs the real main on a simulated machine.
 
+import time
 import server/scenarios { CommandResult, run_command, write_file }
 import ../main
 import ../rows { Layout }
 
-pub const march_2 = Moment.from_seconds(1_772_409_600)  // This is 00:00 UTC on 2026-03-02.
+// Returns a time of day in UTC on 2026-03-02, the day on which the scenes begin.
+pub fn march_2_at(clock: Str) -> Moment {
+  time.parse("2026-03-02T{clock}Z") else panic("that's a time of day")
+}
+
+// Tasks and logs start at this time, unless a test gives another.
+pub const morning = march_2_at("08:00:00")
 
 // Runs a test's commands beside a site whose one arm cut for eight seconds, and has no logs yet.
 pub fn with_site(scene: fn()) {
   curves = table_text(Layout.curves.columns, ["steel,10,50", "steel,20,10"])
   joints = table_text(Layout.joints.columns, ["A,elbow,steel", "A,wrist,steel"])
-  tasks = table_text(Layout.tasks.columns, ["A,cut,2020-01-06T08:00:00Z,2020-01-06T08:00:08Z"])
+  tasks = table_text(Layout.tasks.columns, ["A,cut,{morning},{morning + 8s}"])
   replacements = table_text(Layout.replacements.columns, [])
   files: [(Str, [u8])] = [
     ("site/curves.csv", curves),
@@ -45,9 +52,9 @@ pub fn write_plan(rows: [Text], columns: Str? = none, name: Str = "plan.csv") {
   write_file(name, table_text(columns else Layout.plan.columns, rows))
 }
 
-// Returns a row of tasks.csv for an "arm,task", between these minutes after 08:00 on 2026-03-02.
+// Returns a row of tasks.csv for an "arm,task", between these minutes after `morning`.
 pub fn task_row(work: Str, from: Int, to: Int) -> Text {
-  "{work},{march_2 + 8h + from * 1m},{march_2 + 8h + to * 1m}"
+  "{work},{morning + from * 1m},{morning + to * 1m}"
 }
 
 pub table Zone | suffix: Str | minutes_east: Int {
@@ -57,15 +64,60 @@ pub table Zone | suffix: Str | minutes_east: Int {
   minute_west  | "-00:01"    | -1
   new_york     | "-05:00"    | -300
   minute_east  | "+00:01"    | 1
-  japan        | "+0900"     | 540
+  japan        | "+09:00"    | 540
+  no_colon     | "+0900"     | 540
 }
 
 // Writes a time as it's shown by a clock in this zone.
-pub fn Zone.stamp(self, time: Moment) -> Text {
-  "{time + @minutes_east * 1m}".replace("Z", @suffix)
+pub fn Zone.stamp(self, moment: Moment) -> Text {
+  "{time.format(moment + @minutes_east * 1m).trim_suffix("Z")}{@suffix}"
 }
 
-pub const log_header = "time,arm,joint,load\n"
+const usual_columns = "time,arm,joint,load"
+pub const log_header = usual_columns + "\n"
+
+// Returns a log's line for a joint, which is written as "arm,joint". Of the columns that the
+// program ignores, heat could pass for a load, and a note takes two lines.
+pub fn log_line(
+  joint: Str,
+  taken: Moment,
+  load: Int,
+  columns: Str = usual_columns,
+  zone: Zone = :utc,
+) -> Text {
+  (arm, some(name)) = joint.cut(',') else panic("a joint is written with its arm")
+  cells = columns.split(',').map(column => match column {
+    "time" => zone.stamp(taken)
+    "arm" => Text(arm)
+    "joint" => Text(name)
+    "load" => "{load}"
+    "heat" => "{20 + taken.seconds() % 60}"
+    "note" => "\"a\nnote\""
+    else => panic("a log has no other column")
+  })
+
+  "{cells.join(",")}\n"
+}
+
+// Returns a line for each load, a step apart.
+pub fn log_lines(
+  joint: Str,
+  loads: [Int],
+  start: Moment = morning,
+  step: Duration = 1s,
+  columns: Str = usual_columns,
+  zone: Zone = :utc,
+) -> List<Text> {
+  List.filled_by(loads.size, at => log_line(joint, start + at * step, loads[at], columns, zone))
+}
+
+// Writes a file in logs/ that has a header.
+pub fn write_log(name: Str, lines: [Text], columns: Str = usual_columns) {
+  write_piece(name, ["{columns}\n"] + lines)
+}
+
+// Writes a file in logs/ that has just these lines.
+pub fn write_piece(name: Str, lines: [Text]) { write_file("site/logs/{name}", lines.join("")) }
 
 pub const standard_loads = [-2, 1, -3, 5, -1, 3, -4, 4, -2]
 
