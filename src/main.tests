@@ -1,6 +1,7 @@
 // These tests run the real main on a simulated machine.
 
 import sim
+import time
 import server/scenarios {
   CommandResult, read_file, remove_file, run_command, start_command, wait, write_file,
 }
@@ -83,26 +84,29 @@ test "where arms and joints share names, a piece never goes to another joint" wi
 type Level = Int where -9 <= it <= 9
 type Piece = Int where 0 <= it < 3
 
+// Deals the lines into logs/0, logs/1 and logs/2. Each goes into its two pieces, which may be one.
+fn deal(lines: [Text], pieces: [[Piece; 2]], has_headers: Bool) {
+  for piece in 0..3 {
+    var dealt = List<Text>()
+    for at, line in lines {
+      if pieces[at].has(piece) { dealt.push(line) }
+    }
+
+    if has_headers { write_log("{piece}", dealt) } else { write_piece("{piece}", dealt) }
+  }
+}
+
 test "however a log's lines are dealt into files, the output is the same" (
-  samples: List<(Level, Piece, Piece)>,
+  samples: List<(Level, [Piece; 2])>,
 ) with scenarios {
   with_site(() => {
     lines = log_lines("A,elbow", samples.map(sample => Int(sample.0)))
-    write_log("0.csv", lines)
+    write_log("0", lines)
     command = each("site", "site --cycles")
     whole = run_command(command)
     expect whole.exit_code == 0
 
-    // A line goes into one file or two.
-    for piece in 0..3 {
-      var text = Text(log_header)
-      for at, (_, first, second) in samples {
-        if piece == first or piece == second { text.add(lines[at]) }
-      }
-
-      write_file("site/logs/{piece}.csv", text)
-    }
-
+    deal(lines, samples.map(sample => sample.1), has_headers: true)
     expect run_command(command) == whole
   })
 }
@@ -250,20 +254,14 @@ test "a log at 60 Hz is whole if --max-gap is its longest step" with scenarios {
   })
 }
 
-// Returns a log's lines, with a sample for each second from 08:00 on 2026-03-02 in this zone.
-fn morning_lines(joint: Str, zone: Str, loads: [Int]) -> Text {
-  lines = List.filled_by(loads.size, at => {
-    "2026-03-02T08:00:{at.zero_pad(2)}{zone},{joint},{loads[at]}\n"
-  })
-
-  lines.join("")
-}
+// This is 08:00 in Japan, and still the day before in UTC.
+const japan_morning = morning - 9h
 
 const six_cycles = [0, 20, 0, 20, 0, 20, 0, 20, 0, 20, 0, 20, 0]
 
 test "if a log is written east of UTC, a replacement needs a timestamp" with scenarios {
   with_joints(["north,elbow"], () => {
-    write_file("site/logs/a.csv", log_header + morning_lines("north,elbow", "+09:00", six_cycles))
+    write_log("a.csv", log_lines("north,elbow", six_cycles, japan_morning, zone: :japan))
     write_rows(:replacements, ["north,elbow,2026-03-02"])
     expect run_command("site") == needs_timestamp("north elbow", "2026-03-02")
 
@@ -274,8 +272,8 @@ test "if a log is written east of UTC, a replacement needs a timestamp" with sce
 
 test "if a task is written east of UTC, a replacement needs a timestamp" with scenarios {
   with_joints(["north,elbow"], () => {
-    lines = morning_lines("north,elbow", "Z", six_cycles).replace("03-02T08", "03-01T23")
-    write_file("site/logs/a.csv", log_header + lines)
+    lines = log_lines("north,elbow", six_cycles, japan_morning)
+    write_log("a.csv", lines)
     write_rows(:tasks, ["north,cut,2026-03-02T08:00:00+09:00,2026-03-02T08:00:12+09:00"])
     write_rows(:replacements, ["north,elbow,2026-03-02"])
     expect run_command("site --cycles") == needs_timestamp("north elbow", "2026-03-02")
@@ -284,7 +282,7 @@ test "if a task is written east of UTC, a replacement needs a timestamp" with sc
 
 test "at UTC and west of it, a replacement may have only a date" with scenarios {
   with_joints(["north,elbow"], () => {
-    write_file("site/logs/a.csv", log_header + morning_lines("north,elbow", "+00:00", six_cycles))
+    write_log("a.csv", log_lines("north,elbow", six_cycles, zone: :plus_zero))
     write_rows(:tasks, ["north,cut,2026-03-02T03:00:00-05:00,2026-03-02T03:00:12-05:00"])
     write_rows(:replacements, ["north,elbow,2026-03-02"])
     tables = """
@@ -365,13 +363,12 @@ test "--cycles marks each lower bound, and has a row for a joint with no cycles"
       "south,swab,2026-03-02T08:00:00+09:00,2026-03-02T08:00:04+09:00",
     ])
     write_rows(:replacements, ["south,elbow,2026-03-02T06:00:00+09:00"])
-    lines = [
-      morning_lines("north,elbow", "+09:00", [0, 10, 0, 10, 0]),
-      morning_lines("south,elbow", "+09:00", [0, 20, 5, 15, 0]),
-      morning_lines("south,wrist", "+09:00", [3, 3, 3, 3, 3]),
-      morning_lines("south,grip", "+09:00", [0, 0, 30, 30, 30]),
-    ]
-    write_file("site/logs/a.csv", log_header + lines.join(""))
+    start = morning - 9h
+    lines = log_lines("north,elbow", [0, 10, 0, 10, 0], start, zone: :japan)
+      + log_lines("south,elbow", [0, 20, 5, 15, 0], start, zone: :japan)
+      + log_lines("south,wrist", [3, 3, 3, 3, 3], start, zone: :japan)
+      + log_lines("south,grip", [0, 0, 30, 30, 30], start, zone: :japan)
+    write_log("a.csv", lines)
     expect run_command("site --cycles") == CommandResult {
       stdout: """
         arm,joint,range,cycles,lower_bound
@@ -387,21 +384,14 @@ test "--cycles marks each lower bound, and has a row for a joint with no cycles"
   })
 }
 
-// Returns a log's lines, with a sample for each five minutes, from `after` past 08:00 UTC on
-// 2026-03-02.
-fn five_minute_lines(joint: Str, loads: [Int], after: Duration = 0s) -> Text {
-  start = morning + after
-  List.filled_by(loads.size, at => "{start + at * 5m},{joint},{loads[at]}\n").join("")
-}
-
 const ten_minute_cut = "north,cut,2026-03-02T08:00:00Z,2026-03-02T08:10:00Z"
 
 test "a joint whose load was stuck for ten minutes of a task is a lower bound" with scenarios {
   with_joints(["north,elbow", "north,wrist"], () => {
     write_rows(:tasks, [ten_minute_cut])
     lines =
-      five_minute_lines("north,elbow", [0, 10, 0]) + five_minute_lines("north,wrist", [7, 7, 7])
-    write_file("site/logs/a.csv", log_header + lines)
+      log_lines("north,elbow", [0, 10, 0], step: 5m) + log_lines("north,wrist", [7, 7, 7], step: 5m)
+    write_log("a.csv", lines)
     tables = """
       JOINTS, BY LIFE USED
       Arm    Joint       Life used  Status       Cycles  Fitted    Note
@@ -424,12 +414,11 @@ test "a load isn't stuck if it's brief, an old part's, or moves at the task's en
   with_joints(["north,elbow", "north,wrist", "north,grip"], () => {
     write_rows(:tasks, [ten_minute_cut])
     write_rows(:replacements, ["north,wrist,2026-03-03"])
-    lines = [
-      five_minute_lines("north,elbow", [7, 7, 7]).replace("08:10:00", "08:09:59"),
-      five_minute_lines("north,wrist", [7, 7, 7]),
-      five_minute_lines("north,grip", [7, 7, 17]),
-    ]
-    write_file("site/logs/a.csv", log_header + lines.join(""))
+    lines = log_lines("north,elbow", [7, 7], step: 5m)
+      + [log_line("north,elbow", march_2_at("08:09:59"), 7)]
+      + log_lines("north,wrist", [7, 7, 7], step: 5m)
+      + log_lines("north,grip", [7, 7, 17], step: 5m)
+    write_log("a.csv", lines)
     tables = """
       JOINTS, BY LIFE USED
       Arm    Joint  Life used  Status       Cycles  Fitted      Note
@@ -456,10 +445,7 @@ test "a stuck load is the note's last reason, and names the earliest task" with 
       "north,swab,2026-03-02T08:10:00Z,2026-03-02T08:20:00Z",
       "north,lift,2026-03-02T08:00:00Z,2026-03-02T08:10:00Z",
     ])
-    write_file(
-      "site/logs/a.csv",
-      log_header + five_minute_lines("north,elbow", [0, 10, 0, 0, 0, 0, 0]),
-    )
+    write_log("a.csv", log_lines("north,elbow", [0, 10, 0, 0, 0, 0, 0], step: 5m))
     tables = """
       JOINTS, BY LIFE USED
       Arm    Joint       Life used  Status   Cycles  Fitted    Note
@@ -483,10 +469,10 @@ test "a load is stuck or not, wherever its log is split" with scenarios {
   with_joints(["north,wrist"], () => {
     write_rows(:tasks, [ten_minute_cut])
     (loads, row) = each(([7, 7, 7], "0,0.0,yes"), ([7, 7, 8], "1,0.5,no"))
-    lines = five_minute_lines("north,wrist", loads).lines().map(line => "{line}\n")
+    lines = log_lines("north,wrist", loads, step: 5m)
     for cut in 0..=lines.size {
-      write_file("site/logs/z.csv", log_header + lines[..cut].join(""))
-      write_file("site/logs/a", lines[cut..].join(""))
+      write_log("z.csv", lines[..cut])
+      write_piece("a", lines[cut..])
       expect run_command("site --cycles --max-gap 5m")
         == CommandResult { stdout: "{cycles_header}north,wrist,{row}\n" }
     }
@@ -497,9 +483,10 @@ test "a sample from a clock that's years ahead stops the run" with scenarios {
   with_joints(["north,elbow"], () => {
     write_rows(:tasks, ["north,cut,2026-03-02T08:00:00Z,2026-03-02T08:00:04Z"])
     write_rows(:replacements, ["north,elbow,2026-04-01"])
-    right = morning_lines("north,elbow", "Z", [0, 10, 0, 10, 0])
-    wrong = morning_lines("north,elbow", "Z", [0, 20, 0]).replace("2026", "2062")
-    write_file("site/logs/a.csv", log_header + right + wrong)
+    right = log_lines("north,elbow", [0, 10, 0, 10, 0])
+    start = time.parse("2062-03-02T08:00:00Z") else panic("that's a timestamp")
+    wrong = log_lines("north,elbow", [0, 20, 0], start)
+    write_log("a.csv", right + wrong)
     expect run_command("site") == refused(
       "logs/a.csv: line 7: the sample at 2062-03-02T08:00:00.000Z is more than 24 hours in the future"
     )
@@ -521,10 +508,10 @@ test "a sample is refused just if it's over a day ahead, in any zone and any pie
     for number, piece in pieces {
       var lines: List<Text> = if number == 1 { ["{columns}\n"] } else { [] }
       for (hours, zone, _) in piece {
-        time = start + hours * 1h
-        lines.push(log_line("A,elbow", time, 0, columns, zone))
+        taken = start + hours * 1h
+        lines.push(log_line("A,elbow", taken, 0, columns, zone))
         if hours > 24 and expected.is_empty() {
-          expected = "fatigue: logs/{number}: line {lines.size}: the sample at {time} is more than 24 hours in the future\n"
+          expected = "fatigue: logs/{number}: line {lines.size}: the sample at {taken} is more than 24 hours in the future\n"
         }
       }
 
@@ -539,8 +526,8 @@ test "a sample is refused just if it's over a day ahead, in any zone and any pie
 // Has A's elbow and wrist cut for ten minutes, and then lift for twenty.
 fn write_cut_and_lift() {
   write_rows(:tasks, [task_row("A,cut", 0, 10), task_row("A,lift", 10, 30)])
-  write_file("site/logs/elbow", five_minute_lines("A,elbow", [0, 10, 0, 10, 10, 10, 0]))
-  write_file("site/logs/wrist", five_minute_lines("A,wrist", [0, 20, 0, 20, 10, 20, 20]))
+  write_piece("elbow", log_lines("A,elbow", [0, 10, 0, 10, 10, 10, 0], step: 5m))
+  write_piece("wrist", log_lines("A,wrist", [0, 20, 0, 20, 10, 20, 20], step: 5m))
 }
 
 test "--plan forecasts each joint of the arms in the plan" with scenarios {
@@ -604,7 +591,7 @@ test "a forecast says when a joint runs out, whatever the plan's columns" with s
     write_rows(:curves, steel_and_tin)
     write_rows(:joints, ["A,elbow,steel", "A,wrist,steel", "A,grip,tin"])
     write_cut_and_lift()
-    write_file("site/logs/grip", five_minute_lines("A,grip", [0, 10, 0, 10, 10, 10, 0]))
+    write_piece("grip", log_lines("A,grip", [0, 10, 0, 10, 10, 10, 0], step: 5m))
     tables = """
       JOINTS, BY LIFE USED AFTER THE PLAN
       Arm  Joint      Now  Plan adds     After  Status         Runs out             Note
@@ -632,9 +619,9 @@ test "a forecast is a lower bound if the report is, or if a task has no rate" wi
   with_joints(["A,elbow", "B,wrist", "C,grip"], () => {
     tasks = [task_row("A,cut", 0, 10), task_row("A,swab", 10, 15), task_row("B,cut", 0, 40)]
     write_rows(:tasks, tasks)
-    write_file("site/logs/a", five_minute_lines("A,elbow", [0, 10, 0, 10]))
-    write_file("site/logs/b", five_minute_lines("B,wrist", [0, 10, 0]))
-    write_file("site/logs/c", five_minute_lines("B,wrist", [20, 0], after: 35m))
+    write_piece("a", log_lines("A,elbow", [0, 10, 0, 10], step: 5m))
+    write_piece("b", log_lines("B,wrist", [0, 10, 0], step: 5m))
+    write_piece("c", log_lines("B,wrist", [20, 0], start: morning + 35m, step: 5m))
     tables = """
       JOINTS, BY LIFE USED AFTER THE PLAN
       Arm  Joint              Now        Plan adds            After  Status   Runs out  Note
@@ -666,10 +653,10 @@ test "a joint with no rate borrows the highest that has its name and curve" with
       task_row("D,swab", 0, 10),
       task_row("D,cut", 10, 15),
     ])
-    write_file("site/logs/a", five_minute_lines("A,elbow", [0, 10, 0]))
-    write_file("site/logs/b", five_minute_lines("B,elbow", [0, 20, 0, 20, 0]))
-    write_file("site/logs/c", five_minute_lines("C,elbow", [0, 10, 0]))
-    write_file("site/logs/d", five_minute_lines("D,elbow", [0, 10, 0, 10]))
+    write_piece("a", log_lines("A,elbow", [0, 10, 0], step: 5m))
+    write_piece("b", log_lines("B,elbow", [0, 20, 0, 20, 0], step: 5m))
+    write_piece("c", log_lines("C,elbow", [0, 10, 0], step: 5m))
+    write_piece("d", log_lines("D,elbow", [0, 10, 0, 10], step: 5m))
     tables = """
       JOINTS, BY LIFE USED AFTER THE PLAN
       Arm  Joint    Now  Plan adds   After  Status       Runs out  Note
@@ -690,9 +677,9 @@ test "a rate includes retired parts, but not the rows in which they were stuck" 
     tasks = [task_row("A,cut", 0, 10), task_row("A,cut", 60, 80), task_row("A,cut", 180, 190)]
     write_rows(:tasks, tasks)
     write_rows(:replacements, ["A,elbow,2026-03-02T10:00:00Z"])
-    write_file("site/logs/a", five_minute_lines("A,elbow", [0, 10, 0]))
-    write_file("site/logs/b", five_minute_lines("A,elbow", [0, 0, 0, 0, 0], after: 1h))
-    write_file("site/logs/c", five_minute_lines("A,elbow", [0, 20, 0], after: 3h))
+    write_piece("a", log_lines("A,elbow", [0, 10, 0], step: 5m))
+    write_piece("b", log_lines("A,elbow", [0, 0, 0, 0, 0], start: morning + 1h, step: 5m))
+    write_piece("c", log_lines("A,elbow", [0, 20, 0], start: morning + 3h, step: 5m))
     tables = """
       JOINTS, BY LIFE USED AFTER THE PLAN
       Arm  Joint     Now  Plan adds   After  Status  Runs out  Note
@@ -709,8 +696,8 @@ test "a rate includes retired parts, but not the rows in which they were stuck" 
 test "a dead sensor in rows too short to be stuck gives a rate of 0, and lends it" with scenarios {
   with_joints(["A,elbow", "B,elbow"], () => {
     write_rows(:tasks, [task_row("A,cut", 0, 5), task_row("A,cut", 5, 10)])
-    write_file("site/logs/a", five_minute_lines("A,elbow", [7, 7, 7]))
-    write_file("site/logs/b", five_minute_lines("B,elbow", [0, 10, 0]))
+    write_piece("a", log_lines("A,elbow", [7, 7, 7], step: 5m))
+    write_piece("b", log_lines("B,elbow", [0, 10, 0], step: 5m))
     tables = """
       JOINTS, BY LIFE USED AFTER THE PLAN
       Arm  Joint    Now  Plan adds  After  Status       Runs out  Note
@@ -731,9 +718,9 @@ test "a task that was ever above the table is a lower bound, for a borrower too"
     tasks = [task_row("A,cut", 0, 10), task_row("A,lift", 120, 130), task_row("B,lift", 0, 10)]
     write_rows(:tasks, tasks)
     write_rows(:replacements, ["A,elbow,2026-03-02T09:00:00Z"])
-    write_file("site/logs/a", five_minute_lines("A,elbow", [0, 30, 0]))
-    write_file("site/logs/b", five_minute_lines("A,elbow", [0, 10, 0], after: 2h))
-    write_file("site/logs/c", five_minute_lines("B,elbow", [0, 10, 0]))
+    write_piece("a", log_lines("A,elbow", [0, 30, 0], step: 5m))
+    write_piece("b", log_lines("A,elbow", [0, 10, 0], start: morning + 2h, step: 5m))
+    write_piece("c", log_lines("B,elbow", [0, 10, 0], step: 5m))
     tables = """
       JOINTS, BY LIFE USED AFTER THE PLAN
       Arm  Joint    Now         Plan adds             After  Status         Runs out            Note
@@ -758,7 +745,7 @@ test "joints tie arm by arm, lenders row by row, and a twin of a curve is anothe
     ])
     write_rows(:tasks, ["B", "C", "D"].map(arm => task_row("{arm},cut", 0, 10)))
     for arm in ["B", "C", "D"] {
-      write_file("site/logs/{arm}", five_minute_lines("{arm},elbow", [0, 10, 0]))
+      write_piece("{arm}", log_lines("{arm},elbow", [0, 10, 0], step: 5m))
     }
 
     tables = """
@@ -780,8 +767,10 @@ test "joints tie arm by arm, lenders row by row, and a twin of a curve is anothe
   })
 }
 
+type ThreeLevels = Int where 0 <= it < 3
+
 test "however logs are dealt into files, a forecast is the same" (
-  samples: List<(Bool, Piece, Piece, Piece)>,
+  samples: List<(Bool, ThreeLevels, [Piece; 2])>,
 ) with scenarios {
   with_joints(["A,elbow", "B,elbow"], () => {
     write_rows(:tasks, [
@@ -793,26 +782,17 @@ test "however logs are dealt into files, a forecast is the same" (
 
     // With only three loads, some rows are stuck, and some go above the table.
     var lines = List<Text>()
-    for at, (is_a, level, _, _) in samples {
-      after = samples[..at].count(sample => sample.0 == is_a) * 5m
-      lines.push(five_minute_lines(if is_a { "A,elbow" } else { "B,elbow" }, [level * 11], after))
+    for at, (is_a, level, _) in samples {
+      taken = morning + samples[..at].count(sample => sample.0 == is_a) * 5m
+      lines.push(log_line(if is_a { "A,elbow" } else { "B,elbow" }, taken, level * 11))
     }
 
     plan: List<Text> = ["A,cut,1", "B,lift,2", "A,lift,3", "B,cut,0.5"]
-    write_file("site/logs/0", log_header + lines.join(""))
+    write_log("0", lines)
     whole = run_plan(plan)
     expect whole.exit_code == 0
 
-    // A line goes into one file or two.
-    for piece in 0..3 {
-      var text = ""
-      for at, (_, _, first, second) in samples {
-        if piece == first or piece == second { text.add(lines[at]) }
-      }
-
-      write_file("site/logs/{piece}", text)
-    }
-
+    deal(lines, samples.map(sample => sample.2), has_headers: false)
     expect run_plan(plan) == whole
   })
 }
@@ -906,8 +886,8 @@ test "parked time doesn't make a forecast a lower bound" with scenarios {
   with_joints(["A,elbow"], () => {
     write_rows(:curves, ["steel,5,inf", "steel,10,50", "steel,20,10"])
     write_rows(:tasks, [task_row("A,cut", 0, 10)])
-    noise = "2026-03-02T20:00:00Z,A,elbow,1\n2026-03-02T21:00:00Z,A,elbow,2\n"
-    write_file("site/logs/a.csv", log_header + five_minute_lines("A,elbow", [0, 10, 0]) + noise)
+    noise = log_lines("A,elbow", [1, 2], start: morning + 12h, step: 1h)
+    write_log("a.csv", log_lines("A,elbow", [0, 10, 0], step: 5m) + noise)
     write_rows(:parked, ["A,2026-03-02T08:10:00Z,2026-03-03T08:00:00Z"])
     tables = """
       JOINTS, BY LIFE USED AFTER THE PLAN
@@ -1112,17 +1092,13 @@ test "a run waits for the rest of a row that's being written" with scenarios {
   })
 }
 
-// Returns a log of A's elbow, from pairs of a time on 2026-03-02 and a load.
-fn elbow_lines(samples: [(Str, Int)]) -> Text {
-  samples.map(((time, load)) => "2026-03-02T{time}Z,A,elbow,{load}\n").join("")
-}
-
 test "idle time before a task doesn't lower its rate in a forecast" with scenarios {
   with_joints(["A,elbow"], () => {
     write_rows(:tasks, [task_row("A,cut", 0, 10)])
     write_rows(:parked, ["A,2026-03-02T07:00:00Z,2026-03-02T08:00:00Z"])
     samples = [("07:45:01", 0), ("08:00:01", 0), ("08:05:00", 10), ("08:10:00", 0)]
-    write_file("site/logs/a.csv", log_header + elbow_lines(samples))
+    lines = samples.map(((clock, load)) => log_line("A,elbow", march_2_at(clock), load))
+    write_log("a.csv", lines)
     write_plan(["A,cut,9"])
     tables = """
       JOINTS, BY LIFE USED AFTER THE PLAN
@@ -1142,7 +1118,8 @@ test "a step across a changeover gives the new task its damage and only its own 
   with_joints(["A,elbow"], () => {
     write_rows(:tasks, [task_row("A,cut", 0, 10), task_row("A,swab", 10, 20)])
     samples = [("08:00:00", 0), ("08:08:00", 10), ("08:12:00", 0), ("08:20:00", 10)]
-    write_file("site/logs/a.csv", log_header + elbow_lines(samples))
+    lines = samples.map(((clock, load)) => log_line("A,elbow", march_2_at(clock), load))
+    write_log("a.csv", lines)
     tables = """
       JOINTS, BY LIFE USED
       Arm  Joint  Life used  Status       Cycles  Fitted    Note
@@ -1166,8 +1143,10 @@ test "a step across a changeover gives the new task its damage and only its own 
 // ten minutes.
 fn write_short_cut(range: Int) {
   write_rows(:tasks, ["A,cut,2026-03-02T08:00:00Z,2026-03-02T08:09:59Z", task_row("B,cut", 0, 10)])
-  write_file("site/logs/a", elbow_lines([("08:00:00", 0), ("08:05:00", range), ("08:09:59", 0)]))
-  write_file("site/logs/b", five_minute_lines("B,elbow", [0, 10, 0]))
+  samples = [("08:00:00", 0), ("08:05:00", range), ("08:09:59", 0)]
+  lines = samples.map(((clock, load)) => log_line("A,elbow", march_2_at(clock), load))
+  write_piece("a", lines)
+  write_piece("b", log_lines("B,elbow", [0, 10, 0], step: 5m))
 }
 
 test "a borrowed rate is a lower bound if the joint's own work was harder" with scenarios {
@@ -1214,7 +1193,7 @@ test "a task that's above the table isn't also said to be harder than on its len
 test "a second --max-gap replaces the first, and a plan needs no last line ending" with scenarios {
   with_joints(["A,elbow"], () => {
     write_rows(:tasks, [task_row("A,cut", 0, 20)])
-    write_file("site/logs/a.csv", log_header + five_minute_lines("A,elbow", [0, 20, 10, 20, 20]))
+    write_log("a.csv", log_lines("A,elbow", [0, 20, 10, 20, 20], step: 5m))
     write_file("plan.csv", "arm,task,hours\nA,cut,5.00001")
     tables = """
       JOINTS, BY LIFE USED AFTER THE PLAN
@@ -1232,7 +1211,7 @@ test "a second --max-gap replaces the first, and a plan needs no last line endin
 test "a second --plan is refused" with scenarios {
   with_joints(["A,elbow"], () => {
     write_rows(:tasks, [task_row("A,cut", 0, 10)])
-    write_file("site/logs/a.csv", log_header + five_minute_lines("A,elbow", [0, 10, 0]))
+    write_log("a.csv", log_lines("A,elbow", [0, 10, 0], step: 5m))
     write_plan(["A,cut,12"])
     write_plan(["A,cut,1"], name: "more.csv")
     run = run_command("site --plan plan.csv --plan more.csv --max-gap 5m")
@@ -1274,7 +1253,7 @@ test "after an overload, a task is only marked if it widens that swing" with sce
   with_joints(["A,elbow"], () => {
     tasks = [task_row("A,cut", 0, 10), task_row("A,swab", 10, 20), task_row("A,lift", 20, 30)]
     write_rows(:tasks, tasks)
-    write_file("site/logs/a", five_minute_lines("A,elbow", [0, 30, 0, 10, 0, 10, -5]))
+    write_piece("a", log_lines("A,elbow", [0, 30, 0, 10, 0, 10, -5], step: 5m))
     tables = """
       JOINTS, BY LIFE USED
       Arm  Joint        Life used  Status   Cycles  Fitted    Note
@@ -1300,7 +1279,7 @@ test "a gentle task that followed an overload leaves a new part comfortable" wit
   with_joints(["A,elbow"], () => {
     write_rows(:tasks, [task_row("A,cut", 0, 10), task_row("A,swab", 10, 20)])
     write_rows(:replacements, ["A,elbow,2026-04-01"])
-    write_file("site/logs/a", five_minute_lines("A,elbow", [0, 30, 0, 10, 0]))
+    write_piece("a", log_lines("A,elbow", [0, 30, 0, 10, 0], step: 5m))
     tables = """
       JOINTS, BY LIFE USED AFTER THE PLAN
       Arm  Joint    Now  Plan adds   After  Status       Runs out  Note
@@ -1318,7 +1297,7 @@ test "a task can't have the name that the report gives to no task" with scenario
   with_joints(["A,elbow"], () => {
     name = each("(no task)", " (no task) ", `"(no task)"`)
     write_rows(:tasks, ["A,{name},2026-03-02T08:00:00Z,2026-03-02T08:00:02Z"])
-    write_file("site/logs/a.csv", log_header + morning_lines("A,elbow", "Z", [0, 10, 0, 10]))
+    write_log("a.csv", log_lines("A,elbow", [0, 10, 0, 10]))
     expect run_command(each("site", "site --cycles"))
       == refused("tasks.csv: line 2: a task can't be named (no task)")
   })
