@@ -1,122 +1,11 @@
 // These tests run the real main on a simulated machine.
 
-import sim
 import time
-import server/scenarios {
-  CommandResult, read_file, remove_file, run_command, start_command, wait, write_file,
-}
+import server/scenarios { CommandResult, run_command, write_file }
 import ./scenes/helpers {
-  Zone, cycles_header, forecast_of, log_header, log_line, log_lines, march_2_at, morning,
-  needs_timestamp, plan_command, printed, refused, run_plan, standard_cycles, standard_loads,
-  standard_rows, task_row, with_joints, with_site, write_log, write_piece, write_plan, write_rows,
-}
-
-test "the example in ASTM E1049 has the same cycles wherever it's split" with scenarios {
-  with_site(() => {
-    lines = log_lines("A,elbow", standard_loads)
-    for cut in 0..=lines.size {
-      write_log("z.csv", lines[..cut])
-      write_piece("a", lines[cut..])
-      expect run_command("site --cycles") == CommandResult { stdout: standard_cycles }
-    }
-  })
-}
-
-test "a log has the same cycles wherever it's split, whatever its columns" with scenarios {
-  with_site(() => {
-    columns = each(
-      "time,joint,arm,load",
-      "load,joint,arm,time",
-      "time,arm,joint,load,heat",
-      "heat,time,arm,joint,load",
-      "time,arm,joint,heat,load",
-    )
-    lines = ["{columns}\n"] + log_lines("A,elbow", standard_loads, columns: columns)
-    for cut in 0..=lines.size {
-      write_piece("z/z.csv", lines[..cut])
-      write_piece("a", lines[cut..])
-      expect run_command("site --cycles") == CommandResult { stdout: standard_cycles }
-    }
-  })
-}
-
-test "several logs with their own columns may be split at once" with scenarios {
-  with_site(() => {
-    write_rows(:joints, ["A,elbow,steel", "A,wrist,steel", "B,elbow,steel"])
-    logs = [
-      ("joint,arm,time,load", "A,elbow"),
-      ("time,arm,joint,load,heat", "A,wrist"),
-      ("load,heat,time,arm,joint", "B,elbow"),
-    ]
-    var expected = Text(cycles_header)
-    for at, (columns, joint) in logs {
-      lines = log_lines(joint, standard_loads, columns: columns)
-      write_file("site/logs/{at}-start", "\n,,,\n{columns}\n{lines[..4].join("")}")
-      write_piece("{at}-end", lines[4..])
-      expected.add(standard_rows(joint))
-    }
-
-    expect run_command("site --cycles") == CommandResult { stdout: expected }
-  })
-}
-
-test "where arms and joints share names, a piece never goes to another joint" with scenarios {
-  with_site(() => {
-    write_rows(:joints, ["1,1,steel", "1,2,steel", "2,1,steel", "2,2,steel"])
-    write_rows(:tasks, [])
-    columns = "time,joint,arm,load"
-    lines = log_lines("1,2", standard_loads, columns: columns)
-    for cut in 0..lines.size {
-      write_log("a", lines[..cut], columns)
-      write_piece("b", lines[cut..])
-      expect run_command("site --cycles") == refused(
-        "logs/b: line 1: this log needs a header, since its columns fit more than one order"
-      )
-
-      write_log("b", lines[cut..], columns)
-      expect run_command("site --cycles") == CommandResult {
-        stdout: "{cycles_header}1,1,0,0.0,yes\n{standard_rows("1,2")}2,1,0,0.0,yes\n2,2,0,0.0,yes\n",
-      }
-    }
-  })
-}
-
-type Level = Int where -9 <= it <= 9
-type Piece = Int where 0 <= it < 3
-
-// Deals the lines into logs/0, logs/1 and logs/2. Each goes into its two pieces, which may be one.
-fn deal(lines: [Text], pieces: [[Piece; 2]], has_headers: Bool) {
-  for piece in 0..3 {
-    var dealt = List<Text>()
-    for at, line in lines {
-      if pieces[at].has(piece) { dealt.push(line) }
-    }
-
-    if has_headers { write_log("{piece}", dealt) } else { write_piece("{piece}", dealt) }
-  }
-}
-
-test "however a log's lines are dealt into files, the output is the same" (
-  samples: List<(Level, [Piece; 2])>,
-) with scenarios {
-  with_site(() => {
-    lines = log_lines("A,elbow", samples.map(sample => Int(sample.0)))
-    write_log("0", lines)
-    command = each("site", "site --cycles")
-    whole = run_command(command)
-    expect whole.exit_code == 0
-
-    deal(lines, samples.map(sample => sample.1), has_headers: true)
-    expect run_command(command) == whole
-  })
-}
-
-// Returns the life used in a joint's row of the report, as it's printed.
-fn printed_life(arm: Str, joint: Str) -> Text {
-  report = run_command("site").stdout
-  row = report.lines().first_where(line => line.words().list().first_items(2) == [arm, joint])
-    else panic("each joint has a row")
-  row.words().first_where(word => word.ends_with("%")) else panic("each row has a figure")
+  Level, Piece, Zone, cycles_header, forecast_of, log_header, log_line, log_lines, march_2_at,
+  morning, needs_timestamp, plan_command, printed, printed_life, refused, run_plan, standard_loads,
+  steel_and_tin, task_row, with_joints, with_site, write_log, write_piece, write_plan, write_rows,
 }
 
 test "each joint is charged by its own table" with scenarios {
@@ -155,22 +44,6 @@ test "as a log's lines arrive in any order, the printed figure never falls" (
       expect now >= before
       before = now
     }
-  })
-}
-
-test "a hidden folder holds no logs" with scenarios {
-  with_site(() => {
-    write_file("site/logs/.old/a.csv", "load,arm,joint,time\nnot a sample")
-    write_piece("a.csv", log_lines("A,elbow", standard_loads))
-    expect run_command("site --cycles") == CommandResult { stdout: standard_cycles }
-  })
-}
-
-test "a log that's cut inside a quoted cell is refused" with scenarios {
-  with_site(() => {
-    write_file("site/logs/a", "time,arm,joint,load,note\n2026-03-02T08:00:00Z,A,elbow,1,\"two\n")
-    write_file("site/logs/b", "lines\"\n2026-03-02T08:00:01Z,A,elbow,2,\n")
-    expect run_command("site") == refused("logs/b: line 1: an unquoted cell contains a quote")
   })
 }
 
@@ -384,11 +257,9 @@ test "--cycles marks each lower bound, and has a row for a joint with no cycles"
   })
 }
 
-const ten_minute_cut = "north,cut,2026-03-02T08:00:00Z,2026-03-02T08:10:00Z"
-
 test "a joint whose load was stuck for ten minutes of a task is a lower bound" with scenarios {
   with_joints(["north,elbow", "north,wrist"], () => {
-    write_rows(:tasks, [ten_minute_cut])
+    write_rows(:tasks, [task_row("north,cut", 0, 10)])
     lines =
       log_lines("north,elbow", [0, 10, 0], step: 5m) + log_lines("north,wrist", [7, 7, 7], step: 5m)
     write_log("a.csv", lines)
@@ -412,7 +283,7 @@ test "a joint whose load was stuck for ten minutes of a task is a lower bound" w
 
 test "a load isn't stuck if it's brief, an old part's, or moves at the task's end" with scenarios {
   with_joints(["north,elbow", "north,wrist", "north,grip"], () => {
-    write_rows(:tasks, [ten_minute_cut])
+    write_rows(:tasks, [task_row("north,cut", 0, 10)])
     write_rows(:replacements, ["north,wrist,2026-03-03"])
     lines = log_lines("north,elbow", [7, 7], step: 5m)
       + [log_line("north,elbow", march_2_at("08:09:59"), 7)]
@@ -462,20 +333,6 @@ test "a stuck load is the note's last reason, and names the earliest task" with 
       north  elbow  lift      2.00%
       """
     expect run_command("site --max-gap 5m") == printed(tables, max_gap: "300s")
-  })
-}
-
-test "a load is stuck or not, wherever its log is split" with scenarios {
-  with_joints(["north,wrist"], () => {
-    write_rows(:tasks, [ten_minute_cut])
-    (loads, row) = each(([7, 7, 7], "0,0.0,yes"), ([7, 7, 8], "1,0.5,no"))
-    lines = log_lines("north,wrist", loads, step: 5m)
-    for cut in 0..=lines.size {
-      write_log("z.csv", lines[..cut])
-      write_piece("a", lines[cut..])
-      expect run_command("site --cycles --max-gap 5m")
-        == CommandResult { stdout: "{cycles_header}north,wrist,{row}\n" }
-    }
   })
 }
 
@@ -583,8 +440,6 @@ test "an unreadable plan, or one with --cycles, exits with 2" with scenarios {
     expect both.stderr.contains("--plan can't be used with --cycles")
   })
 }
-
-const steel_and_tin: List<Text> = ["steel,10,50", "steel,20,10", "tin,10,2", "tin,20,1"]
 
 test "a forecast says when a joint runs out, whatever the plan's columns" with scenarios {
   with_site(() => {
@@ -764,36 +619,6 @@ test "joints tie arm by arm, lenders row by row, and a twin of a curve is anothe
       B    grip   cut   1:00:00        unknown  unknown   0:00:00
       """
     expect run_plan(["A,cut,1.00001", "C,cut,1", "B,cut,1"]) == forecast_of(tables)
-  })
-}
-
-type ThreeLevels = Int where 0 <= it < 3
-
-test "however logs are dealt into files, a forecast is the same" (
-  samples: List<(Bool, ThreeLevels, [Piece; 2])>,
-) with scenarios {
-  with_joints(["A,elbow", "B,elbow"], () => {
-    write_rows(:tasks, [
-      task_row("A,cut", 0, 10),
-      task_row("A,lift", 10, 60),
-      task_row("B,cut", 0, 60),
-    ])
-    write_rows(:replacements, ["A,elbow,2026-03-02T08:25:00Z"])
-
-    // With only three loads, some rows are stuck, and some go above the table.
-    var lines = List<Text>()
-    for at, (is_a, level, _) in samples {
-      taken = morning + samples[..at].count(sample => sample.0 == is_a) * 5m
-      lines.push(log_line(if is_a { "A,elbow" } else { "B,elbow" }, taken, level * 11))
-    }
-
-    plan: List<Text> = ["A,cut,1", "B,lift,2", "A,lift,3", "B,cut,0.5"]
-    write_log("0", lines)
-    whole = run_plan(plan)
-    expect whole.exit_code == 0
-
-    deal(lines, samples.map(sample => sample.2), has_headers: false)
-    expect run_plan(plan) == whole
   })
 }
 
@@ -996,99 +821,6 @@ test "however parked time is divided into rows, the output is the same" (stops: 
 
     write_rows(:parked, rows)
     expect run_command(command) == drawn
-  })
-}
-
-// Runs `site --cycles`, and changes the logs just before one of its file operations. A test that
-// calls this is run for each of them.
-fn run_during(change: concurrent fn()) -> CommandResult {
-  operation = each(1..=last_operation)
-  (run, changed) =
-    sim.pause_at_file_operation(operation, 1m, () => run_command("site --cycles"), _ => change())
-  if operation == last_operation { expect changed is none }  // So none was left out.
-  run
-}
-
-const last_operation = 90
-
-// Whether the run stopped as it should if one of these logs changed.
-fn is_stopped_by(run: CommandResult, logs: [Str]) -> Bool {
-  run.exit_code == 2 and run.stdout == "" and logs.any(name => run.stderr.contains("logs/{name}:"))
-}
-
-test "a log that's rotated during a run is counted, or else the run stops" with scenarios {
-  with_site(() => {
-    lines = log_lines("A,elbow", standard_loads)
-    write_piece("z", lines)
-    is_renamed = each(true, false)
-    run = run_during(() => {
-      write_piece("z.1", lines)
-      if is_renamed { remove_file("site/logs/z") }
-      write_piece("z", [])
-    })
-
-    expect run == CommandResult { stdout: standard_cycles } or is_stopped_by(run, ["z"])
-  })
-}
-
-test "wherever a log's lines go during a run, they're counted, or the run stops" with scenarios {
-  set_time_limit(120s)
-  with_site(() => {
-    // The piece in logs/b can only be read with the header that moves.
-    columns = "load,joint,arm,time"
-    lines = log_lines("A,elbow", standard_loads, columns: columns)
-    moved = ["{columns}\n"] + lines[..6]
-    write_piece("a", [])
-    write_piece("b", lines[6..])
-    write_piece("m", moved)
-
-    // They may go to a new log, to a new folder, or to the end of a log that has been read.
-    target = each("m.1", "old/m", "a")
-
-    // The old log may be gone, or be emptied or replaced, and then grow back to its size or more.
-    refill = ["{columns}\n"] + [0, 1, 0, 1, 0, 1].map(at => copy lines[at])
-    (is_removed, next) = each<(Bool, List<Text>?)>(
-      (true, none),
-      (true, []),
-      (false, []),
-      (false, refill),
-      (true, refill + [lines[0]]),
-    )
-    expect refill.join("").size == moved.join("").size
-
-    run = run_during(() => {
-      write_piece("{target}", moved)
-      if is_removed { remove_file("site/logs/m") }
-      if next is some(refilled) { write_piece("m", refilled) }
-    })
-
-    expect run == CommandResult { stdout: standard_cycles } or is_stopped_by(run, ["m"])
-  })
-}
-
-test "a log that's added to or begun during a run doesn't stop it" with scenarios {
-  with_site(() => {
-    lines = log_lines("A,elbow", standard_loads)
-    write_piece("a", [])
-    write_piece("m", lines)
-    path = "site/logs/{each("a", "m", "new")}"
-    longer = "{read_file(path) else log_header}{lines[8]}"
-    run = run_during(() => write_file(path, longer))
-    expect run == CommandResult { stdout: standard_cycles }
-  })
-}
-
-// A reader can see part of a write that's under way, even if it's of whole lines.
-test "a run waits for the rest of a row that's being written" with scenarios {
-  with_site(() => {
-    columns = "time,arm,joint,load,note"
-    rows = log_lines("A,elbow", standard_loads, columns: columns)
-    log = "{columns}\n{rows.join("")}"
-    write_file("site/logs/a", log[..each(3, log.size - 12, log.size - 6, log.size - 1)])
-    run = start_command("site --cycles")
-    wait(200ms)
-    write_file("site/logs/a", log)
-    expect run.wait_for_exit(1m) == 0 and run.stdout() == standard_cycles
   })
 }
 

@@ -39,6 +39,8 @@ pub fn with_joints(joints: [Str], scene: fn()) {
   })
 }
 
+pub const steel_and_tin: List<Text> = ["steel,10,50", "steel,20,10", "tin,10,2", "tin,20,1"]
+
 fn table_text(columns: Str, rows: [Text]) -> Text {
   "{columns}\n{rows.map(row => "{row}\n").join("")}"
 }
@@ -119,6 +121,10 @@ pub fn write_log(name: Str, lines: [Text], columns: Str = usual_columns) {
 // Writes a file in logs/ that has just these lines.
 pub fn write_piece(name: Str, lines: [Text]) { write_file("site/logs/{name}", lines.join("")) }
 
+// For generated logs: a small load, and which of three files a line goes into.
+pub type Level = Int where -9 <= it <= 9
+pub type Piece = Int where 0 <= it < 3
+
 pub const standard_loads = [-2, 1, -3, 5, -1, 3, -4, 4, -2]
 
 pub const cycles_header = "arm,joint,range,cycles,lower_bound\n"
@@ -130,6 +136,14 @@ pub fn standard_rows(joint: Str) -> Text {
 }
 
 pub const standard_cycles = cycles_header + standard_rows("A,elbow") + "A,wrist,0,0.0,yes\n"
+
+// Returns the life used in a joint's row of the report, as it's printed.
+pub fn printed_life(arm: Str, joint: Str) -> Text {
+  report = run_command("site").stdout
+  row = report.lines().first_where(line => line.words().list().first_items(2) == [arm, joint])
+    else panic("each joint has a row")
+  row.words().first_where(word => word.ends_with("%")) else panic("each row has a figure")
+}
 
 // Returns a run that printed these tables, and then the legend.
 pub fn printed(tables: Str, max_gap: Str = "5s") -> CommandResult {
