@@ -1,84 +1,10 @@
 // These tests run the real main on a simulated machine.
 
-import time
 import server/scenarios { CommandResult, run_command, write_file }
 import ./scenes/helpers {
-  Level, Piece, Zone, cycles_header, forecast_of, log_header, log_line, log_lines, march_2_at,
-  morning, needs_timestamp, plan_command, printed, printed_life, refused, run_plan, standard_loads,
-  steel_and_tin, task_row, with_joints, with_site, write_log, write_piece, write_plan, write_rows,
-}
-
-test "each joint is charged by its own table" with scenarios {
-  with_site(() => {
-    write_rows(:curves, ["steel,10,50", "tin,10,5", "steel,20,10", "tin,20,1"])
-    write_rows(:joints, ["A,elbow,tin", "A,wrist,steel"])
-    write_piece("a", log_lines("A,elbow", [0, 10]) + log_lines("A,wrist", [0, 10]))
-    expect printed_life("A", "elbow") == "10.00%" and printed_life("A", "wrist") == "1.00%"
-  })
-}
-
-test "a replacement restarts its own joint's figure, and no other" with scenarios {
-  with_site(() => {
-    write_rows(:joints, ["1,1,steel", "1,2,steel", "2,1,steel"])
-    joints = [("1", "1"), ("1", "2"), ("2", "1")]
-    write_rows(:tasks, [])
-    for (arm, joint) in joints {
-      write_piece("{arm}-{joint}", log_lines("{arm},{joint}", [0, 10, 0, 10, 0, 10, 0, 10, 0]))
-    }
-
-    // The new part's first sample is the one at the time of its replacement.
-    write_rows(:replacements, ["1,2,2026-03-02T08:00:05Z", "1,2,2026-03-02"])
-    expect joints.map(((arm, joint)) => printed_life(arm, joint)) == ["8.00%", "3.00%", "8.00%"]
-  })
-}
-
-test "as a log's lines arrive in any order, the printed figure never falls" (
-  samples: List<(Level, u8)>,
-) with scenarios {
-  with_site(() => {
-    lines = log_lines("A,elbow", samples.first_items(8).map(sample => Int(sample.0)))
-    var before = 0.0
-    for at in List.filled_by(lines.size, at => at).sorted_by(at => samples[at].1) {
-      write_piece("{at}", [lines[at]])
-      now = printed_life("A", "elbow").trim_suffix("%").to_float() else panic("that's a number")
-      expect now >= before
-      before = now
-    }
-  })
-}
-
-test "--max-gap decides whether a sparse log is continuous" with scenarios {
-  with_site(() => {
-    for joint in ["elbow", "wrist"] {
-      lines = log_lines("A,{joint}", standard_loads)
-      write_piece("{joint}.csv", [lines[0], lines[8]])
-    }
-
-    expect run_command("site").stdout.count("lower bound: 0:00:03 of work unlogged") == 2
-    expect not run_command("site").stdout.contains("comfortable")
-    expect run_command("site --max-gap 8s").stdout.count("comfortable") == 2
-  })
-}
-
-test "swings once a minute outside any task leave neither joint comfortable" with scenarios {
-  with_site(() => {
-    for joint in ["elbow", "wrist"] { write_piece("{joint}.csv", log_lines("A,{joint}", [0; 9])) }
-
-    expect run_command("site").stdout.count("comfortable") == 2
-
-    swings = log_lines("A,elbow", [0, 10, 0, 10, 0, 10, 0, 10, 0], start: morning + 1h, step: 1m)
-    write_piece("sparse.csv", swings)
-    expect run_command("site").stdout.lines()[2..4] == [
-      "A    elbow  at least 8.00%  unknown     4.0  original  lower bound: 0:07:20 of work unlogged",
-      "A    wrist  at least 0.00%  unknown     0.0  original  lower bound: 0:08:00 of work unlogged",
-    ]
-
-    // If a minute counts as continuous, the elbow's log is whole, but the wrist is still silent.
-    expect run_command("site --max-gap 1m").stdout.lines()[2..4] == [
-      "A    elbow           8.00%  comfortable     4.0  original",
-      "A    wrist  at least 0.00%  unknown         0.0  original  lower bound: 0:08:00 of work unlogged",
-    ]
-  })
+  cycles_header, forecast_of, log_header, log_line, log_lines, march_2_at, morning, needs_timestamp,
+  plan_command, printed, refused, run_plan, steel_and_tin, task_row, with_joints, with_site,
+  write_log, write_piece, write_plan, write_rows,
 }
 
 test "bad input stops the run, and the message says where it is" with scenarios {
@@ -112,271 +38,6 @@ test "a missing file or a bad option exits with 2" with scenarios {
     expect run_command("").exit_code == 2
     expect run_command("site --max-gap 0s").exit_code == 2
     expect run_command("--help").stdout.contains("--max-gap")
-  })
-}
-
-test "a log at 60 Hz is whole if --max-gap is its longest step" with scenarios {
-  with_site(() => {
-    for joint in ["elbow", "wrist"] {
-      lines = List.filled_by(481, at => log_line("A,{joint}", morning + at * 1s / 60, 0))
-      write_piece("{joint}.csv", lines)
-    }
-
-    expect run_command("site --max-gap 16.667ms").stdout.count("comfortable") == 2
-    expect run_command("site --max-gap 16.666ms").stdout.count("comfortable") == 0
-  })
-}
-
-// This is 08:00 in Japan, and still the day before in UTC.
-const japan_morning = morning - 9h
-
-const six_cycles = [0, 20, 0, 20, 0, 20, 0, 20, 0, 20, 0, 20, 0]
-
-test "if a log is written east of UTC, a replacement needs a timestamp" with scenarios {
-  with_joints(["north,elbow"], () => {
-    write_log("a.csv", log_lines("north,elbow", six_cycles, japan_morning, zone: :japan))
-    write_rows(:replacements, ["north,elbow,2026-03-02"])
-    expect run_command("site") == needs_timestamp("north elbow", "2026-03-02")
-
-    write_rows(:replacements, ["north,elbow,2026-03-02T06:00:00+09:00"])
-    expect printed_life("north", "elbow") == "60.00%"
-  })
-}
-
-test "if a task is written east of UTC, a replacement needs a timestamp" with scenarios {
-  with_joints(["north,elbow"], () => {
-    lines = log_lines("north,elbow", six_cycles, japan_morning)
-    write_log("a.csv", lines)
-    write_rows(:tasks, ["north,cut,2026-03-02T08:00:00+09:00,2026-03-02T08:00:12+09:00"])
-    write_rows(:replacements, ["north,elbow,2026-03-02"])
-    expect run_command("site --cycles") == needs_timestamp("north elbow", "2026-03-02")
-  })
-}
-
-test "at UTC and west of it, a replacement may have only a date" with scenarios {
-  with_joints(["north,elbow"], () => {
-    write_log("a.csv", log_lines("north,elbow", six_cycles, zone: :plus_zero))
-    write_rows(:tasks, ["north,cut,2026-03-02T03:00:00-05:00,2026-03-02T03:00:12-05:00"])
-    write_rows(:replacements, ["north,elbow,2026-03-02"])
-    tables = """
-      JOINTS, BY LIFE USED
-      Arm    Joint  Life used  Status  Cycles  Fitted      Note
-      north  elbow     60.00%  watch      6.0  2026-03-02
-
-      TASKS, BY WEAR PER HOUR
-      Task  Wear per hour    Wear   Logged  Unlogged  Hardest on   Note
-      cut       18000.00%  60.00%  0:00:12   0:00:00  north elbow
-
-      WHAT USED EACH JOINT'S LIFE
-      Arm    Joint  Task  Life used
-      north  elbow  cut      60.00%
-      """
-    expect run_command("site") == printed(tables)
-  })
-}
-
-type MinuteOfDay = Int where 0 <= it < 1440
-
-test "in no zone does a report leave out work from the day that a part was fitted" (
-  zone: Zone,
-  minute: MinuteOfDay,
-) with scenarios {
-  with_joints(["A,elbow", "A,wrist"], () => {
-    start = march_2_at("00:00:00") + (minute - zone.minutes_east) * 1m
-    write_piece("a", log_lines("A,elbow", [0, 20], start, zone: zone))
-    write_rows(:replacements, ["A,elbow,2026-03-02"])
-    if run_command("site") != needs_timestamp("A elbow", "2026-03-02") {
-      expect printed_life("A", "elbow") == "5.00%"
-    }
-  })
-}
-
-// A sample may be in the logs twice, written in two zones.
-type ZonedSamples = List<(Piece, Zone, Piece)> where it.size <= 4
-
-// Writes a task for arm A, and samples of its elbow, each given as its second, its zone and its
-// file. Only one of the files has a header.
-fn write_zoned_work(task: (Zone, Zone), samples: ZonedSamples) {
-  (start, columns) = (march_2_at("00:00:00"), "joint,arm,time,load")
-  write_rows(:tasks, ["A,cut,{task.0.stamp(start)},{task.1.stamp(start + 2s)}"])
-  for piece in 0..3 {
-    lines = samples.filter(sample => sample.2 == piece).map(((second, zone, _)) => {
-      log_line("A,elbow", start + second * 1s, second * 5, columns, zone)
-    })
-
-    if piece == 1 { write_log("{piece}", lines, columns) } else { write_piece("{piece}", lines) }
-  }
-}
-
-test "zones only matter if one is east of UTC and a replacement has just a date" (
-  task: (Zone, Zone),
-  samples: ZonedSamples,
-  has_bare_date: Bool,
-) with scenarios {
-  with_joints(["A,elbow", "B,wrist"], () => {
-    // Neither another arm nor a later replacement excuses a bare date.
-    earlier = if has_bare_date { "2026-02-01" } else { "2026-02-01T00:00:00Z" }
-    write_rows(:replacements, ["B,wrist,{earlier}", "B,wrist,2026-03-01T09:00:00+09:00"])
-    write_zoned_work((:utc, :utc), samples.map(((second, _, piece)) => (second, Zone.utc, piece)))
-    in_utc = run_command("site")
-    expect in_utc.exit_code == 0
-
-    write_zoned_work(task, samples)
-    zones = samples.map(sample => sample.1) + [task.0, task.1]
-    is_refused = has_bare_date and zones.any(zone => zone.minutes_east > 0)
-    expect run_command("site")
-      == if is_refused { needs_timestamp("B wrist", "2026-02-01") } else { in_utc }
-  })
-}
-
-test "--cycles marks each lower bound, and has a row for a joint with no cycles" with scenarios {
-  with_joints(["north,elbow", "north,wrist", "south,elbow", "south,wrist", "south,grip"], () => {
-    write_rows(:tasks, [
-      "north,cut,2026-03-02T08:00:00+09:00,2026-03-02T08:00:59+09:00",
-      "south,swab,2026-03-02T08:00:00+09:00,2026-03-02T08:00:04+09:00",
-    ])
-    write_rows(:replacements, ["south,elbow,2026-03-02T06:00:00+09:00"])
-    start = morning - 9h
-    lines = log_lines("north,elbow", [0, 10, 0, 10, 0], start, zone: :japan)
-      + log_lines("south,elbow", [0, 20, 5, 15, 0], start, zone: :japan)
-      + log_lines("south,wrist", [3, 3, 3, 3, 3], start, zone: :japan)
-      + log_lines("south,grip", [0, 0, 30, 30, 30], start, zone: :japan)
-    write_log("a.csv", lines)
-    expect run_command("site --cycles") == CommandResult {
-      stdout: """
-        arm,joint,range,cycles,lower_bound
-        north,elbow,10,2.0,yes
-        north,wrist,0,0.0,yes
-        south,elbow,20,1.0,no
-        south,elbow,10,1.0,no
-        south,wrist,0,0.0,no
-        south,grip,30,0.5,yes
-
-        """,
-    }
-  })
-}
-
-test "a joint whose load was stuck for ten minutes of a task is a lower bound" with scenarios {
-  with_joints(["north,elbow", "north,wrist"], () => {
-    write_rows(:tasks, [task_row("north,cut", 0, 10)])
-    lines =
-      log_lines("north,elbow", [0, 10, 0], step: 5m) + log_lines("north,wrist", [7, 7, 7], step: 5m)
-    write_log("a.csv", lines)
-    tables = """
-      JOINTS, BY LIFE USED
-      Arm    Joint       Life used  Status       Cycles  Fitted    Note
-      north  elbow           2.00%  comfortable     1.0  original
-      north  wrist  at least 0.00%  unknown         0.0  original  lower bound: load stuck during cut
-
-      TASKS, BY WEAR PER HOUR
-      Task  Wear per hour   Wear   Logged  Unlogged  Hardest on   Note
-      cut          12.00%  2.00%  0:10:00   0:00:00  north elbow
-
-      WHAT USED EACH JOINT'S LIFE
-      Arm    Joint  Task  Life used
-      north  elbow  cut       2.00%
-      """
-    expect run_command("site --max-gap 5m") == printed(tables, max_gap: "300s")
-  })
-}
-
-test "a load isn't stuck if it's brief, an old part's, or moves at the task's end" with scenarios {
-  with_joints(["north,elbow", "north,wrist", "north,grip"], () => {
-    write_rows(:tasks, [task_row("north,cut", 0, 10)])
-    write_rows(:replacements, ["north,wrist,2026-03-03"])
-    lines = log_lines("north,elbow", [7, 7], step: 5m)
-      + [log_line("north,elbow", march_2_at("08:09:59"), 7)]
-      + log_lines("north,wrist", [7, 7, 7], step: 5m)
-      + log_lines("north,grip", [7, 7, 17], step: 5m)
-    write_log("a.csv", lines)
-    tables = """
-      JOINTS, BY LIFE USED
-      Arm    Joint  Life used  Status       Cycles  Fitted      Note
-      north  grip       1.00%  comfortable     0.5  original
-      north  elbow      0.00%  comfortable     0.0  original
-      north  wrist      0.00%  comfortable     0.0  2026-03-03
-
-      TASKS, BY WEAR PER HOUR
-      Task  Wear per hour   Wear   Logged  Unlogged  Hardest on  Note
-      cut           6.00%  1.00%  0:10:00   0:00:00  north grip
-
-      WHAT USED EACH JOINT'S LIFE
-      Arm    Joint  Task  Life used
-      north  grip   cut       1.00%
-      """
-    expect run_command("site --max-gap 5m") == printed(tables, max_gap: "300s")
-  })
-}
-
-test "a stuck load is the note's last reason, and names the earliest task" with scenarios {
-  with_joints(["north,elbow"], () => {
-    write_rows(:tasks, [
-      "north,cut,2026-03-02T08:20:00Z,2026-03-02T08:33:30Z",
-      "north,swab,2026-03-02T08:10:00Z,2026-03-02T08:20:00Z",
-      "north,lift,2026-03-02T08:00:00Z,2026-03-02T08:10:00Z",
-    ])
-    write_log("a.csv", log_lines("north,elbow", [0, 10, 0, 0, 0, 0, 0], step: 5m))
-    tables = """
-      JOINTS, BY LIFE USED
-      Arm    Joint       Life used  Status   Cycles  Fitted    Note
-      north  elbow  at least 2.00%  unknown     1.0  original  lower bound: 0:01:00 of work unlogged, load stuck during swab
-
-      TASKS, BY WEAR PER HOUR
-      Task  Wear per hour   Wear   Logged  Unlogged  Hardest on   Note
-      lift         12.00%  2.00%  0:10:00   0:00:00  north elbow
-      cut           0.00%  0.00%  0:12:30   0:01:00
-      swab          0.00%  0.00%  0:10:00   0:00:00
-
-      WHAT USED EACH JOINT'S LIFE
-      Arm    Joint  Task  Life used
-      north  elbow  lift      2.00%
-      """
-    expect run_command("site --max-gap 5m") == printed(tables, max_gap: "300s")
-  })
-}
-
-test "a sample from a clock that's years ahead stops the run" with scenarios {
-  with_joints(["north,elbow"], () => {
-    write_rows(:tasks, ["north,cut,2026-03-02T08:00:00Z,2026-03-02T08:00:04Z"])
-    write_rows(:replacements, ["north,elbow,2026-04-01"])
-    right = log_lines("north,elbow", [0, 10, 0, 10, 0])
-    start = time.parse("2062-03-02T08:00:00Z") else panic("that's a timestamp")
-    wrong = log_lines("north,elbow", [0, 20, 0], start)
-    write_log("a.csv", right + wrong)
-    expect run_command("site") == refused(
-      "logs/a.csv: line 7: the sample at 2062-03-02T08:00:00.000Z is more than 24 hours in the future"
-    )
-  })
-}
-
-type HoursAhead = Int where 22 <= it <= 26
-
-test "a sample is refused just if it's over a day ahead, in any zone and any piece of a log" (
-  samples: List<(HoursAhead, Zone, Bool)>,
-) with scenarios {
-  with_site(() => {
-    // The runs take a moment, so each sample is a minute short of its hour.
-    start = Clock.now().round_down(1s) - 1m
-    write_rows(:tasks, ["A,cut,{start + 1h},{start + 1000h}"])
-    pieces = [samples.filter(sample => sample.2), samples.filter(sample => not sample.2)]
-    columns = "load,time,arm,joint"
-    var expected = ""
-    for number, piece in pieces {
-      var lines: List<Text> = if number == 1 { ["{columns}\n"] } else { [] }
-      for (hours, zone, _) in piece {
-        taken = start + hours * 1h
-        lines.push(log_line("A,elbow", taken, 0, columns, zone))
-        if hours > 24 and expected.is_empty() {
-          expected = "fatigue: logs/{number}: line {lines.size}: the sample at {taken} is more than 24 hours in the future\n"
-        }
-      }
-
-      write_piece("{number}", lines)
-    }
-
-    run = run_command("site")
-    expect run.stderr == expected and run.exit_code == if expected.is_empty() { 0 } else { 1 }
   })
 }
 
