@@ -52,6 +52,30 @@ test "swings once a minute outside any task leave neither joint comfortable" wit
   })
 }
 
+test "a joint whose life is used up says so, even if it's a lower bound" with scenarios {
+  with_site(() => {
+    write_rows(:tasks, ["A,cut,{morning},{morning + 18s}", task_row("A,lift", 60, 61)])
+    write_log("a.csv", log_lines("A,elbow", List.filled_by(21, at => at % 2 * 20)))
+    tables = """
+      JOINTS, BY LIFE USED
+      Arm  Joint         Life used  Status        Cycles  Fitted    Note
+      A    elbow  at least 100.00%  LIFE USED UP    10.0  original  lower bound: 0:01:00 of work unlogged
+      A    wrist    at least 0.00%  unknown          0.0  original  lower bound: no samples, 0:01:20 of work unlogged
+
+      TASKS, BY WEAR PER HOUR
+      Task       Wear per hour    Wear   Logged  Unlogged  Hardest on  Note
+      cut   at least 18000.00%  90.00%  0:00:09   0:00:09  A elbow     lower bound: no continuous log of A wrist
+      lift             unknown   0.00%  0:00:00   0:01:00
+
+      WHAT USED EACH JOINT'S LIFE
+      Arm  Joint  Task       Life used
+      A    elbow  cut           90.00%
+      A    elbow  (no task)     10.00%
+      """
+    expect run_command("site") == printed(tables)
+  })
+}
+
 test "--cycles marks each lower bound, and has a row for a joint with no cycles" with scenarios {
   with_joints(["north,elbow", "north,wrist", "south,elbow", "south,wrist", "south,grip"], () => {
     write_rows(:tasks, [

@@ -169,6 +169,16 @@ test "if parked time is written east of UTC, a replacement needs a timestamp" wi
   })
 }
 
+test "parked time can't begin before a task has ended" with scenarios {
+  with_joints(["A,elbow"], () => {
+    write_rows(:tasks, ["A,cut,2026-03-02T08:00:00Z,2026-03-02T08:00:02Z"])
+    write_rows(:parked, ["A,2026-03-02T08:00:01Z,2026-03-02T09:00:00Z"])
+    write_log("a.csv", log_lines("A,elbow", [0, 10, 0]))
+    expect run_command("site")
+      == refused("parked.csv: A is parked at 2026-03-02T08:00:01.000Z, during cut in tasks.csv")
+  })
+}
+
 test "an arm can't be parked during its own task, so a wrong year hides no work" with scenarios {
   with_noisy_night([("A", "elbow", 20)], () => {
     write_rows(:tasks, ["A,lift,2026-04-01T08:00:00Z,2026-04-01T17:00:00Z"])

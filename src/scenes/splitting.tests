@@ -68,6 +68,18 @@ test "several logs with their own columns may be split at once" with scenarios {
   })
 }
 
+test "a piece whose row fits two joints needs a header" with scenarios {
+  with_joints(["1,2", "2,1"], () => {
+    columns = "time,joint,arm,load"
+    lines = log_lines("1,2", [0, 10], columns: columns)
+    write_log("a.csv", lines[..1], columns)
+    write_piece("b", lines[1..])
+    expect run_command("site") == refused(
+      "logs/b: line 1: this log needs a header, since its columns fit more than one order"
+    )
+  })
+}
+
 test "where arms and joints share names, a piece never goes to another joint" with scenarios {
   with_site(() => {
     write_rows(:joints, ["1,1,steel", "1,2,steel", "2,1,steel", "2,2,steel"])
@@ -89,11 +101,32 @@ test "where arms and joints share names, a piece never goes to another joint" wi
   })
 }
 
+test "pieces may overlap or be in a folder, and a hidden file isn't one" with scenarios {
+  with_joints(["A,elbow"], () => {
+    columns = "load,heat,joint,arm,time"
+    lines = log_lines("A,elbow", standard_loads, columns: columns)
+    write_log("z.csv", lines[..3], columns)
+    write_piece("old/b", lines[2..7])
+    write_piece("a.csv", lines[6..])
+    write_file("site/logs/.notes", "not a log")
+    expect run_command("site --cycles")
+      == CommandResult { stdout: cycles_header + standard_rows("A,elbow") }
+  })
+}
+
 test "a hidden folder holds no logs" with scenarios {
   with_site(() => {
     write_file("site/logs/.old/a.csv", "load,arm,joint,time\nnot a sample")
     write_piece("a.csv", log_lines("A,elbow", standard_loads))
     expect run_command("site --cycles") == CommandResult { stdout: standard_cycles }
+  })
+}
+
+test "a log that's cut inside its last line is refused" with scenarios {
+  with_joints(["A,elbow"], () => {
+    write_log("a.csv", log_lines("A,elbow", [0, 10]) + ["2026-03-02T08:00:02Z,A,elbow,12"])
+    expect run_command("site")
+      == refused("logs/a.csv: line 4: the line has no ending, so the log may have been cut short")
   })
 }
 

@@ -2,8 +2,8 @@
 
 import server/scenarios { run_command }
 import ./helpers {
-  log_line, log_lines, march_2_at, printed, refused, task_row, with_joints, write_log, write_piece,
-  write_rows,
+  log_line, log_lines, march_2_at, morning, printed, refused, task_row, with_joints, write_log,
+  write_piece, write_rows,
 }
 
 test "a step across a changeover gives the new task its damage and only its own time"
@@ -29,6 +29,32 @@ test "a step across a changeover gives the new task its damage and only its own 
       A    elbow  cut       1.00%
       """
     expect run_command("site --max-gap 10m") == printed(tables, max_gap: "600s")
+  })
+}
+
+test "a task's figures include retired parts, even where their load was stuck" with scenarios {
+  with_joints(["A,elbow"], () => {
+    tasks = [task_row("A,cut", 0, 10), task_row("A,cut", 60, 80), task_row("A,cut", 180, 190)]
+    write_rows(:tasks, tasks)
+    write_rows(:replacements, ["A,elbow,2026-03-02T10:00:00Z"])
+    lines = log_lines("A,elbow", [0, 10, 0], step: 5m)
+      + log_lines("A,elbow", [0, 0, 0, 0, 0], start: morning + 1h, step: 5m)
+      + log_lines("A,elbow", [0, 20, 0], start: morning + 3h, step: 5m)
+    write_log("a.csv", lines)
+    tables = """
+      JOINTS, BY LIFE USED
+      Arm  Joint  Life used  Status       Cycles  Fitted      Note
+      A    elbow     10.00%  comfortable     1.0  2026-03-02
+
+      TASKS, BY WEAR PER HOUR
+      Task  Wear per hour    Wear   Logged  Unlogged  Hardest on  Note
+      cut          18.00%  12.00%  0:40:00   0:00:00  A elbow
+
+      WHAT USED EACH JOINT'S LIFE
+      Arm  Joint  Task  Life used
+      A    elbow  cut      10.00%
+      """
+    expect run_command("site --max-gap 5m") == printed(tables, max_gap: "300s")
   })
 }
 

@@ -33,6 +33,15 @@ test "if a task is written east of UTC, a replacement needs a timestamp" with sc
   })
 }
 
+test "if just a task's end is east of UTC, a replacement needs a timestamp" with scenarios {
+  with_joints(["A,elbow"], () => {
+    write_log("a.csv", log_lines("A,elbow", [0, 10, 0]))
+    write_rows(:tasks, ["A,cut,2026-03-02T08:00:00Z,2026-03-02T09:00:02+01:00"])
+    write_rows(:replacements, ["A,elbow,2026-03-02"])
+    expect run_command("site") == needs_timestamp("A elbow", "2026-03-02")
+  })
+}
+
 test "at UTC and west of it, a replacement may have only a date" with scenarios {
   with_joints(["north,elbow"], () => {
     write_log("a.csv", log_lines("north,elbow", six_cycles, zone: :plus_zero))
