@@ -54,7 +54,7 @@ pub const watch_percent = 50
 
 // Whether the real damage may be more than was counted.
 pub fn Account.is_lower_bound(self) -> Bool {
-  @unlogged > 0s or not @has_samples or @part.is_beyond_table() or @stuck_during is not none
+  @unlogged > 0s or not @has_samples or @part.is_above_table() or @stuck_during is not none
 }
 
 pub fn Account.status(self) -> Status {

@@ -79,7 +79,7 @@ test "a sample that ends a run as parked time ends adds no work of its own" {
   expect arm("A", [], joints, [span(50, 60)]).accounts(max_gap)[0].unlogged == 0s
 }
 
-test "a joint with no samples, or a swing beyond its table, isn't comfortable" {
+test "a joint with no samples, or a swing above its table, isn't comfortable" {
   expect account([], []).status() == :unknown
   expect account([], each_second(0, [0, 21])).status() == :unknown
 }

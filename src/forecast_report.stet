@@ -50,7 +50,7 @@ fn note(joint: Forecast) -> Text {
   for name, task in joint.tasks {
     if not task.basis.has_rate() {
       reasons.push("no rate for {name}")
-    } else if task.basis.is_beyond_table {
+    } else if task.basis.is_above_table {
       reasons.push("{name} above the table")
     } else if task.basis.is_harder_than_lender {
       lender = task.basis.lender else panic("only a borrowed rate is compared with a lender's")

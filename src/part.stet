@@ -24,7 +24,7 @@ pub type Part {
   pub readonly unassigned_damage: i128 = 0,
   pub readonly sound_pace_by_task: Map<Text, Pace> = Map(),
   pub readonly stuck_pace_by_task: Map<Text, Pace> = Map(),
-  pub readonly tasks_beyond_table: Set<Text> = Set(),
+  pub readonly tasks_above_table: Set<Text> = Set(),
 }
   claim @damage == @counter.damage(@curve)
   // No damage is lost or charged twice.
@@ -53,7 +53,7 @@ pub fn Part.after(
 
   // A task is marked exactly if it made a swing above the table, or widened one.
   claim every task: Text {
-    result.tasks_beyond_table.has(task) == has_overloaded(task, samples, curve, schedule, max_gap)
+    result.tasks_above_table.has(task) == has_overloaded(task, samples, curve, schedule, max_gap)
   }
 
   var part = Part { curve }
@@ -66,7 +66,7 @@ pub fn Part.after(
     }
 
     invariant every task: Text {
-      part.tasks_beyond_table.has(task)
+      part.tasks_above_table.has(task)
         == has_overloaded(task, samples[..at], curve, schedule, max_gap)
     }
 
@@ -87,7 +87,7 @@ pub fn Part.after(
       paces.get_or_insert(shift.task, Pace {}).add(Pace { damage: growth.damage, time })
     }
 
-    if growth.widest > curve.top_range() { part.tasks_beyond_table.add(shift.task) }
+    if growth.widest > curve.top_range() { part.tasks_above_table.add(shift.task) }
   }
 
   part
@@ -125,7 +125,7 @@ fn Part.bear(edit self, load: Load, task: Str?) -> Growth {
 
 // Whether a cycle was larger than any in the engineers' table, and so may have cost more than it
 // was charged.
-pub fn Part.is_beyond_table(self) -> Bool {
+pub fn Part.is_above_table(self) -> Bool {
   top = @curve.top_range()
   @counter.open.any(range => range > top) or @counter.closed.any(range => range > top)
 }

@@ -27,8 +27,8 @@ test "swings outside any task, or across a gap that began before one, are charge
 }
 
 test "a swing above the table's top row is noticed" {
-  expect not worn_by(each_second(0, [0, 20, 0])).is_beyond_table()
-  expect worn_by(each_second(0, [0, 20, -1])).is_beyond_table()
+  expect not worn_by(each_second(0, [0, 20, 0])).is_above_table()
+  expect worn_by(each_second(0, [0, 20, -1])).is_above_table()
 }
 
 test "a task pays for its swings even if its log is sparse" {
@@ -60,9 +60,9 @@ test "a task pays for all that happened between its own samples, and nothing fro
 }
 
 test "only a task that moves a swing above the table is marked for it" {
-  expect worn_by(each_second(0, [0, 20, 0, 20])).tasks_beyond_table.is_empty()
-  expect worn_by(each_second(0, [0, 0, 30, 30, 25])).tasks_beyond_table == Set.of(["cut"])
-  expect worn_by(each_second(0, [0, 0, 30, 31])).tasks_beyond_table == Set.of(["cut", "grind"])
+  expect worn_by(each_second(0, [0, 20, 0, 20])).tasks_above_table.is_empty()
+  expect worn_by(each_second(0, [0, 0, 30, 30, 25])).tasks_above_table == Set.of(["cut"])
+  expect worn_by(each_second(0, [0, 0, 30, 31])).tasks_above_table == Set.of(["cut", "grind"])
 }
 
 type Boundaries = Map<Second, Bool?>
@@ -104,7 +104,7 @@ test "a step is marked exactly if the half cycles above the table aren't as they
   // Each step is a task of its own.
   samples = each_second(0, heights.map(height => height * 5))
   schedule = Schedule(List.filled_by(samples.size, at => shift("{at + 1}", at, at + 1)))
-  marked = Part.after(samples, short_lived(), schedule, 2s).tasks_beyond_table
+  marked = Part.after(samples, short_lived(), schedule, 2s).tasks_above_table
   above = List.filled_by(samples.size, at => {
     worn_by(samples[..at + 1]).counter.half_cycles_by_range().filter(((range, _)) => range > 20)
   })

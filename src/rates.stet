@@ -10,13 +10,13 @@ import ./task_wear { joint_wear }
 const shortest_basis = 10m
 
 // What one joint's forecast for one task rests on. `pace` is the joint's own, unless `lender` names
-// the arm that it's from. `is_beyond_table` is set if the task ever took either above its table,
+// the arm that it's from. `is_above_table` is set if the task ever took either above its table,
 // and `is_harder_than_lender` if the joint's own short log has more damage than ten minutes of
 // `pace`.
 pub data Basis {
   pace: Pace,
   lender: Text? = none,
-  is_beyond_table: Bool = false,
+  is_above_table: Bool = false,
   is_harder_than_lender: Bool = false,
 }
 
@@ -39,7 +39,7 @@ pub fn Basis.rate(self) -> Fraction {
 
 // Whether the task may do more damage than its rate says.
 pub fn Basis.is_lower_bound(self) -> Bool {
-  not @has_rate() or @is_beyond_table or @is_harder_than_lender
+  not @has_rate() or @is_above_table or @is_harder_than_lender
 }
 
 pub spec fn can_lend(lender: Account, borrower: Account) -> Bool {
@@ -62,7 +62,7 @@ pub fn basis_for(account: Account, task: Str, site: [Account]) -> Basis {
   spec expected = result.exact_rate().times(max(seen.time, 10m).micros())
   claim result.is_lower_bound()
     == (not result.has_rate()
-      or result.is_beyond_table
+      or result.is_above_table
       or not whole(seen.damage).is_at_most(expected))
 
   own = own_basis(account, task)
@@ -80,7 +80,7 @@ pub fn basis_for(account: Account, task: Str, site: [Account]) -> Basis {
       best = Basis {
         pace: offer.pace,
         lender: site[at].arm,
-        is_beyond_table: own.is_beyond_table or offer.is_beyond_table,
+        is_above_table: own.is_above_table or offer.is_above_table,
         is_harder_than_lender: allowed.is_below(Fraction(own.pace.damage)),
       }
     }
@@ -91,7 +91,7 @@ pub fn basis_for(account: Account, task: Str, site: [Account]) -> Basis {
 
 fn own_basis(account: Account, task: Str) -> Basis {
   wear = joint_wear(account, task)
-  Basis { pace: wear.sound_pace, is_beyond_table: wear.is_beyond_table }
+  Basis { pace: wear.sound_pace, is_above_table: wear.is_above_table }
 }
 
 // Returns where the site has other arms' joints of this name and curve, the first listed first.

@@ -52,5 +52,5 @@ test "a joint with another name or another curve doesn't lend" {
 test "a borrowed rate is above the table if the joint or its lender was, and not if a third was" {
   (own, lent) = (each(20, 30), each(20, 30))
   basis = basis_among([elbow("A", [0, own]), elbow("B", [0, 30, 30]), elbow("C", [0, lent, 0])])
-  expect basis.lender == "C" and basis.is_beyond_table == (own == 30 or lent == 30)
+  expect basis.lender == "C" and basis.is_above_table == (own == 30 or lent == 30)
 }

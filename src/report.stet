@@ -76,7 +76,7 @@ pub fn lower_bound_reasons(account: Account) -> List<Text> {
     reasons.push("{format_hours(account.unlogged)} of work unlogged")
   }
 
-  if account.part.is_beyond_table() {
+  if account.part.is_above_table() {
     reasons.push("a range above the table's {format_range(account.part.curve.top_range())}")
   }
 
@@ -93,7 +93,7 @@ fn task_table(tasks: [TaskWear]) -> Text {
     rows.push([
       wear.task,
       wear_per_hour(wear),
-      figure(wear.damage(), is_lower_bound: not wear.joints_beyond_table().is_empty()),
+      figure(wear.damage(), is_lower_bound: not wear.joints_above_table().is_empty()),
       format_hours(wear.logged),
       format_hours(wear.unlogged),
       wear.worst_joint() else "",
@@ -108,8 +108,7 @@ fn wear_per_hour(wear: TaskWear) -> Text {
   rate = wear.damage_per_hour() else return "unknown"
   figure(
     rate,
-    is_lower_bound: not wear.joints_beyond_table().is_empty()
-      or not wear.unseen_joints().is_empty(),
+    is_lower_bound: not wear.joints_above_table().is_empty() or not wear.unseen_joints().is_empty(),
   )
 }
 
@@ -117,8 +116,8 @@ fn task_note(wear: TaskWear) -> Text {
   var reasons = List<Text>()
   unseen = wear.unseen_joints()
   if not unseen.is_empty() { reasons.push("no continuous log of {unseen.join(" or ")}") }
-  if not wear.joints_beyond_table().is_empty() {
-    reasons.push("a range above the table of {wear.joints_beyond_table().join(" and ")}")
+  if not wear.joints_above_table().is_empty() {
+    reasons.push("a range above the table of {wear.joints_above_table().join(" and ")}")
   }
 
   note_of(reasons)

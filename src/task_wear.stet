@@ -22,7 +22,7 @@ pub data JointWear {
   damage: i128 = 0,
   pace: Pace = Pace {},
   sound_pace: Pace = Pace {},
-  is_beyond_table: Bool = false,
+  is_above_table: Bool = false,
 }
 
 fn JointWear.label(self) -> Text { "{@arm} {@joint}" }
@@ -35,7 +35,7 @@ fn JointWear.add(edit self, task: Str, part: Part) {
     @sound_pace.add(pace)
   }
 
-  if part.tasks_beyond_table.has(task) { @is_beyond_table = true }
+  if part.tasks_above_table.has(task) { @is_above_table = true }
 }
 
 pub fn TaskWear.damage(self) -> i128 { @joints.sum(wear => wear.damage) }
@@ -66,8 +66,8 @@ pub fn TaskWear.unseen_joints(self) -> List<Text> {
     .flat_map(arm => arm.filter(wear => wear.pace.time == 0s).map(wear => wear.label()))
 }
 
-pub fn TaskWear.joints_beyond_table(self) -> List<Text> {
-  @joints.filter(wear => wear.is_beyond_table).map(wear => wear.label())
+pub fn TaskWear.joints_above_table(self) -> List<Text> {
+  @joints.filter(wear => wear.is_above_table).map(wear => wear.label())
 }
 
 pub fn TaskWear.worst_joint(self) -> Text? {
