@@ -7,29 +7,25 @@ import ./curve { Curve }
 import ./history { Sample, is_in_order, loads_of }
 import ./pace { Pace }
 import ./rainflow { Counter, Growth, half_cycles_are_swings }
-import ./schedule { Schedule, Shift }
+import ./schedule { Schedule, Shift, no_task }
 import ./spans { Span }
 import ./stuck { is_stuck }
 import ./swings { makes_a_swing_above, swing_count }
 import ./units { Load, Range }
+import ./wear { Wear }
 
-// Damage is counted in units of which `units.whole_life` wear a part out. A task's pace is kept in
-// two halves: `stuck` from the shifts in which this part's load was stuck, and `sound` from the
-// rest.
+// Damage is counted in units of which `units.whole_life` wear a part out.
 pub type Part {
   pub readonly curve: Frozen<Curve>,
   pub readonly counter: Counter = Counter(),
   pub readonly damage: i128 = 0,
-  pub readonly damage_by_task: Map<Text, i128> = Map(),
   pub readonly unassigned_damage: i128 = 0,
-  pub readonly sound_pace_by_task: Map<Text, Pace> = Map(),
-  pub readonly stuck_pace_by_task: Map<Text, Pace> = Map(),
-  pub readonly tasks_above_table: Set<Text> = Set(),
+  wear_by_task: Map<Text, Wear> = Map(),
 }
   claim @damage == @counter.damage(@curve)
   // No damage is lost or charged twice.
-  claim @damage == @damage_by_task.values().sum() + @unassigned_damage
-  claim @unassigned_damage >= 0 and every _, share in @damage_by_task { share > 0 }
+  claim @damage == @wear_by_task.values().sum(wear => wear.damage) + @unassigned_damage
+  claim @unassigned_damage >= 0 and every _, wear in @wear_by_task { wear.damage >= 0 }
   // Only a new part has less damage.
   claim every method { @damage >= old @damage }
 
@@ -53,7 +49,7 @@ pub fn Part.after(
 
   // A task is marked exactly if it made a swing above the table, or widened one.
   claim every task: Text {
-    result.tasks_above_table.has(task) == has_overloaded(task, samples, curve, schedule, max_gap)
+    result.wear_from(task).is_above_table == has_overloaded(task, samples, curve, schedule, max_gap)
   }
 
   var part = Part { curve }
@@ -66,7 +62,7 @@ pub fn Part.after(
     }
 
     invariant every task: Text {
-      part.tasks_above_table.has(task)
+      part.wear_from(task).is_above_table
         == has_overloaded(task, samples[..at], curve, schedule, max_gap)
     }
 
@@ -74,20 +70,18 @@ pub fn Part.after(
     step = Span { start: previous.time, end: sample.time }
     payer = shift_behind(step, schedule, max_gap)
     proof each_step_adds_its_overlap(schedule.shifts, samples[..at + 1])
-    growth = part.bear(sample.load, payer?.task)
-    shift = payer else continue
+    shift = payer else {
+      part.bear(sample.load, none)
+      continue
+    }
+
     if judged != shift.span {
       judged = shift.span
       is_shift_stuck = is_stuck(samples, shift.span)
     }
 
-    if step.length() <= max_gap {
-      edit paces = if is_shift_stuck { part.stuck_pace_by_task } else { part.sound_pace_by_task }
-      time = step.since(shift.span.start).length()
-      paces.get_or_insert(shift.task, Pace {}).add(Pace { damage: growth.damage, time })
-    }
-
-    if growth.widest > curve.top_range() { part.tasks_above_table.add(shift.task) }
+    time = paced_time(step, shift, max_gap)
+    part.bear(sample.load, Charge { task: shift.task, time, is_stuck: is_shift_stuck })
   }
 
   part
@@ -100,27 +94,62 @@ fn shift_behind(step: Span, schedule: Schedule, max_gap: MaxGap) -> read Shift? 
   if step.length() <= max_gap or shift.span.start <= step.start { shift } else { none }
 }
 
-// Returns what this load adds.
-fn Part.bear(edit self, load: Load, task: Str?) -> Growth {
+// Returns the time that a step adds to its task's pace, or none for a gap in the log.
+//
+// A step may begin before its shift does. The task pays for all of its damage, since the load may
+// only have moved once the task began. But the time before that wasn't spent on the task, and
+// would make it look gentler than it is.
+fn paced_time(step: Span, shift: Shift, max_gap: MaxGap) -> Duration? {
+  if step.length() <= max_gap { step.since(shift.span.start).length() } else { none }
+}
+
+// The task that pays for a step, the step's `paced_time`, and whether its shift's load was stuck.
+type Charge { task: Str, time: Duration?, is_stuck: Bool }
+
+fn Charge.wear(self, growth: Growth, curve: Curve) -> Wear {
+  var wear = Wear { damage: growth.damage, is_above_table: growth.widest > curve.top_range() }
+  if @time is some(time) {
+    pace = Pace { damage: growth.damage, time }
+    if @is_stuck { wear.stuck_pace = pace } else { wear.sound_pace = pace }
+  }
+
+  wear
+}
+
+// Counts the next load, and charges what it adds to a task, or else to none.
+fn Part.bear(edit self, load: Load, charge: Charge?) {
   claim @counter.loads == old @counter.loads + [load] and @curve == old @curve
-  claim every top: Range {
-    (result.widest > top) == makes_a_swing_above(old @counter.loads, load, top)
-  }
 
-  spec before = @counter
-  growth = @counter.add(load, @curve)
-  proof growth_is_a_swing(before, @counter, load, growth.widest)
-  added = growth.damage
-  if added == 0 { return growth }
-
-  @damage += added
-  if task is some(name) {
-    @damage_by_task.get_or_insert(name, 0) += added
+  growth = count(edit @counter, load, @curve)
+  @damage += growth.damage
+  if charge is some(paid) {
+    @wear_by_task.get_or_insert(paid.task, Wear {}).add(paid.wear(growth, @curve))
   } else {
-    @unassigned_damage += added
+    @unassigned_damage += growth.damage
+  }
+}
+
+// This is `Counter.add`, with its widest swing stated on the loads themselves.
+fn count(edit counter: Counter, load: Load, curve: Curve) -> Growth {
+  claim every top: Range {
+    (result.widest > top) == makes_a_swing_above(old counter.loads, load, top)
   }
 
+  spec before = counter
+  growth = counter.add(load, curve)
+  proof growth_is_a_swing(before, counter, load, growth.widest)
   growth
+}
+
+pub fn Part.wear_from(self, task: Str) -> Wear { @wear_by_task.get(task) else Wear {} }
+
+// Returns each task that did any damage, with how much. The rest goes by the name for no task.
+pub fn Part.shares(self) -> List<(Text, i128)> {
+  claim result.sum(share => share.1) == @damage
+  claim every share in result { share.1 > 0 }
+
+  shares = @wear_by_task.map((task, wear) => (copy task, wear.damage))
+  (shares + [(Text(no_task), @unassigned_damage)]).filter(share => share.1 > 0)
 }
 
 // Whether a cycle was larger than any in the engineers' table, and so may have cost more than it

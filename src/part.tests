@@ -4,18 +4,23 @@ fn worn_by(samples: [Sample]) -> Part {
   Part.after(samples, short_lived(), Schedule([shift("cut", 0, 2), shift("grind", 2, 20)]), 2s)
 }
 
+fn tasks_above_table(loads: [Int]) -> List<Text> {
+  part = worn_by(each_second(0, loads))
+  part.wear_by_task.keys().filter(task => part.wear_from(task).is_above_table)
+}
+
 test "each task pays for the swings that it made" {
   part = worn_by(each_second(0, [0, 10, 0, 20, 0]))
   expect part.damage == 12 * percent
-  expect part.damage_by_task.get("cut") == i128(2 * percent)
-  expect part.damage_by_task.get("grind") == i128(10 * percent)
+  expect part.wear_from("cut").damage == 2 * percent
+  expect part.wear_from("grind").damage == 10 * percent
   expect part.unassigned_damage == 0
 }
 
 test "a task that widens a swing pays for the difference" {
   part = worn_by(each_second(0, [0, 5, 10, 20]))
-  expect part.damage_by_task.get("cut") == i128(1 * percent)
-  expect part.damage_by_task.get("grind") == i128(4 * percent)
+  expect part.wear_from("cut").damage == 1 * percent
+  expect part.wear_from("grind").damage == 4 * percent
 }
 
 test "swings outside any task, or across a gap that began before one, are charged to no task" {
@@ -33,7 +38,7 @@ test "a swing above the table's top row is noticed" {
 
 test "a task pays for its swings even if its log is sparse" {
   part = worn_by(at_seconds([(2, 0), (8, 20), (14, 0), (20, 20)]))
-  expect part.damage_by_task.get("grind") == i128(15 * percent)
+  expect part.wear_from("grind").damage == 15 * percent
 }
 
 type Second = Int where 0 <= it < 25
@@ -45,7 +50,7 @@ test "a task pays for all that happened between its own samples, and nothing fro
   pairs = drawn.map((second, load) => (Int(second), Int(load))).sorted()
   part = worn_by(at_seconds(pairs))
   for (task, start, end) in [("cut", 0, 2), ("grind", 2, 20)] {
-    share = part.damage_by_task.get(task) else 0
+    share = part.wear_from(task).damage
     first = pairs.find_where(pair => start <= pair.0 <= end) else {
       expect share == 0
       continue
@@ -60,9 +65,9 @@ test "a task pays for all that happened between its own samples, and nothing fro
 }
 
 test "only a task that moves a swing above the table is marked for it" {
-  expect worn_by(each_second(0, [0, 20, 0, 20])).tasks_above_table.is_empty()
-  expect worn_by(each_second(0, [0, 0, 30, 30, 25])).tasks_above_table == Set.of(["cut"])
-  expect worn_by(each_second(0, [0, 0, 30, 31])).tasks_above_table == Set.of(["cut", "grind"])
+  expect tasks_above_table([0, 20, 0, 20]).is_empty()
+  expect tasks_above_table([0, 0, 30, 30, 25]) == ["cut"]
+  expect tasks_above_table([0, 0, 30, 31]) == ["cut", "grind"]
 }
 
 type Boundaries = Map<Second, Bool?>
@@ -92,7 +97,7 @@ test "a task's pace has each second of its rows that led up to a continuous samp
   }
 
   for task in ["cut", "lift"] {
-    expect (part.sound_pace_by_task.get(task)?.time else 0s) == (expected.get(task) else 0) * 1s
+    expect part.wear_from(task).sound_pace.time == (expected.get(task) else 0) * 1s
   }
 }
 
@@ -104,10 +109,12 @@ test "a step is marked exactly if the half cycles above the table aren't as they
   // Each step is a task of its own.
   samples = each_second(0, heights.map(height => height * 5))
   schedule = Schedule(List.filled_by(samples.size, at => shift("{at + 1}", at, at + 1)))
-  marked = Part.after(samples, short_lived(), schedule, 2s).tasks_above_table
+  part = Part.after(samples, short_lived(), schedule, 2s)
   above = List.filled_by(samples.size, at => {
     worn_by(samples[..at + 1]).counter.half_cycles_by_range().filter(((range, _)) => range > 20)
   })
 
-  for at in 1..samples.size { expect marked.has("{at}") == (above[at] != above[at - 1]) }
+  for at in 1..samples.size {
+    expect part.wear_from("{at}").is_above_table == (above[at] != above[at - 1])
+  }
 }

@@ -4,7 +4,6 @@ import time
 import unicode
 import ./accounts { Account, watch_percent }
 import ./coverage { MaxGap }
-import ./schedule { no_task }
 import ./task_wear { TaskWear }
 import ./units { format_half_cycles, format_percent, format_range }
 
@@ -126,11 +125,7 @@ fn task_note(wear: TaskWear) -> Text {
 fn share_table(joints: [Account]) -> Text {
   var rows: List<List<Text>> = [["Arm", "Joint", "Task", "Life used"]]
   for account in joints {
-    var shares = account.part.damage_by_task.map((task, damage) => (copy task, damage))
-    if account.part.unassigned_damage > 0 { shares.push((no_task, account.part.unassigned_damage)) }
-
-    shares.sort_by(share => (-share.1, share.0[..]))
-    for (task, damage) in shares {
+    for (task, damage) in account.part.shares().sorted_by(share => (-share.1, share.0[..])) {
       rows.push([account.arm, account.joint, task, format_percent(damage)])
     }
   }

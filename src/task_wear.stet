@@ -2,9 +2,8 @@
 
 import ./accounts { Account, Arm }
 import ./coverage { MaxGap, unlogged_time }
-import ./pace { Pace }
-import ./part { Part }
 import ./spans { Span }
+import ./wear { Wear }
 
 // A task's wear and hours. `joints` has each joint of the arms that did the task, arm by arm.
 pub data TaskWear {
@@ -14,40 +13,20 @@ pub data TaskWear {
   unlogged: Duration = 0s,
 }
 
-// What a task did to one joint. A replacement doesn't undo that, so it includes the parts which
-// have since been retired. `sound_pace` leaves out the shifts in which a part's load was stuck.
-pub data JointWear {
-  arm: Text,
-  joint: Text,
-  damage: i128 = 0,
-  pace: Pace = Pace {},
-  sound_pace: Pace = Pace {},
-  is_above_table: Bool = false,
-}
+pub data JointWear { arm: Text, name: Text, wear: Wear }
 
-fn JointWear.label(self) -> Text { "{@arm} {@joint}" }
+fn JointWear.label(self) -> Text { "{@arm} {@name}" }
 
-fn JointWear.add(edit self, task: Str, part: Part) {
-  @damage += part.damage_by_task.get(task) else 0
-  if part.stuck_pace_by_task.get(task) is some(pace) { @pace.add(pace) }
-  if part.sound_pace_by_task.get(task) is some(pace) {
-    @pace.add(pace)
-    @sound_pace.add(pace)
-  }
-
-  if part.tasks_above_table.has(task) { @is_above_table = true }
-}
-
-pub fn TaskWear.damage(self) -> i128 { @joints.sum(wear => wear.damage) }
+pub fn TaskWear.damage(self) -> i128 { @joints.sum(joint => joint.wear.damage) }
 
 // Each joint's rate goes by its own log, since the one that wears may be the one that dropped out.
 // An arm wears at the sum of its joints' rates, and counts for as long as it was seen to. This is
 // none for a task that no continuous log shows.
 pub fn TaskWear.damage_per_hour(self) -> i128? {
   var weighted: i128 = 0, total_seconds = 0
-  for arm in @joints.chunks_by(wear => wear.arm[..]) {
+  for arm in @joints.chunks_by(joint => joint.arm[..]) {
     seconds = time_seen(arm).round_up(1s).seconds()
-    weighted += arm.filter_map(wear => wear.pace.per_hour()).sum() * seconds
+    weighted += arm.filter_map(joint => joint.wear.whole_pace().per_hour()).sum() * seconds
     total_seconds += seconds
   }
 
@@ -55,24 +34,26 @@ pub fn TaskWear.damage_per_hour(self) -> i128? {
 }
 
 fn time_seen(arm: [JointWear]) -> Duration {
-  arm.map(wear => wear.pace.time).max() else panic("an arm has a joint")
+  arm.map(joint => joint.wear.whole_pace().time).max() else panic("an arm has a joint")
 }
 
 // Returns the joints whose wear is missing from the rate, though the rest of their arm's is in it.
 pub fn TaskWear.unseen_joints(self) -> List<Text> {
   @joints
-    .chunks_by(wear => wear.arm[..])
+    .chunks_by(joint => joint.arm[..])
     .filter(arm => time_seen(arm) > 0s)
-    .flat_map(arm => arm.filter(wear => wear.pace.time == 0s).map(wear => wear.label()))
+    .flat_map(
+      arm => arm.filter(joint => joint.wear.whole_pace().time == 0s).map(joint => joint.label())
+    )
 }
 
 pub fn TaskWear.joints_above_table(self) -> List<Text> {
-  @joints.filter(wear => wear.is_above_table).map(wear => wear.label())
+  @joints.filter(joint => joint.wear.is_above_table).map(joint => joint.label())
 }
 
 pub fn TaskWear.worst_joint(self) -> Text? {
-  worst = try @joints.max_by(wear => wear.damage)
-  if worst.damage > 0 { worst.label() } else { none }
+  worst = try @joints.max_by(joint => joint.wear.damage)
+  if worst.wear.damage > 0 { worst.label() } else { none }
 }
 
 // Returns every task, with the most wear per hour first, and those whose rate is unknown last.
@@ -86,11 +67,7 @@ pub fn rank_tasks(arms: [Arm], accounts: [Account], max_gap: MaxGap) -> List<Tas
       wear.unlogged += shift.span.length() - logged
 
       // An account covers all of its arm's shifts, so it's added at the first of them.
-      if wear.joints.last()?.arm != arm.name {
-        for account in accounts {
-          if account.arm == arm.name { wear.joints.push(joint_wear(account, shift.task)) }
-        }
-      }
+      if wear.joints.last()?.arm != arm.name { wear.add_joints(arm, accounts) }
     }
   }
 
@@ -101,10 +78,20 @@ pub fn rank_tasks(arms: [Arm], accounts: [Account], max_gap: MaxGap) -> List<Tas
   ranked
 }
 
-pub fn joint_wear(account: Account, task: Str) -> JointWear {
-  var wear = JointWear { arm: account.arm, joint: account.joint }
-  for part in account.retired_parts { wear.add(task, part) }
-  wear.add(task, account.part)
+fn TaskWear.add_joints(edit self, arm: Arm, accounts: [Account]) {
+  for account in accounts {
+    if account.arm == arm.name {
+      wear = joint_wear(account, @task)
+      @joints.push(JointWear { arm: account.arm, name: account.joint, wear })
+    }
+  }
+}
+
+// Returns what a task did to one joint. A replacement doesn't undo that, so it includes the parts
+// which have since been retired.
+pub fn joint_wear(account: Account, task: Str) -> Wear {
+  var wear = account.part.wear_from(task)
+  for part in account.retired_parts { wear.add(part.wear_from(task)) }
   wear
 }
 

@@ -1,5 +1,6 @@
 import ./accounts { Joint }
 import ./fixtures { arm, at_seconds, each_second, every_five_minutes, joint, percent, shift }
+import ./pace { Pace }
 
 fn ranked(arms: [Arm]) -> List<TaskWear> {
   rank_tasks(arms, arms.flat_map(each => each.accounts(2s)), 2s)
@@ -138,13 +139,13 @@ test "whatever the names, a task is hardest on the joint that it wore most" (
 
 fn name_of(words: Words) -> Text { "x ".repeat(words).trim() }
 
-test "a shift in which a part's load was stuck is in its pace, but not in its sound pace" {
+test "a shift in which a part's load was stuck is in its whole pace, but not its sound pace" {
   // The second shift is stuck, though the step that leads into it does damage.
   shifts = [shift("cut", 0, 600), shift("cut", 700, 1500), shift("cut", 1500, 1800)]
   samples = every_five_minutes([0, 10, 0, 20, 20, 20, 0])
   elbow = joint("elbow", samples, replaced_at: [each(0, 9000)])
   wear = joint_wear(arm("A", shifts, [elbow]).accounts(5m)[0], "cut")
-  expect wear.pace == Pace { damage: 12 * percent, time: 28m + 20s }
+  expect wear.whole_pace() == Pace { damage: 12 * percent, time: 28m + 20s }
   expect wear.sound_pace == Pace { damage: 7 * percent, time: 15m }
 }
 

@@ -4,8 +4,8 @@ part of part
 
 // The time in a task's pace, stuck or not.
 spec fn Part.paced_micros(self, task: Text) -> Int {
-  (@sound_pace_by_task.get(task)?.time else 0s).micros()
-    + (@stuck_pace_by_task.get(task)?.time else 0s).micros()
+  wear = @wear_from(task)
+  wear.sound_pace.time.micros() + wear.stuck_pace.time.micros()
 }
 
 // The time in a task's rows, from the first of these samples to the last.
