@@ -9,7 +9,7 @@ import ./pace { Pace }
 import ./rainflow { Counter, Growth, half_cycles_are_swings }
 import ./schedule { Schedule, Shift, no_task }
 import ./spans { Span }
-import ./stuck { is_stuck }
+import ./stuck { StuckJudge }
 import ./swings { makes_a_swing_above, swing_count }
 import ./units { Load, Range }
 import ./wear { Wear }
@@ -52,8 +52,7 @@ pub fn Part.after(
     result.wear_from(task).is_above_table == has_overloaded(task, samples, curve, schedule, max_gap)
   }
 
-  var part = Part { curve }
-  var judged: Span? = none, is_shift_stuck = false  // Each shift is judged just once.
+  var part = Part { curve }, judge = StuckJudge(samples)
   for at, sample in samples {
     // No sample is skipped, even one that follows a gap or belongs to no task.
     invariant part.counter.loads == loads_of(samples[..at]) and part.curve == curve
@@ -66,25 +65,33 @@ pub fn Part.after(
         == has_overloaded(task, samples[..at], curve, schedule, max_gap)
     }
 
-    previous = samples[max(at - 1, 0)]
-    step = Span { start: previous.time, end: sample.time }
-    payer = shift_behind(step, schedule, max_gap)
     proof each_step_adds_its_overlap(schedule.shifts, samples[..at + 1])
-    shift = payer else {
-      part.bear(sample.load, none)
-      continue
-    }
-
-    if judged != shift.span {
-      judged = shift.span
-      is_shift_stuck = is_stuck(samples, shift.span)
-    }
-
-    time = paced_time(step, shift, max_gap)
-    part.bear(sample.load, Charge { task: shift.task, time, is_stuck: is_shift_stuck })
+    part.bear(sample.load, charge_for(step_to(samples, at), schedule, max_gap, edit judge))
   }
 
   part
+}
+
+// Returns the time from the sample before this one. A part's first sample only says where its load
+// starts, so its step is empty, and gives no task any damage or time.
+fn step_to(samples: [Sample], at: Size) -> Span {
+  end = samples[at].time
+  Span { start: if at == 0 { end } else { samples[at - 1].time }, end }
+}
+
+// The task that pays for a step, the step's `paced_time`, and whether its shift's load was stuck.
+type Charge { task: Str, time: Duration?, is_stuck: Bool }
+
+// Returns none for a step that no task pays for.
+fn charge_for(step: Span, schedule: Schedule, max_gap: MaxGap, edit judge: StuckJudge) -> Charge? {
+  from schedule
+
+  shift = try shift_behind(step, schedule, max_gap)
+  Charge {
+    task: shift.task,
+    time: paced_time(step, shift, max_gap),
+    is_stuck: judge.is_stuck(shift.span),
+  }
 }
 
 // Returns the shift that pays for the movement from one sample to the next. Nobody saw when the
@@ -102,9 +109,6 @@ fn shift_behind(step: Span, schedule: Schedule, max_gap: MaxGap) -> read Shift? 
 fn paced_time(step: Span, shift: Shift, max_gap: MaxGap) -> Duration? {
   if step.length() <= max_gap { step.since(shift.span.start).length() } else { none }
 }
-
-// The task that pays for a step, the step's `paced_time`, and whether its shift's load was stuck.
-type Charge { task: Str, time: Duration?, is_stuck: Bool }
 
 fn Charge.wear(self, growth: Growth, curve: Curve) -> Wear {
   var wear = Wear { damage: growth.damage, is_above_table: growth.widest > curve.top_range() }

@@ -38,7 +38,7 @@ pub fn first_stuck_task(samples: [Sample], schedule: Schedule) -> Text? {
   stuck.task
 }
 
-pub fn is_stuck(samples: [Sample], span: Span) -> Bool {
+fn is_stuck(samples: [Sample], span: Span) -> Bool {
   proved require is_in_order(samples)
   claim result == was_stuck(samples, span)
 
@@ -48,4 +48,24 @@ pub fn is_stuck(samples: [Sample], span: Span) -> Bool {
   first = within.first() else return false
   within[within.size - 1].time - first.time >= shortest_stuck_time
     and within.all(sample => sample.load == first.load)
+}
+
+// Judges one part's shifts. It keeps its latest answer, since each of a shift's samples asks again.
+pub type StuckJudge { samples: [Sample], latest: Span? = none, is_latest_stuck: Bool = false }
+  claim is_in_order(@samples)
+  claim if @latest is some(span) { @is_latest_stuck == was_stuck(@samples, span) }
+
+pub fn StuckJudge.new(samples: [Sample]) -> StuckJudge {
+  proved require is_in_order(samples)
+
+  StuckJudge { samples }
+}
+
+pub fn StuckJudge.is_stuck(edit self, span: Span) -> Bool {
+  if @latest != span {
+    @is_latest_stuck = is_stuck(@samples, span)
+    @latest = span
+  }
+
+  @is_latest_stuck
 }
