@@ -2,12 +2,13 @@
 
 import time
 import ./accounts { Arm, Joint, Listing, is_never_parked_in_a_task }
-import ./curve { Curve, Cycles }
+import ./cells { bad_cell, cycles_in, load_in, name_in, range_in, stamp_in }
+import ./curve { Curve }
 import ./history { History, Sample }
 import ./rows { BadRow, Layout, Row }
 import ./schedule { Schedule, Shift, no_task }
 import ./spans { Span, union }
-import ./units { Load, Range, parse_load }
+import ./units { parse_load }
 
 // The rows so far. A row can only name what has been declared, so curves have to be added first,
 // and then joints. Replacements follow the tables that may be east of UTC, and the logs come last.
@@ -163,46 +164,6 @@ fn Site.arm(self, name: Str) -> edit ArmRows fails BadRow {
 
 fn Site.joint(self, arm: Str, name: Str) -> edit JointRows fails BadRow {
   @arm(arm).joints.get(name) else fail bad_cell(name, "a joint of {arm} in joints.csv")
-}
-
-pub fn bad_cell(cell: Str, expected: Str) -> BadRow {
-  BadRow { message: "expected {expected}, but found \"{cell}\"" }
-}
-
-pub fn name_in(cell: Str, column: Str) -> Str {
-  if cell.is_empty() { fail BadRow { message: "the {column} has no name" } }
-  cell
-}
-
-// A time, and whether it was written with an offset above +00:00.
-type Stamp { time: Moment, is_east: Bool }
-
-fn stamp_in(cell: Str) -> Stamp {
-  (written, offset) = time.Timestamp.parse_zoned(cell) catch _ {
-    fail bad_cell(cell, "a timestamp such as 2026-03-01T08:00:00Z")
-  }
-
-  Stamp { time: written.moment(), is_east: offset > 0 }
-}
-
-fn load_in(cell: Str) -> Load {
-  parse_load(cell) else fail bad_cell(cell, "a load from -1e12 to 1e12")
-}
-
-fn range_in(cell: Str) -> Range {
-  range = parse_load(cell) else fail bad_cell(cell, "a range from 0.000001 to 1e12")
-  if range <= 0 { fail bad_cell(cell, "a range from 0.000001 to 1e12") }
-  range
-}
-
-// A fraction of a cycle is dropped, which errs toward a shorter life.
-fn cycles_in(cell: Str) -> Cycles? {
-  if cell.equals_no_case_ascii("inf") { return none }
-  if cell.to_float()?.floor().to_int() is some(number) and Cycles.of(number) is some(cycles) {
-    return cycles
-  }
-
-  fail bad_cell(cell, "a number of cycles from 1 to 1e18, or inf")
 }
 
 // Returns the arms and their joints in the order of joints.csv.
