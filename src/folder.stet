@@ -11,7 +11,7 @@ import ./accounts { Arm, is_never_parked_in_a_task }
 import ./log_file { LogFile, header_in }
 import ./plan { Step, step_in }
 import ./rows { BadRow, Header, Layout, Reader, Row, Table }
-import ./site { Contradiction, Site }
+import ./site { Contradiction, Site, SiteTable }
 
 pub data BadLine { file: Text, line: Int, message: Text }
 
@@ -26,12 +26,12 @@ pub fn read_arms(folder: Path, now: Moment) -> List<Arm> {
   }
 
   var site = Site(now)
-  for layout in [Layout.curves, :joints, :tasks, :parked, :replacements] {
-    name = "{layout.name}.csv"
+  for kind in SiteTable.all {
+    name = "{kind.name}.csv"
     path: Path = "{folder}/{name}"
-    if layout is :parked and not io.exists(path) { continue }
+    if kind.is_optional and not io.exists(path) { continue }
 
-    read_table(path, name, layout, row => site.add(layout, row))
+    read_table(path, name, kind.layout, row => site.add_row(kind, row))
   }
 
   logs = find_logs("{folder}/logs")

@@ -1,29 +1,11 @@
-fn cells_of(line: Str) -> List<Text> { line.split(',').map(cell => Text(cell)) }
-
-// Returns a site with these joints, each written as "arm,joint".
-fn site_with(joints: [Str]) -> Site {
-  var site = Site(time.parse(noon) else panic("that's a timestamp"))
-  for line in ["steel,10,50", "steel,20,10"] { add_row(edit site, :curves, line) }
-  for joint in joints { add_row(edit site, :joints, "{joint},steel") }
-  site
-}
-
-fn add_row(edit site: Site, layout: Layout, line: Str) {
-  header = Header.find(layout, cells_of(layout.columns))
-  cells = cells_of(line)
-  site.add(layout, header.row(cells))
-}
+import ./site_fixtures { add_log, add_rows, site_with }
 
 // Reads a log beside others that have these headers. Returns each sample's arm, joint and load, or
 // else why the log was refused.
-fn outcome(joints: [Str], lines: [Str], beside: [Str] = [], replacements: [Str] = []) -> Text {
+fn outcome(joints: [Str], lines: [Str], beside: [Str] = [], replacements: Str = "") -> Text {
   var site = site_with(joints)
-  for line in replacements { add_row(edit site, :replacements, line) }
-
-  var log = LogFile(beside.map(line => Header.find(:log, cells_of(line))))
-  for line in lines {
-    log.add(cells_of(line), edit site) catch e { return e.message }
-  }
+  add_rows(edit site, :replacements, replacements)
+  add_log(edit site, lines, beside) catch e { return e.message }
 
   var found = List<Text>()
   for arm in site.into_arms() {
@@ -83,7 +65,7 @@ test "a time that could be in either of two zones is only refused beside a bare 
   line =
     each("{noon},2026-01-05T21:00:00+09:00,A,elbow,5", "2026-01-05T21:00:00+09:00,{noon},A,elbow,5")
   expect outcome(["A,elbow"], [line], beside: local) == "A elbow 5"
-  expect outcome(["A,elbow"], [line], beside: local, replacements: ["A,elbow,2026-01-01"])
+  expect outcome(["A,elbow"], [line], beside: local, replacements: "A,elbow,2026-01-01")
     == needs_header
 }
 

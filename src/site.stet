@@ -10,8 +10,18 @@ import ./schedule { Schedule, Shift, no_task }
 import ./spans { Span, union }
 import ./units { parse_load }
 
-// The rows so far. A row can only name what has been declared, so curves have to be added first,
-// and then joints. Replacements follow the tables that may be east of UTC, and the logs come last.
+// A site's tables, in the order that they have to be added. A row can only name what has been
+// declared, so curves are first, and then joints. Replacements follow the tables that may be east
+// of UTC.
+pub table SiteTable | layout: Layout | is_optional: Bool {
+  curves            | :curves        | false
+  joints            | :joints        | false
+  tasks             | :tasks         | false
+  parked            | :parked        | true
+  replacements      | :replacements  | false
+}
+
+// The rows so far. The tables' are added by `add_row`, and after them the logs', by `add_reading`.
 pub type Site {
   now: Moment,
   curves: Map<Text, List<curve.Row>> = Map(),
@@ -47,15 +57,13 @@ pub data Contradiction { message: Text }
 
 pub fn Site.new(now: Moment) -> Site { Site { now } }
 
-pub fn Site.add(edit self, layout: Layout, row: Row) {
-  match layout {
+pub fn Site.add_row(edit self, kind: SiteTable, row: Row) {
+  match kind {
     :curves => @add_curve_row(name_in(row.cell(0), "curve"), row.cell(1), row.cell(2))
     :joints => @add_joint(name_in(row.cell(0), "arm"), name_in(row.cell(1), "joint"), row.cell(2))
     :tasks => @add_shift(row.cell(0), name_in(row.cell(1), "task"), row.cell(2), row.cell(3))
     :parked => @add_parked(row.cell(0), row.cell(1), row.cell(2))
     :replacements => @add_replacement(row.cell(0), row.cell(1), row.cell(2))
-    :log => @add_reading(@reading_in(row))
-    :plan => panic("a plan is no part of a site")
   }
 }
 

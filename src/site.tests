@@ -1,27 +1,24 @@
-import ./rows { Reader, Table }
-
-const today = "2026-06-01T12:00:00Z"
-
-fn moment(text: Str) -> Moment { time.parse(text) else panic("that's a timestamp") }
-
-fn Site.add_lines(edit self, layout: Layout, text: Str) {
-  var reader = Reader(layout), file = Table { layout }
-  for line in "{layout.columns}\n{text}".lines() {
-    reader.add_line("{line}\n", cells => file.add(cells, row => @add(layout, row)))
-  }
-}
+import ./site_fixtures { add_log, add_rows, moment, site_with, today }
 
 // Returns the arms of a site that has one joint, and these rows besides.
-fn arms_with(layout: Layout, text: Str) -> List<Arm> {
-  var site = Site(moment(today))
-  site.add_lines(:curves, "steel,100,8e3\nsteel,200,1000.9\nsteel,10,inf")
-  site.add_lines(:joints, "A,elbow,steel")
-  site.add_lines(layout, text)
+fn arms_with(kind: SiteTable, text: Str) -> List<Arm> {
+  var site = site_with(["A,elbow"])
+  add_rows(edit site, kind, text)
   site.into_arms()
 }
 
-fn refusal(layout: Layout, text: Str) -> Text {
-  _ = arms_with(layout, text) catch e {
+fn arms_with_log(text: Str) -> List<Arm> {
+  var site = site_with(["A,elbow"])
+  add_log(edit site, [Layout.log.columns] + text.lines())
+  site.into_arms()
+}
+
+fn refusal(kind: SiteTable, text: Str) -> Text { outcome(() => arms_with(kind, text)) }
+
+fn log_refusal(text: Str) -> Text { outcome(() => arms_with_log(text)) }
+
+fn outcome(gather: fn() -> List<Arm> fails BadRow | Contradiction) -> Text {
+  _ = gather() catch e {
     return match e {
       BadRow(bad) => bad.message
       Contradiction(bad) => bad.message
@@ -32,7 +29,7 @@ fn refusal(layout: Layout, text: Str) -> Text {
 }
 
 test "samples go to their joint in order of time, whatever their time zone" {
-  arms = arms_with(:log, "2026-01-05T08:00:00Z,A,elbow,1\n2026-01-05T08:30:00.5+01:00,A,elbow,-2")
+  arms = arms_with_log("2026-01-05T08:00:00Z,A,elbow,1\n2026-01-05T08:30:00.5+01:00,A,elbow,-2")
   expect arms[0].joints[0].history.samples == [
     Sample { time: moment("2026-01-05T07:30:00.5Z"), load: -2_000_000 },
     Sample { time: moment("2026-01-05T08:00:00Z"), load: 1_000_000 },
@@ -50,20 +47,18 @@ test "a replacement in the future is refused" {
 }
 
 test "east of UTC, today's date is refused for its form, and not as one in the future" {
-  var site = Site(moment("2026-03-02T08:30:00+09:00"))
-  site.add_lines(:curves, "steel,10,50\nsteel,20,10")
-  site.add_lines(:joints, "A,elbow,steel")
-  site.add_lines(:tasks, "A,cut,2026-03-02T08:00:00+09:00,2026-03-02T08:10:00+09:00")
-  site.add_lines(:replacements, "A,elbow,2026-03-02")
+  var site = site_with(["A,elbow"], now: "2026-03-02T08:30:00+09:00")
+  add_rows(edit site, :tasks, "A,cut,2026-03-02T08:00:00+09:00,2026-03-02T08:10:00+09:00")
+  add_rows(edit site, :replacements, "A,elbow,2026-03-02")
   expect site.into_arms() fails Contradiction {
     message: "replacements.csv: A elbow needs a timestamp in place of 2026-03-02, since the site has times east of UTC",
   }
 }
 
 test "a sample may be 24 hours ahead of the run and no more, but a task may be any time ahead" {
-  expect refusal(:log, "2026-06-02T12:00:00Z,A,elbow,1") == "accepted"
+  expect log_refusal("2026-06-02T12:00:00Z,A,elbow,1") == "accepted"
   late = each("2026-06-02T12:00:00.000001Z", "2026-06-02T07:00:01-05:00", "9999-12-31T23:59:59Z")
-  expect refusal(:log, "{late},A,elbow,1")
+  expect log_refusal("{late},A,elbow,1")
     == "the sample at {moment(late)} is more than 24 hours in the future"
   expect refusal(:tasks, "A,cut,2062-03-02T08:00:00Z,2062-03-02T09:00:00Z") == "accepted"
 }
@@ -97,13 +92,11 @@ test "bad tasks and replacements are refused" {
 }
 
 test "bad samples are refused" {
-  expect refusal(:log, "{today},A,knee,1")
-    == `expected a joint of A in joints.csv, but found "knee"`
-  expect refusal(:log, "{today},A,elbow,NaN")
-    == `expected a load from -1e12 to 1e12, but found "NaN"`
-  expect refusal(:log, "2026-01-05T08:00:00,A,elbow,1")
+  expect log_refusal("{today},A,knee,1") == `expected a joint of A in joints.csv, but found "knee"`
+  expect log_refusal("{today},A,elbow,NaN") == `expected a load from -1e12 to 1e12, but found "NaN"`
+  expect log_refusal("2026-01-05T08:00:00,A,elbow,1")
     == `expected a timestamp such as 2026-03-01T08:00:00Z, but found "2026-01-05T08:00:00"`
-  expect refusal(:log, "{today},A,elbow,1\n{today},A,elbow,2")
+  expect log_refusal("{today},A,elbow,1\n{today},A,elbow,2")
     == "the logs give A elbow two different loads at 2026-06-01T12:00:00.000Z"
 }
 
@@ -116,16 +109,14 @@ test "a site is refused at the first time that an arm is parked in its own task"
   // The last task is in the future.
   start = moment(today) - 8h
   tasks = [("lift", 5, 6), ("pry", 10, 11), ("cut", 3, 5)]
-  var site = Site(moment(today))
-  site.add_lines(:curves, "steel,10,50\nsteel,20,10")
-  site.add_lines(:joints, "A,elbow,steel\nB,elbow,steel")
+  var site = site_with(["A,elbow", "B,elbow"])
   for (task, from, to) in tasks {
-    site.add_lines(:tasks, "A,{task},{start + from * 1h},{start + to * 1h}")
+    add_rows(edit site, :tasks, "A,{task},{start + from * 1h},{start + to * 1h}")
   }
 
   for (is_a, from, hours) in stops {
     arm = if is_a { "A" } else { "B" }
-    site.add_lines(:parked, "{arm},{start + from * 1h},{start + (from + hours) * 1h}")
+    add_rows(edit site, :parked, "{arm},{start + from * 1h},{start + (from + hours) * 1h}")
   }
 
   for hour in 0..12 {
