@@ -2,6 +2,7 @@
 
 import time
 import ./accounts { Arm, Joint, Listing, is_never_parked_in_a_task }
+import ./bare_dates { BareDate, BareDates }
 import ./cells { bad_cell, cycles_in, load_in, name_in, range_in, stamp_in }
 import ./curve { Curve }
 import ./history { History, Sample }
@@ -27,16 +28,12 @@ pub type Site {
   curves: Map<Text, List<curve.Row>> = Map(),
   arms: Map<Text, ArmRows> = Map(),
   joint_count: Int = 0,
-  first_bare_date: BareDate? = none,
-  is_east: Bool = false,
+  bare_dates: BareDates = BareDates(),
 }
   claim every _, arm in @arms { arm.has_no_sample_after(@now + max_clock_lead) }
 
 // How far a logger's clock may be ahead of the one that runs the report.
 const max_clock_lead = 24h
-
-// A replacement that has no time of day.
-type BareDate { arm: Text, joint: Text, date: Text }
 
 type ArmRows {
   shifts: List<Shift> = [],
@@ -93,44 +90,43 @@ fn Site.add_parked(edit self, arm: Str, start_cell: Str, end_cell: Str) {
   @arm(arm).parked.push(span)
 }
 
-// Also notes whether either end is east of UTC. `what` is what a message calls the span.
+// An end that's east of UTC rules out bare dates. `what` is what a message calls the span.
 fn Site.read_span(edit self, what: Str, start_cell: Str, end_cell: Str) -> Span {
   start = stamp_in(start_cell)
   end = stamp_in(end_cell)
   if end.time <= start.time { fail BadRow { message: "{what} has to end after it starts" } }
-  if start.is_east or end.is_east { @is_east = true }
+  if start.is_east or end.is_east { @bare_dates.rule_out() }
   Span { start: start.time, end: end.time }
 }
 
 fn Site.add_replacement(edit self, arm: Str, joint: Str, date: Str) {
   day = time.Date.parse(date)
+  is_bare = day is not none
   replaced = day?.start_of_day()
     else time.parse(date)
     else fail bad_cell(date, "a date such as 2026-03-01, or a timestamp")
 
   // A plan or a mistyped year would clear the damage of a part that's still in the arm. But east
   // of UTC a bare date may be today's, so that's left to `into_arms`, which asks for a timestamp.
-  if replaced > @now and not (day is not none and @is_east) {
+  if replaced > @now and not (is_bare and @bare_dates.are_ruled_out) {
     fail BadRow { message: "the replacement on {date} hasn't happened yet" }
   }
 
   @joint(arm, joint).replacements.push(replaced)
-  if day is not none and @first_bare_date is none {
-    @first_bare_date = BareDate { arm, joint, date }
-  }
+  if is_bare { @bare_dates.add(BareDate { arm, joint, date }) }
 }
 
-// What a row of a log says. `is_east` is only set at a site with a bare date, since anywhere else
-// two headers that read a row's time in different zones still agree about it.
-pub data Reading { arm: Str, joint: Str, sample: Sample, is_east: Bool }
+// What a row of a log says. It leaves out the time's zone, so that two headers which read a row's
+// time in different zones agree about it, unless only one of those clashes with a bare date.
+pub data Reading { arm: Str, joint: Str, sample: Sample, clashes_with_bare_date: Bool }
 
 pub inline fn Site.reading_in(self, row: Row) -> Reading {
   from row
 
   stamp = stamp_in(row.cell(0))
   sample = Sample { time: stamp.time, load: load_in(row.cell(3)) }
-  is_east = stamp.is_east and @first_bare_date is not none
-  Reading { arm: row.cell(1), joint: row.cell(2), sample, is_east }
+  clashes_with_bare_date = @bare_dates.clash_with(stamp)
+  Reading { arm: row.cell(1), joint: row.cell(2), sample, clashes_with_bare_date }
 }
 
 pub fn Site.add_reading(edit self, reading: Reading) {
@@ -142,7 +138,7 @@ pub fn Site.add_reading(edit self, reading: Reading) {
   }
 
   @joint(reading.arm, reading.joint).samples.push(reading.sample)
-  if reading.is_east { @is_east = true }
+  if reading.clashes_with_bare_date { @bare_dates.rule_out() }
 }
 
 pub fn Site.has_joint(self, arm: Str, name: Str) -> Bool {
@@ -185,13 +181,7 @@ pub fn Site.into_arms(take self) -> List<Arm> {
   }
 
   if @arms.is_empty() { fail Contradiction { message: "joints.csv lists no joints" } }
-
-  // An eastern day begins before 00:00 UTC, so the old part would be given the new one's work.
-  if @is_east and @first_bare_date is some(bare) {
-    fail Contradiction {
-      message: "replacements.csv: {bare.arm} {bare.joint} needs a timestamp in place of {bare.date}, since the site has times east of UTC",
-    }
-  }
+  if @bare_dates.refusal() is some(message) { fail Contradiction { message } }
 
   var curves = Map<Text, Frozen<Curve>>()
   for name, rows in @curves {
