@@ -5,7 +5,9 @@ import ./coverage { MaxGap }
 import ./forecast { Forecast, RunsOut }
 import ./fraction { Fraction }
 import ./rates { Basis }
-import ./report { figure, format_hours, format_seconds, legend, lower_bound_reasons, note_of }
+import ./wording {
+  figure, format_hours, format_seconds, legend, life_used, lower_bound_reasons, note_of,
+}
 
 pub fn render(joints: [Forecast], max_gap: MaxGap) -> Text {
   [
@@ -25,7 +27,7 @@ fn joint_table(joints: [Forecast]) -> Text {
     rows.push([
       account.arm,
       account.joint,
-      report.life_used(account),
+      life_used(account),
       figure(joint.adds().floor(), is_lower_bound: joint.may_add_more()),
       figure(joint.after.floor(), is_lower_bound: joint.is_lower_bound()),
       if status is :used_up { "WILL NOT LAST" } else { status.label },

@@ -2,10 +2,11 @@
 
 import time
 import unicode
-import ./accounts { Account, watch_percent }
+import ./accounts { Account }
 import ./coverage { MaxGap }
 import ./task_wear { TaskWear }
-import ./units { format_half_cycles, format_percent, format_range }
+import ./units { format_half_cycles, format_percent }
+import ./wording { figure, format_hours, legend, life_used, lower_bound_reasons, note_of }
 
 // Puts the joints that have used the most life first.
 pub fn rank_joints(take accounts: List<Account>) -> List<Account> {
@@ -26,15 +27,6 @@ pub fn render(take accounts: List<Account>, tasks: [TaskWear], max_gap: MaxGap) 
   ].join("\n")
 }
 
-// A report that's printed and passed on has to say what it assumed.
-pub fn legend(max_gap: MaxGap) -> Text {
-  """
-    A joint is watched once it has used {watch_percent}% of its life.
-    A log counts as continuous if its samples are at most {max_gap} apart.
-
-    """
-}
-
 fn joint_table(joints: [Account]) -> Text {
   var rows: List<List<Text>> = [["Arm", "Joint", "Life used", "Status", "Cycles", "Fitted", "Note"]]
   for account in joints {
@@ -50,38 +42,6 @@ fn joint_table(joints: [Account]) -> Text {
   }
 
   unicode.format_table(rows, [:left, :left, :right, :left, :right])
-}
-
-pub fn life_used(account: Account) -> Text {
-  claim if account.is_lower_bound() { result.starts_with("at least ") }
-  claim result.ends_with(format_percent(account.part.damage))
-
-  figure(account.part.damage, is_lower_bound: account.is_lower_bound())
-}
-
-pub fn figure(damage: i128, is_lower_bound: Bool) -> Text {
-  percent = format_percent(damage)
-  if is_lower_bound { "at least {percent}" } else { percent }
-}
-
-pub fn note_of(reasons: [Text]) -> Text {
-  if reasons.is_empty() { "" } else { "lower bound: {reasons.join(", ")}" }
-}
-
-pub fn lower_bound_reasons(account: Account) -> List<Text> {
-  var reasons = List<Text>()
-  if not account.has_samples { reasons.push("no samples") }
-  if account.unlogged > 0s {
-    reasons.push("{format_hours(account.unlogged)} of work unlogged")
-  }
-
-  if account.part.is_above_table() {
-    reasons.push("a range above the table's {format_range(account.part.curve.top_range())}")
-  }
-
-  if account.stuck_during is some(task) { reasons.push("load stuck during {task}") }
-
-  reasons
 }
 
 fn task_table(tasks: [TaskWear]) -> Text {
@@ -131,11 +91,4 @@ fn share_table(joints: [Account]) -> Text {
   }
 
   unicode.format_table(rows, [:left, :left, :left, :right])
-}
-
-// Writes hours, minutes and seconds. It rounds up, so that a short gap doesn't show as none.
-pub fn format_hours(length: Duration) -> Text { format_seconds(length.round_up(1s).seconds()) }
-
-pub fn format_seconds(seconds: i128) -> Text {
-  "{seconds / 3600}:{Int(seconds / 60 % 60).zero_pad(2)}:{Int(seconds % 60).zero_pad(2)}"
 }

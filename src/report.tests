@@ -41,12 +41,6 @@ test "joints and tasks are ranked, and each lower bound says why it is one" {
     """
 }
 
-test "hours are rounded up to a second" {
-  expect format_hours(0s) == "0:00:00"
-  expect format_hours(1us) == "0:00:01"
-  expect format_hours(100h + 2m + 3s) == "100:02:03"
-}
-
 test "a task that overloaded a part is a lower bound, even once that part is replaced" {
   samples = each_second(0, [0, 2000, 0]) + each_second(10, [0, 20, 0])
   shifts = [shift("pry", 0, 2), shift("cut", 10, 12)]
