@@ -6,7 +6,8 @@ import ./forecast { Forecast, RunsOut }
 import ./fraction { Fraction }
 import ./rates { Basis }
 import ./wording {
-  figure, format_hours, format_seconds, legend, life_used, lower_bound_reasons, note_of,
+  figure, format_hours, format_micros, format_seconds, legend, life_used, lower_bound_reasons,
+  note_of,
 }
 
 pub fn render(joints: [Forecast], max_gap: MaxGap) -> Text {
@@ -73,7 +74,7 @@ fn basis_table(joints: [Forecast]) -> Text {
         joint.account.arm,
         joint.account.joint,
         name,
-        format_seconds(task.micros.div_round(1s.micros(), :ceiling) else panic("a second isn't 0")),
+        format_micros(task.micros),
         estimate(task.basis.rate().times(1h.micros()), task.basis),
         estimate(task.adds(), task.basis),
         format_hours(task.basis.pace.time),

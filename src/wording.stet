@@ -36,9 +36,19 @@ pub fn lower_bound_reasons(account: Account) -> List<Text> {
   reasons
 }
 
-// Writes hours, minutes and seconds. It rounds up, so that a short gap doesn't show as none.
-pub fn format_hours(length: Duration) -> Text { format_seconds(length.round_up(1s).seconds()) }
+// A Duration stops growing partway through a second, and isn't rounded up past its own limit.
+const longest_length = Duration.from_seconds(Int.max_value()).round_down(1s)
 
+pub fn format_hours(length: Duration) -> Text {
+  format_micros(min(length, longest_length).micros())
+}
+
+// It rounds up, so that a short gap doesn't show as none.
+pub fn format_micros(micros: i128) -> Text {
+  format_seconds(micros.div_round(1s.micros(), :ceiling) else panic("a second isn't 0"))
+}
+
+// Writes hours, minutes and seconds.
 pub fn format_seconds(seconds: i128) -> Text {
   "{seconds / 3600}:{Int(seconds / 60 % 60).zero_pad(2)}:{Int(seconds % 60).zero_pad(2)}"
 }
