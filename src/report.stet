@@ -52,7 +52,7 @@ fn task_table(tasks: [TaskWear]) -> Text {
     rows.push([
       wear.task,
       wear_per_hour(wear),
-      figure(wear.damage(), is_lower_bound: not wear.joints_above_table().is_empty()),
+      figure(wear.damage(), is_lower_bound: wear.is_lower_bound()),
       format_hours(wear.logged),
       format_hours(wear.unlogged),
       wear.worst_joint() else "",
@@ -65,17 +65,16 @@ fn task_table(tasks: [TaskWear]) -> Text {
 
 fn wear_per_hour(wear: TaskWear) -> Text {
   rate = wear.damage_per_hour() else return "unknown"
-  figure(
-    rate,
-    is_lower_bound: not wear.joints_above_table().is_empty() or not wear.unseen_joints().is_empty(),
-  )
+  figure(rate, is_lower_bound: wear.is_rate_lower_bound())
 }
 
 fn task_note(wear: TaskWear) -> Text {
   var reasons = List<Text>()
-  unseen = wear.unseen_joints()
-  if not unseen.is_empty() { reasons.push("no continuous log of {unseen.join(" or ")}") }
-  if not wear.joints_above_table().is_empty() {
+  if wear.has_unseen_joints() {
+    reasons.push("no continuous log of {wear.unseen_joints().join(" or ")}")
+  }
+
+  if wear.is_lower_bound() {
     reasons.push("a range above the table of {wear.joints_above_table().join(" and ")}")
   }
 

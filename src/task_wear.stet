@@ -51,6 +51,13 @@ pub fn TaskWear.joints_above_table(self) -> List<Text> {
   @joints.filter(joint => joint.wear.is_above_table).map(joint => joint.label())
 }
 
+// Whether the task's real damage may be more than was counted.
+pub fn TaskWear.is_lower_bound(self) -> Bool { @joints.any(joint => joint.wear.is_above_table) }
+
+pub fn TaskWear.has_unseen_joints(self) -> Bool { not @unseen_joints().is_empty() }
+
+pub fn TaskWear.is_rate_lower_bound(self) -> Bool { @is_lower_bound() or @has_unseen_joints() }
+
 pub fn TaskWear.worst_joint(self) -> Text? {
   worst = try @joints.max_by(joint => joint.wear.damage)
   if worst.wear.damage > 0 { worst.label() } else { none }
