@@ -8,7 +8,7 @@ import system
 import tasks
 import xxh { Xxh64 }
 import ./accounts { Arm, is_never_parked_in_a_task }
-import ./log_file { LogFile, header_in }
+import ./log_parser { LogParser, header_in }
 import ./plan { Step, step_in }
 import ./rows { BadRow, Header, Layout, Reader, Row, Table }
 import ./site { Contradiction, Site, SiteTable }
@@ -44,7 +44,7 @@ pub fn read_arms(folder: Path, now: Moment) -> List<Arm> {
   site.into_arms()
 }
 
-fn read_logs(logs: [Log], edit site: Site) {
+fn read_logs(logs: [FoundLog], edit site: Site) {
   // A piece of a log may sort before the one that has its header, so the headers are read first.
   var headers = List<Header>()
   for log in logs {
@@ -54,7 +54,7 @@ fn read_logs(logs: [Log], edit site: Site) {
   }
 
   for log in logs {
-    var file = LogFile(headers)
+    var file = LogParser(headers)
     log.read_all_rows(cells => file.add(cells, edit site))
   }
 }

@@ -7,14 +7,14 @@
 part of folder
 
 // `checksum` is of the `size` bytes that the log had when the run found it.
-type Log { name: Text, path: Path, size: Size, checksum: u64 }
+type FoundLog { name: Text, path: Path, size: Size, checksum: u64 }
 
 // This only keeps a run from chasing new names for ever.
 const most_listings = 10
 
 // Every file is a log, whatever its extension, since the pieces of a split one often have none.
-fn find_logs(top: Path) -> List<Log> {
-  var logs = List<Log>(), found = Set<Text>(), listings = 0
+fn find_logs(top: Path) -> List<FoundLog> {
+  var logs = List<FoundLog>(), found = Set<Text>(), listings = 0
   loop {
     var folders: List<(Text, Path)> = [("", top)]
     for entry in io.walk(top, below => not is_hidden(below)) {
@@ -24,7 +24,7 @@ fn find_logs(top: Path) -> List<Log> {
       if entry.stat.kind is :folder {
         folders.push(("{entry.name}/", entry.path))
       } else if is_new {
-        logs.push(Log("logs/{entry.name}", entry.path))
+        logs.push(FoundLog("logs/{entry.name}", entry.path))
       }
     }
 
@@ -47,10 +47,10 @@ fn first_missed(folders: [(Text, Path)], found: Set<Text>) -> Path? {
 
 fn is_hidden(path: Str) -> Bool { path.split('/').any(name => name.starts_with(".")) }
 
-fn Log.new(name: Str, path: Path) -> Log {
+fn FoundLog.new(name: Str, path: Path) -> FoundLog {
   file = io.open(path)
   size = file.size()
-  Log { name, path, size, checksum: checksum_of(file, size) }
+  FoundLog { name, path, size, checksum: checksum_of(file, size) }
 }
 
 fn checksum_of(file: io.File, size: Size) -> u64 {
@@ -60,27 +60,27 @@ fn checksum_of(file: io.File, size: Size) -> u64 {
 }
 
 // Fails unless the log still begins with the bytes that it was found with.
-fn Log.refuse_change(self) {
+fn FoundLog.refuse_change(self) {
   if checksum_of(io.open(@path), @size) != @checksum { fail io.error(@path, :changed) }
 }
 
-fn Log.read_first_row(self, handle: fn([Text]) fails BadRow) {
-  var source = LogSource(self)
+fn FoundLog.read_first_row(self, handle: fn([Text]) fails BadRow) {
+  var source = OpenLog(self)
   read_rows(@name, :log, handle, (edit lines, rows) => {
     not rows.has_rows and source.next_line(edit lines, rows)
   })
 }
 
 // Fails as `refuse_change` does, going by the very bytes that were read.
-fn Log.read_all_rows(self, handle: fn([Text]) fails BadRow) {
-  var source = LogSource(self)
+fn FoundLog.read_all_rows(self, handle: fn([Text]) fails BadRow) {
+  var source = OpenLog(self)
   read_rows(@name, :log, handle, (edit lines, rows) => source.next_line(edit lines, rows))
   if source.hash.digest() != @checksum { fail io.error(@path, :changed) }
 }
 
 // An open log. It's read as far as `end`, its size on opening, and then to the end of that row, so
 // that a run never chases a logger. `hash` is of its first `hashed_size` bytes.
-type LogSource {
+type OpenLog {
   file: io.File,
   end: Size,
   hashed_size: Size,
@@ -93,18 +93,18 @@ type LogSource {
 const longest_wait = 1s
 const wait_step = 10ms
 
-fn LogSource.new(log: Log) -> LogSource {
+fn OpenLog.new(log: FoundLog) -> OpenLog {
   file = io.open(log.path)
-  LogSource { end: max(file.size(), log.size), file, hashed_size: log.size }
+  OpenLog { end: max(file.size(), log.size), file, hashed_size: log.size }
 }
 
-fn LogSource.next_line(edit self, edit lines: streams.LineReader, rows: Reader) -> Bool {
+fn OpenLog.next_line(edit self, edit lines: streams.LineReader, rows: Reader) -> Bool {
   if lines.at >= @end and not rows.is_mid_row() { return false }
   lines.next(() => @next_chunk()) catch streams.LineTooLong(_) { panic("lines have no limit") }
 }
 
 // This is only called when more is needed, so the file shouldn't end.
-fn LogSource.next_chunk(edit self) -> List<u8>? {
+fn OpenLog.next_chunk(edit self) -> List<u8>? {
   left_to_hash = max(@hashed_size - @at, 0)
   loop {
     if @file.next_at(edit @at) is some(chunk) {

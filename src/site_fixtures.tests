@@ -1,7 +1,7 @@
 // Builds a Site for tests, by the calls that the program makes for each row of its files.
 
 import time
-import ./log_file { LogFile }
+import ./log_parser { LogParser }
 import ./rows { Header }
 import ./site { Site, SiteTable }
 
@@ -29,6 +29,6 @@ pub fn add_rows(edit site: Site, kind: SiteTable, text: Str) {
 
 // Adds a log, beside others that have these headers.
 pub fn add_log(edit site: Site, lines: [Str], beside: [Str] = []) {
-  var log = LogFile(beside.map(line => Header.find(:log, cells_of(line))))
+  var log = LogParser(beside.map(line => Header.find(:log, cells_of(line))))
   for line in lines { log.add(cells_of(line), edit site) }
 }

@@ -9,15 +9,15 @@ import ./rows { BadRow, Header, Layout }
 import ./site { Reading, Site }
 
 // `headers` are those that the file may have, going by its rows so far.
-pub type LogFile { headers: List<Header>, is_started: Bool = false }
+pub type LogParser { headers: List<Header>, is_started: Bool = false }
   claim @headers.size > 0
 
 // Takes the headers of all of the site's logs.
-pub fn LogFile.new(take headers: List<Header>) -> LogFile {
+pub fn LogParser.new(take headers: List<Header>) -> LogParser {
   claim every header in old headers { result.headers.has(header) }
 
   headers.push_unique(usual_header())
-  LogFile { headers }
+  LogParser { headers }
 }
 
 fn usual_header() -> Header {
@@ -34,7 +34,7 @@ pub fn header_in(cells: [Text]) -> Header? {
 }
 
 // Takes the file's next row, and adds its sample to the site.
-pub fn LogFile.add(edit self, cells: [Text], edit site: Site) {
+pub fn LogParser.add(edit self, cells: [Text], edit site: Site) {
   // Whichever header the row was written under, it's never read as any other sample, and that
   // header is kept for the rows that follow.
   claim before Site.add_reading(_, added) {
