@@ -1,4 +1,5 @@
-// Reads a site's folder, and a plan. No other module touches files.
+// Reads a site's folder, and a plan. No other module touches files. The logs are read in
+// live_logs.stet.
 
 part live_logs
 
@@ -34,29 +35,8 @@ pub fn read_arms(folder: Path, now: Moment) -> List<Arm> {
     read_table(path, name, kind.layout, row => site.add_row(kind, row))
   }
 
-  logs = find_logs("{folder}/logs")
-  read_logs(logs, edit site) catch BadLine(bad) {
-    // A rotation can cut a line in two, or take away the header that another log needs.
-    for log in logs { log.refuse_change() }
-    fail bad
-  }
-
+  read_logs("{folder}/logs", edit site)
   site.into_arms()
-}
-
-fn read_logs(logs: [FoundLog], edit site: Site) {
-  // A piece of a log may sort before the one that has its header, so the headers are read first.
-  var headers = List<Header>()
-  for log in logs {
-    log.read_first_row(cells => {
-      if header_in(cells) is some(header) { headers.push_unique(header) }
-    })
-  }
-
-  for log in logs {
-    var file = LogParser(headers)
-    log.read_all_rows(cells => file.add(cells, edit site))
-  }
 }
 
 // `name` is what messages call the file.

@@ -1,10 +1,39 @@
-// Reads logs that a logger may be adding to, or rotating, during the run.
+// Reads a site's logs, which a logger may be adding to, or rotating, during the run. A `FoundLog`
+// says what a file held when it was listed, an `OpenLog` gives its lines, and a `LogParser` turns
+// their rows into samples.
 //
-// Each log's checksum is taken before any is read, and the listing is then checked for new names.
-// If a sample left its log before the checksum was taken, it's in another by the time that's read.
-// If it left afterward, its log no longer begins with the same bytes, and the run stops.
+// The guard against rotation has three steps:
+// 1. `find_logs` takes each log's checksum before any is read, and then checks the listing for new
+//    names. If a sample left its log before the checksum, it's in another by the time that's read.
+// 2. If it left afterward, its log no longer begins with the same bytes, and `read_all_rows` stops
+//    the run.
+// 3. A rotation can also cut a line in two, or take away the header that another log needs. So
+//    `read_logs` only reports a bad line once it has seen that no log changed.
 
 part of folder
+
+fn read_logs(top: Path, edit site: Site) {
+  logs = find_logs(top)
+  add_samples(logs, edit site) catch BadLine(bad) {
+    for log in logs { log.refuse_change() }
+    fail bad
+  }
+}
+
+fn add_samples(logs: [FoundLog], edit site: Site) {
+  // A piece of a log may sort before the one that has its header, so the headers are read first.
+  var headers = List<Header>()
+  for log in logs {
+    log.read_first_row(cells => {
+      if header_in(cells) is some(header) { headers.push_unique(header) }
+    })
+  }
+
+  for log in logs {
+    var parser = LogParser(headers)
+    log.read_all_rows(cells => parser.add(cells, edit site))
+  }
+}
 
 // `checksum` is of the `size` bytes that the log had when the run found it.
 type FoundLog { name: Text, path: Path, size: Size, checksum: u64 }
@@ -65,17 +94,17 @@ fn FoundLog.refuse_change(self) {
 }
 
 fn FoundLog.read_first_row(self, handle: fn([Text]) fails BadRow) {
-  var source = OpenLog(self)
+  var log = OpenLog(self)
   read_rows(@name, :log, handle, (edit lines, rows) => {
-    not rows.has_rows and source.next_line(edit lines, rows)
+    not rows.has_rows and log.next_line(edit lines, rows)
   })
 }
 
 // Fails as `refuse_change` does, going by the very bytes that were read.
 fn FoundLog.read_all_rows(self, handle: fn([Text]) fails BadRow) {
-  var source = OpenLog(self)
-  read_rows(@name, :log, handle, (edit lines, rows) => source.next_line(edit lines, rows))
-  if source.hash.digest() != @checksum { fail io.error(@path, :changed) }
+  var log = OpenLog(self)
+  read_rows(@name, :log, handle, (edit lines, rows) => log.next_line(edit lines, rows))
+  if log.hash.digest() != @checksum { fail io.error(@path, :changed) }
 }
 
 // An open log. It's read as far as `end`, its size on opening, and then to the end of that row, so
@@ -103,7 +132,8 @@ fn OpenLog.next_line(edit self, edit lines: streams.LineReader, rows: Reader) ->
   lines.next(() => @next_chunk()) catch streams.LineTooLong(_) { panic("lines have no limit") }
 }
 
-// This is only called when more is needed, so the file shouldn't end.
+// Returns more of the file, or none if a row is still unfinished after the wait. A file that ends
+// short of `end` has shrunk, and stops the run.
 fn OpenLog.next_chunk(edit self) -> List<u8>? {
   left_to_hash = max(@hashed_size - @at, 0)
   loop {
@@ -113,7 +143,13 @@ fn OpenLog.next_chunk(edit self) -> List<u8>? {
     }
 
     if @at < @end { fail @file.error(:changed) }
-    if @waited >= longest_wait or tasks.sleep(wait_step) is not :woke { return none }
-    @waited += wait_step
+    if not @wait_for_logger() { return none }
   }
+}
+
+// Gives the logger a moment to finish its row. Returns false once it has had long enough.
+fn OpenLog.wait_for_logger(edit self) -> Bool {
+  if @waited >= longest_wait or tasks.sleep(wait_step) is not :woke { return false }
+  @waited += wait_step
+  true
 }

@@ -1,4 +1,4 @@
-// Reads the rows of one log file, which may have no header.
+// Turns the rows of one log file, which may have no header, into a site's samples.
 //
 // A log that was split by lines has no header after its first piece, and nothing says which file
 // that piece is. So a file without one may have the header of any log of the site, or the usual

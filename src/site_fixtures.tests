@@ -29,6 +29,6 @@ pub fn add_rows(edit site: Site, kind: SiteTable, text: Str) {
 
 // Adds a log, beside others that have these headers.
 pub fn add_log(edit site: Site, lines: [Str], beside: [Str] = []) {
-  var log = LogParser(beside.map(line => Header.find(:log, cells_of(line))))
-  for line in lines { log.add(cells_of(line), edit site) }
+  var parser = LogParser(beside.map(line => Header.find(:log, cells_of(line))))
+  for line in lines { parser.add(cells_of(line), edit site) }
 }
