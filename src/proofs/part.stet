@@ -71,6 +71,6 @@ proof fn growth_is_a_swing(before: Counter, after: Counter, load: Load, widest: 
     }
   } by {
     half_cycles_are_swings(before, size)
-    half_cycles_are_swings(after, size)
+    half_cycles_are_swings(after, size)  // This is the same fact, with the new load.
   }
 }
