@@ -1,7 +1,11 @@
 # Robot Arm Fatigue Ledger
 
-`fatigue` counts load cycles in remote handling arms' work logs, and reports how much fatigue life
-each joint has used and which tasks used it. It also forecasts whether an arm will last a planned job.
+A robot arm is hard to retrieve if it breaks inside a sealed room. The `fatigue` command counts the
+load cycles in the arms' work logs, and reports how much fatigue life each joint has used and which
+tasks used it. It can also forecast whether an arm will last a planned job.
+
+## Running a report
+Build the program, and give it a site's folder. [example/](example) is a small one.
 
     stet release -o out/fatigue
     out/fatigue example
@@ -35,38 +39,68 @@ A joint is watched once it has used 50% of its life.
 A log counts as continuous if its samples are at most 5s apart.
 ```
 
-Life used is Miner's sum over the rainflow cycles of the part that's fitted now. A joint is
-`comfortable` below 50%, on `watch` from there, and `LIFE USED UP` from 100%. Its figure is a lower
-bound if it has unlogged working hours, no samples at all, a cycle above its table, or a stuck load.
-A lower bound below 50% is `unknown`. Working hours are an arm's tasks, and the times when any of its
-logs shows work, unless it's parked. A task's wear is the life that it used, added up over all joints
-and parts.
+Two options change what it does:
+- `--max-gap 200ms` sets how far apart the samples of a continuous log may be. The default is 5s, so
+  set it to suit your loggers.
+- `--cycles` prints the cycle counts as CSV, in place of the report. Its columns are arm, joint, range,
+  cycles and lower_bound, which is `yes` for a joint that the report marks "at least", and otherwise `no`.
 
-A load is stuck if the samples of the part that's fitted now, within one row of tasks.csv and with
-both ends included, all have one load, and the first and last are ten minutes or more apart. The note
-names the task of the earliest such row. So a joint whose load really was constant is marked too, and
-a sensor that sticks for only part of a row isn't.
+The exit code is 0 for any report or forecast, whatever it says. It's 1 for bad input, and 2 for a bad
+option, a file that can't be read or a log that changed during the run. It's 3 if the output was lost.
 
-Wear per hour adds up the rates of an arm's joints, each taken from the stretches in which that
-joint's log is continuous. A stretch that crosses the start of a row of tasks.csv brings all its
-damage, but only its time from that start, and time after a row's last sample doesn't count. So the
-rate differs from Wear over Logged where a log has holes or a row ends between samples, and it's a
-lower bound if one of the joints has no such stretch. A task's wear and its rate are both lower bounds
-if it took a joint above its table. That means that it made a swing above the table, or widened one.
-Returning to a load that the swing had already reached does neither.
+### What goes in a site's folder
+Each run reads the whole folder and saves nothing. The files are CSV, and each table begins with a
+header. Columns may be in any order, and others are ignored.
 
-`out/fatigue example --cycles` prints the cycle counts as CSV, with the columns arm, joint, range,
-cycles and lower_bound. The last is `yes` on every row of a joint whose life used the report gives as
-"at least", and otherwise `no`. A joint with no cycles has one row, with range `0` and cycles `0.0`.
+| File | Columns | What to write |
+|-|-|-|
+| curves.csv | curve, range, cycles | Copy the engineers' tables of cycles to failure. A range is from peak to valley, and isn't an amplitude. Write `inf` cycles for an endurance limit. |
+| joints.csv | arm, joint, curve | List each joint, with the table that applies to it. |
+| tasks.csv | arm, task, start, end | List each stretch of work, even if it has no log, such as work from before logging began. |
+| replacements.csv | arm, joint, date | List each new part. If there are none, write just the header. |
+| parked.csv | arm, start, end | List the times when an arm was parked. You can leave this file out. |
+| logs/… | time, arm, joint, load | Each row is a sample, in the same unit as the joint's table. |
 
-`out/fatigue example --max-gap 200ms` sets how far apart the samples of a continuous log may be. The
-default is 5s, so set it to suit your loggers. The exit code is 0 for a report, whatever it says, 1
-for bad input, 2 for a bad option, a file that can't be read or a log that changed during the run, and
-3 if the output was lost.
+A timestamp needs a time zone, as in `2026-03-02T08:00:00.25Z` or `2026-03-02T09:00:00+01:00`. A
+replacement may have a bare date, which means 00:00 UTC. But if any time in tasks.csv, parked.csv or a
+log is east of UTC, every replacement needs a timestamp.
+
+Logs may be split at any line, and may overlap. A piece with no header takes the columns of another
+log, or else the four in the order above, whichever its rows fit. You needn't stop the loggers for a
+run. If a log is renamed, emptied or rewritten meanwhile, either its samples are counted, or the run
+stops and names a log that changed. Then run it again.
+
+A parked arm's logger may take a noisy sample now and then, which looks like work that was barely
+logged. Time that's in parked.csv isn't working time, though its samples are still counted. List the
+whole stop, and not just the time that has samples. An arm can't be parked during its own task, so
+split the task's row around a break.
+
+### Reading the report
+The first table ranks the joints. Life used is the damage to the part that's fitted now, found by
+pairing its loads into cycles (rainflow counting) and adding up what each costs (Miner's rule). A joint
+is `comfortable` below 50%, on `watch` from there, and `LIFE USED UP` from 100%.
+
+A figure that begins with "at least" is a lower bound, and below 50% its status is `unknown`. The note
+gives one or more of these reasons:
+- The joint has no samples at all.
+- Some of its work is unlogged. An arm is at work during its tasks, and whenever any of its logs shows
+  work, unless it's parked.
+- It had a cycle above its table, whose real cost isn't known.
+- Its load was stuck. That means that all its samples in one row of tasks.csv have the same load, and
+  span ten minutes or more.
+
+The second table ranks the tasks. Wear is the life that a task used, added up over all joints and
+parts. Wear per hour adds up the rates of an arm's joints, each taken from the stretches in which that
+joint's log is continuous. So it differs from Wear over Logged where a log has holes or a row ends
+between samples, and it's a lower bound if a joint has no such stretch. Both figures are lower bounds
+if the task made a swing above a joint's table, or widened one.
+
+The third table divides each joint's life used among the tasks. Wear that no task pays for is listed
+as `(no task)`.
 
 ## Forecasting a job
-`--plan FILE` prints a forecast in place of the report. The plan is CSV, read like the site's tables,
-with the columns arm, task and hours (0.01 to 100000). Each arm does its rows in order.
+`--plan FILE` prints a forecast in place of the report. A plan is a CSV table like the site's, and each
+row takes from 0.01 to 100000 hours. Each arm does its rows in order.
 
 ```
 arm,task,hours
@@ -94,187 +128,143 @@ A joint is watched once it has used 50% of its life.
 A log counts as continuous if its samples are at most 60s apart.
 ```
 
-**A forecast assumes that a task will be as hard as it has been on average.** Harder work can break a
-joint that was forecast to last.
-
 Now is the report's life used, Plan adds is the sum of rate times hours, and After is their total.
-Status follows the report's rules for After, but says `WILL NOT LAST` from 100%. Runs out is the
-arm's planned time at which the joint reaches 100%, rounded down to a second, or `already`.
+Status follows the report's rules for After, but says `WILL NOT LAST` from 100%. Runs out is how far
+into the arm's plan the joint reaches 100%, or `already`.
 
-A joint's rate for a task is its damage over its time, in the stretches where its log is continuous,
-as in the report. Retired parts count too, but nothing that a part logged in a row of tasks.csv in
-which its load was stuck. A rate needs ten minutes of what's left, which Based on shows. A joint with
-less borrows the highest rate among other arms' joints with the same name and curve, and From names
-that arm. Failing that, the task has no rate and adds nothing.
-
-**Rows of tasks.csv that are too short to be stuck count toward a rate, even if the sensor was dead.**
-Their time counts and they add no damage, so the rate comes out too low, with no mark. A dead sensor
-in two five-minute rows gives a rate of 0, which can be lent to another arm, and can leave a joint
-comfortable however long the plan is.
+A joint's rate for a task is its damage over its time, where its log is continuous. Retired parts count
+too, but rows in which a part's load was stuck don't. A rate needs ten minutes of that usable time,
+which Based on shows. A joint with less borrows the highest rate among other arms' joints with the same
+name and curve, and From names the lender. Failing that, the task has no rate and adds nothing.
 
 Plan adds is a lower bound if a planned task has no rate, or ever took the joint or its lender above
-its table. It's also one if a borrower's own damage, in its usable time for the task, is more than ten
-minutes at the borrowed rate would do. The figures then stay, and the note says `cut harder than on B`,
-unless it says that `cut` is above the table. After is a lower bound if Now or Plan adds is, and the
-note says why. Such a joint may run out sooner than the forecast says, or where it gives no time at all.
-
-The exit code is 0 for any forecast, 1 for a plan with a bad row or no rows, and 2 for a plan that
-can't be read, a second `--plan`, or `--plan` with `--cycles`.
-
-## A site's folder
-Each run reads the whole folder and saves nothing. [example/](example) is a small one.
-
-| File | Columns | A row is |
-|-|-|-|
-| curves.csv | curve, range, cycles | a row of an engineers' table: the cycles to failure at a peak-to-valley range (not an amplitude). `inf` cycles mark an endurance limit |
-| joints.csv | arm, joint, curve | a joint, and the table that applies to it |
-| tasks.csv | arm, task, start, end | a stretch of work. List work that has no log too, such as work from before logging began. No task may be named `(no task)` |
-| parked.csv | arm, start, end | a time when the arm was parked, from start up to, but not including, end. The file may be missing, or have only its header |
-| replacements.csv | arm, joint, date | a new part, as a timestamp or a date, which means 00:00 UTC. East of UTC, it has to be a timestamp. The file may have only its header |
-| logs/… | time, arm, joint, load | a sample, in the same unit as the joint's table |
-
-Timestamps need a time zone, as in `2026-03-02T08:00:00.25Z` or `2026-03-02T09:00:00+01:00`. Columns
-may be in any order, and others are ignored.
-
-A parked arm's logger may take a noisy sample now and then, which looks like work that was barely
-logged. Time that's listed in parked.csv isn't working time, so it adds nothing to the unlogged time
-of that arm's joints, in the report, `--cycles` or a forecast. Samples from it are still counted and
-charged. Of a gap that's partly parked, the rest still counts, so list the whole stop, and not just
-the time that has samples. Rows may be in any order, may touch or overlap one another, and may be in
-the future.
-
-```
-arm,start,end
-north,2026-03-02T17:00:00Z,2026-03-03T08:00:00Z
-```
-
-An arm that's parked during one of its own tasks stops the run with exit code 1, since one of the two
-files is wrong. Parked time may begin just as a task ends, and end just as one begins. For a break in
-a task, split its row in tasks.csv. Outside tasks, parked.csv is believed whatever the logs show.
-
-If any time in tasks.csv, parked.csv or a log has an offset above +00:00, a replacement that has only
-a date stops the run, since the files can't tell when that day began. An eastern site that writes all
-its times in UTC isn't caught, and there a new part's first hours of work can go to the old part.
-
-A sample that's dated more than 24 hours after the time of the run stops it too, and the message gives
-its file and line. A clock that's behind, or less far ahead, isn't caught, and its samples go to the
-part that their times say. A task may be in the future.
-
-Logs may be split at any line, may overlap, and may have any names that don't begin with a dot. One
-without a header has the columns of another of the site's logs, or else the four in the order above,
-whichever its rows fit. So keep the piece that has the header with the others, or they may be read
-with the wrong columns. If a row fits in two ways that disagree, as it can where arms and joints are
-both named 1 and 2, the run stops and names the file. Copy the header to the top of it. A cut inside
-a quoted cell stops the run too.
-
-Loggers needn't be stopped for a run. Whole lines that are added to a log's end don't stop it, though
-they may be left for the next run. If a log is renamed, emptied or rewritten meanwhile, either its
-samples are counted, or the run stops with exit code 2 and names a log that changed. Then run it again.
-
-Samples are held in memory. 24 million of them, in 830 MB of logs, took 9 seconds and 430 MB.
-[NOTES.md](NOTES.md) has the finer rules.
+its table. It's also one if the task was harder on the joint than on its lender, which means that the
+joint's own usable time did more damage than ten minutes at the borrowed rate would. After is a lower
+bound if Now or Plan adds is, and the note says why.
 
 ## Limits
+**Some wear can be missed, so a joint can be called comfortable when it isn't.**
+- Work outside any task isn't known if it left no sample, or fell between two continuous runs. So list
+  all work in tasks.csv.
+- A dead sensor isn't caught outside any task, for only part of a row, or in a row of under ten minutes.
+- Outside tasks, parked.csv is believed whatever the logs show. A wrong row hides any unlogged work in it.
+- A replacement is believed, even during a task.
+- An eastern site that writes all its times in UTC isn't asked for timestamps. There a bare date can
+  give a new part's first hours of work to the old part.
+- A sample from more than 24 hours after the run stops it. A clock that's behind, or less far ahead,
+  isn't caught, and its samples go to the part that their times say.
+- Deleting a log or editing a table can lower a joint's damage, since nothing is saved.
+- Two close rows at the foot of a table can make smaller ranges nearly free, since their slope goes on.
+- A cycle's mean load is ignored, so the tables have to allow for the mean load that a joint works at.
+
+**A forecast can be too low.**
+- It assumes that a task will be as hard as it has been on average. Harder work can break a joint that
+  was forecast to last.
+- Rows that are too short to be stuck count toward a rate even if the sensor was dead, with no mark. Two
+  such five-minute rows give a rate of 0, which can be lent to another arm, and can leave a joint
+  comfortable however long the plan is.
+- A rate leaves out wear in a log's holes, and wear that's sampled after a row's end.
+- A borrowed rate ignores overloads on arms that don't lend.
+- A joint whose After is a lower bound may run out sooner than Runs out says, or where it gives no time.
+
+**Some files are misread or refused.**
 - Only a log needs its last line ending, so a table or plan that's cut short is believed.
 - Two ditto marks (`"`) are CSV quotes, and swallow what's between them, even whole rows.
-- A replacement is believed, even during a task.
-- A forecast's rate leaves out wear in a log's holes, and wear sampled after a row's end. A borrowed
-  rate ignores overloads on arms that don't lend.
-- Rounding can put a last digit one low, make Runs out a second early, or break a tie. A task's hours
-  stop growing at about 36,000 years.
+- A log is skipped if its name, or its folder's, begins with a dot.
+- A log's pieces may be read with the wrong columns, unless the one with the header is kept with them.
+- A piece with no header stops the run if a row fits in two ways that disagree, as it can where arms
+  and joints are both named 1 and 2. Copy the header to the top of the file that the message names.
+- A log that's cut inside a quoted cell stops the run.
+- A log that runs through a leap second can be refused for having two loads at one time.
+- A site's table can't be read if it's a link to a file outside the site.
+- Lines that are added during a run may be left for the next. Lines that move between logs twice in
+  one run, each time just out of its sight, can be missed.
 
-## What's proved, and what's tested
+**The output and the size of a site have limits too.**
+- A joint whose load really was constant is marked as stuck.
+- `--cycles` writes names such as `=A1` and `-Z` with an apostrophe in front.
+- Rounding can put a last digit one low, make Runs out a second early, or break a tie.
+- Lengths of time, such as a task's hours, stop growing at about 36,000 years. Other whole-number
+  arithmetic and indexes that aren't proved safe are checked, and stop the program rather than overflow.
+- Samples are held in memory. A run on 24 million of them, in 830 MB of logs, took 9 seconds and 430 MB.
+
+## What's proved, and what's only tested
 The proofs hold in every run that produces a report or a forecast. They begin with the samples, tasks
-and tables as they were read, and end with exact figures and statuses. So for all the rules below:
-- Only tested: finding the files, reading their rows, times and numbers, filing each row under its arm
-  or joint, and refusing bad input.
-- Only tested: that a log which is rotated during a run is counted or stops it, and that adding lines
-  doesn't. Lines that move twice in one run, each time just out of its sight, could still be missed.
-- Only tested: rounding the figures, and putting them and the statuses into the text or the CSV.
+and tables as they were read, and end with exact figures and statuses. So finding and reading the
+files, filing each row under its arm or joint, and refusing bad input are only tested. So are handling
+a log that changes during a run, rounding the figures, and putting them and the statuses into the text
+or the CSV. [NOTES.md](NOTES.md) has the finer rules, such as when a log shows work.
 
-**Splitting a log**
-- Proved: a valid row of a piece with no header gives the sample that its own header would give, or
-  the run stops. That needs its header to be among those found in the site's logs.
-- Proved: the same samples give a joint the same loads to count, however they're ordered, split or
-  repeated.
-- Only tested: telling a header from a sample, and that a piece is accepted when only one header fits.
+**These are proved of splitting a log.**
+- A valid row of a piece with no header gives the sample that its own header would give, or the run
+  stops. That needs its header to be among those found in the site's logs.
+- The same samples give a joint the same loads to count, however they're ordered, split or repeated.
 
-**Damage never falls**
-- Proved: the part that's fitted now is charged for each of its joint's samples since the last
-  replacement, once and in order, and for no other.
-- Proved: from one run to the next, that part's damage doesn't fall if the joint keeps its table and
-  its samples, and has no newer replacement. New samples may be from any time, such as a late log
-  that fills a gap. Deleting a log or editing a table can lower it, since nothing is saved.
-- Proved: no sample that's dated more than 24 hours after the run is counted.
-- Only tested: that such a sample stops the run and an earlier one doesn't, refusing a replacement with
-  only a date east of UTC, and the damage of parts that were taken out.
+It's only tested that a header is told from a sample, and that a piece which fits only one is accepted.
 
-**Lower bounds**
-- Proved: a joint has unlogged time exactly if, at some moment of work since its last replacement, it
-  has no sample within half of `--max-gap`. Work is a task, or what any log of the arm shows
-  (see NOTES.md), at a time when the arm isn't parked. Then it's a lower bound, its figure begins with
-  "at least", and its status isn't comfortable.
-- Proved: a joint is never comfortable if, after its last replacement, another joint of its arm took a
-  sample and it took none within half of `--max-gap`. That leaves out a sample taken while the arm was
-  parked, or just as that ended.
-- Proved: nor is it comfortable if its present part's load changed from one sample to the next, and
-  either has no other within `--max-gap`. That leaves out a change with parked time between the two.
-- Proved: no time is unlogged between two of a joint's samples that are at most `--max-gap` apart.
-- Proved: a joint's load is called stuck exactly if, within one of its arm's rows in tasks.csv, its
-  present part's samples all have one load and span ten minutes or more. Then it's a lower bound, and
-  its status isn't comfortable.
-- Proved: a task is found to have taken a part above its table exactly if a movement that's charged to
-  it made a swing above the table, or widened one.
-- Only tested: the length of the unlogged time, marking a joint that has no samples or a cycle above
-  its table, the reasons in a note, and marking a task's figures from what was found for each part.
-- Only tested: that the report and `--cycles` list the same joints, and mark the same ones.
-- Not known: work outside any task that left no sample, or that fell between two continuous runs. A
-  joint can be called comfortable in spite of it, so list all work in tasks.csv.
-- Not known: a sensor that's dead outside any task, for only part of a row, or in a row of under ten
-  minutes. That joint can be called comfortable too.
+**These are proved of cycles and damage.**
+- The part that's fitted now is charged for each of its joint's samples since the last replacement,
+  once and in order, and for no other. None is from more than 24 hours after the run.
+- From one run to the next, that part's damage doesn't fall if the joint keeps its table and its
+  samples, and has no newer replacement. New samples may be from any time.
+- No swing is missed or counted twice. If a part's load made seven swings of 10 or more, up and down in
+  turn, it has seven half cycles with a range of 10 or more, and likewise for every size. The counts
+  behind `--cycles` list each range once, with its number of half cycles.
+- A part's damage is the sum of what its half cycles cost, and a larger range never costs less.
+- Ranking the joints puts them in order of life used, and leaves none out.
 
-**Parked time**
-- Proved: the part that's fitted now has the same cycle counts and damage, whatever time is parked.
-- Proved: parked time is never accepted during one of the arm's own tasks, which is checked on every
-  run. So it never hides a moment of a task that a joint's present part didn't log.
-- Proved: the same joints have unlogged work, however the same parked time is divided into rows.
-- Only tested: that the length of that work and the printed answers are the same too, that a site with
-  no parked time gets the same answers as one with no parked.csv, and that parked time is accepted if
-  it's clear of the arm's tasks.
-- Not known: whether the arm really was parked. A wrong row hides any work in it that has no task.
+It's only tested that the counts are those of ASTM E1049, by the standard's own procedure on its worked
+example, on every short history and on generated ones. It's only tested that costs follow the
+engineers' table, exactly at its rows and by a power law between and below them. Which samples and bare
+dates are refused, and the damage of retired parts, are only tested too.
 
-**Counts and shares**
-- Proved: no swing is missed or counted twice. If a part's load made seven swings of 10 or more, up
-  and down in turn, it has seven half cycles with a range of 10 or more, and likewise for every size.
-  The counts behind `--cycles` list each range once, with its number of half cycles.
-- Proved: a part's damage is the sum of what its half cycles cost, and a larger range never costs
-  less. The tasks' shares and the "(no task)" share add up to that damage exactly, before rounding.
-- Proved: ranking the joints puts them in order of life used, and leaves none out.
-- Only tested: that the counts are those of ASTM E1049. They're compared with the standard's own
-  procedure on its worked example, on every short history and on generated ones.
-- Only tested: that costs follow the engineers' table, exactly at its rows and by a power law between
-  and below them.
-- Proved: the time that one part adds to a task's rate is never more than the task's rows have between
-  that part's first and last samples.
-- Only tested: just which moments of those rows count, which task is charged, the tasks' wear per hour
-  and their ranking.
+**These are proved of lower bounds.**
+- A joint has unlogged time exactly if, at some moment of work since its last replacement, it has no
+  sample within half of `--max-gap`. Then its figure begins with "at least", and it isn't comfortable.
+- A joint is never comfortable if, after its last replacement, another joint of its arm took a sample
+  and it took none within half of `--max-gap`. That leaves out a sample taken while the arm was parked,
+  or just as that ended.
+- Nor is it comfortable if its present part's load changed from one sample to the next, and either has
+  no other within `--max-gap`. That leaves out a change with parked time between the two.
+- No time is unlogged between two of a joint's samples that are at most `--max-gap` apart.
+- A joint's load is called stuck exactly if, within one of its arm's rows in tasks.csv, its present
+  part's samples all have one load and span ten minutes or more. Then it's a lower bound, and isn't
+  comfortable.
 
-**Forecasts**
-- Proved: every joint of an arm in the plan has a forecast. Before it's rounded for printing, its After
-  is exactly its Now plus rate times hours for each of that arm's rows.
-- Proved: After is never below Now. Putting rows anywhere in a plan, or making them longer, never
-  lowers it.
-- Proved: a joint that's a lower bound in the report, or has a planned task with no rate, is never
-  comfortable. A task has a rate exactly if ten usable minutes of it were found in the joint's log, or
-  in that of another arm's joint with the same name and curve.
-- Proved: nor is a joint comfortable if, in ten usable minutes or less of a planned task, it was found
-  to take more damage than ten minutes at its forecast's rate would do.
-- Proved: a joint's status is `WILL NOT LAST`, and it has a Runs out, exactly if its After is 100% or
-  more.
-- Only tested, against a slow model: finding the time and damage behind a rate, leaving out stuck
-  rows, which joint lends, marking a task above the table, the reasons in a note, the time and task in
-  Runs out, the order of the joints, and the figures in Plan adds and the second table.
-- Only tested: that splitting a log leaves the printed forecast the same.
+The length of the unlogged time, the reasons in a note, and marking a joint that has no samples or a
+cycle above its table are only tested. So is that the report and `--cycles` list and mark the same joints.
 
-Indexes and whole-number arithmetic that aren't proved safe are checked at run time, and stop the
-program rather than overflow. Lengths of time stop growing instead, as [Limits](#limits) says.
+**These are proved of parked time.**
+- The part that's fitted now has the same cycle counts and damage, whatever time is parked.
+- Parked time never hides a moment of a task that a joint's present part didn't log. That rests on a
+  check, in every run, that no arm is parked during its own task.
+- The same joints have unlogged work, however the same parked time is divided into rows.
+
+It's only tested that the length of that work and the printed answers are the same too, that having no
+parked time is like having no parked.csv, and that parked time which is clear of the tasks is accepted.
+
+**These are proved of tasks.**
+- The tasks' shares and the `(no task)` share add up to a part's damage exactly, before rounding.
+- A task is found to have taken a part above its table exactly if a movement that's charged to it made
+  a swing above the table, or widened one.
+- The time that one part adds to a task's rate is never more than the task's rows have between that
+  part's first and last samples.
+
+Which task is charged, and just which moments of its rows count, are only tested. So are the tasks'
+figures, their "at least" marks and their ranking.
+
+**These are proved of forecasts.**
+- Every joint of an arm in the plan has a forecast. Before rounding, its After is exactly its Now plus
+  rate times hours for each of that arm's rows.
+- After is never below Now. Putting rows anywhere in a plan, or making them longer, never lowers it.
+- A joint that's a lower bound in the report, or has a planned task with no rate, is never comfortable.
+  A task has a rate exactly if ten usable minutes of it were found in the joint's log, or in that of
+  another arm's joint with the same name and curve.
+- Nor is a joint comfortable if, in ten usable minutes or less of a planned task, it was found to take
+  more damage than ten minutes at its forecast's rate would do.
+- A joint's status is `WILL NOT LAST`, and it has a Runs out, exactly if its After is 100% or more.
+
+The rest is only tested, against a slow model. That includes finding the time and damage behind a rate,
+leaving out stuck rows, choosing the lender, marking a task above the table, the notes, the time and
+task in Runs out, the joints' order, and the figures in Plan adds and the second table. It's also only
+tested that splitting a log leaves the printed forecast the same.
