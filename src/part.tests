@@ -1,6 +1,8 @@
 import ./fixtures { at_seconds, each_second, percent, shift, short_lived }
 
 fn worn_by(samples: [Sample]) -> Part {
+  proved require is_in_order(samples)
+
   Part.after(samples, short_lived(), Schedule([shift("cut", 0, 2), shift("grind", 2, 20)]), 2s)
 }
 
